@@ -1,0 +1,166 @@
+// Reads the scene language, which README.md describes.
+import json
+import scan
+import ./source { Location, Mistake, Source, max_nesting }
+import ./syntax { Assignment, Block, Child, Definition }
+import ./value { Value }
+
+const name_bytes = ascii_set_where(c => c is 'a'..='z' | 'A'..='Z' | '0'..='9' | '_' | '-')
+const word_bytes = ascii_set_where(c => name_bytes.has(c) or c is '.' | '/' | '+')
+const string_stops = ascii_set("\"\\\n")
+
+type Parser { file: Str, input: scan.Scanner, lines: scan.LineIndex }
+
+pub fn parse(file: Source) -> List<Definition> fails Mistake {
+  text = file.text.trim_prefix("\u{feff}")
+  var parser = Parser {
+    file: file.name,
+    input: scan.new(text, scan.Comments { line: "#" }),
+    lines: scan.LineIndex.new(text),
+  }
+
+  var definitions = List<Definition>()
+  while parser.input.skip_to_token() is not none {
+    definition = parser.definition() catch TooDeep(_) {
+      fail parser.mistake("this is nested more than {max_nesting} deep")
+    }
+
+    definitions.push(definition)
+  }
+
+  definitions
+}
+
+// Returns where the next token is.
+fn Parser.location(edit self) -> Location {
+  _ = @input.skip_to_token()
+  Location { file: @file, line: @lines.line_at(@input.offset()) }
+}
+
+fn Parser.mistake(edit self, message: Str) -> Mistake { Mistake { location: @location(), message } }
+
+// Reports that the next token isn't what the grammar calls for.
+fn Parser.expected(edit self, wanted: Str) -> Mistake {
+  location = @location()
+  word = @input.eat_while(word_bytes)
+  found = if not word.is_empty() {
+    "`{word}`"
+  } else if @input.peek() is some(character) {
+    "`{character}`"
+  } else {
+    "the end of the file"
+  }
+
+  Mistake { location, message: "expected {wanted}, but found {found}" }
+}
+
+fn Parser.keyword(edit self, keyword: Str) -> Bool { @input.eat_keyword(keyword, word_bytes) }
+
+fn Parser.symbol(edit self, symbol: Str) {
+  if not @input.eat_token(symbol) { fail @expected("`{symbol}`") }
+}
+
+// Consumes the next word if `read` can make something of it.
+fn Parser.word<T>(edit self, wanted: Str, read: fn(Str) -> T?) -> T {
+  var ahead = copy @input
+  meaning = read(ahead.eat_word(word_bytes)) else fail @expected(wanted)
+  _ = @input.eat_word(word_bytes)
+  meaning
+}
+
+fn Parser.name(edit self) -> Text {
+  @word("a name", word => if is_name(word) { Text(word) } else { none })
+}
+
+fn is_name(word: Str) -> Bool {
+  not word.is_empty() and word.bytes.all(c => name_bytes.has(c))
+}
+
+fn Parser.definition(edit self) -> Definition {
+  location = @location()
+  if not @keyword("scene") { fail @expected("`scene`") }
+  name = @name()
+  Definition { name, body: @block(), location }
+}
+
+fn Parser.block(edit self) -> Block {
+  max_depth max_nesting
+
+  opening = @location()
+  @symbol("\{")
+  var block = Block {}
+  while not @input.eat_token("}") {
+    if @input.is_at_end() {
+      fail Mistake { location: opening, message: "this `\{` isn't closed" }
+    }
+
+    if not @input.eat_token(";") { @statement(edit block) }
+  }
+
+  block
+}
+
+fn Parser.optional_block(edit self) -> Block {
+  if @input.skip_to_token() == '{' { @block() } else { Block {} }
+}
+
+// No word is reserved: whatever comes before an `=` is a property.
+fn Parser.is_at_assignment(self) -> Bool {
+  var ahead = copy @input
+  not ahead.eat_word(word_bytes).is_empty() and ahead.eat_token("=")
+}
+
+fn Parser.statement(edit self, edit block: Block) {
+  location = @location()
+  if @is_at_assignment() {
+    block.assignments.push(Frozen.of(@assignment(location)))
+  } else if @keyword("object") {
+    name = @name()
+    block.children.push(Child { name, body: @optional_block(), location })
+  } else {
+    fail @expected("`object` or a property and `=`")
+  }
+}
+
+fn Parser.assignment(edit self, location: Location) -> Assignment {
+  property = @name()
+  @symbol("=")
+  Assignment { property, new_value: @value(), location }
+}
+
+fn Parser.value(edit self) -> Value {
+  max_depth max_nesting
+
+  if @keyword("true") { return :flag(true) }
+  if @keyword("false") { return :flag(false) }
+  if @input.skip_to_token() == '"' { return :text(@string()) }
+  if not @input.eat_token("[") {
+    return @word("a number, a quoted string, true, false or a list", value.number)
+  }
+
+  var items = List<Value>()
+  while not @input.eat_token("]") {
+    items.push(@value())
+    if not @input.eat_token(",") and @input.skip_to_token() != ']' { fail @expected("`,` or `]`") }
+  }
+
+  :list(items)
+}
+
+fn Parser.string(edit self) -> Text {
+  location = @location()
+  start = @input.offset()
+  @symbol("\"")
+  loop {
+    _ = @input.eat_until_one_of(string_stops)
+    if not @input.eat("\\") { break }
+    _ = @input.next()
+  }
+
+  if not @input.eat("\"") {
+    fail Mistake { location, message: "this string isn't closed" }
+  }
+
+  json.unquote(@input.text_since(start))
+    else fail Mistake { location, message: "this string has a bad escape or a control character" }
+}

@@ -1,0 +1,58 @@
+fn parse_text(text: Str) -> List<Definition> { parse(Source { name: "in", text }) }
+
+fn mistake_in(text: Str) -> Text {
+  _ = parse_text(text) catch mistake { return mistake.report() }
+  "no mistake"
+}
+
+fn value_as_json(written: Str) -> Text {
+  parse_text("scene s \{ x = {written} }")[0].body.assignments[0].new_value.json()
+}
+
+test "a scene has properties and nested objects" {
+  scenes = parse_text("""
+    # A comment.
+    scene room \{
+      lit = true; object floor
+      object table \{ object leg \{ mass = 2 } }  # Another.
+    }
+    """)
+  expect scenes.map(scene => scene.name) == ["room"]
+  body = scenes[0].body
+  expect body.assignments[0].property == "lit"
+  expect body.children.map(child => child.name) == ["floor", "table"]
+  expect body.children[1].body.children[0].location == Location { file: "in", line: 4 }
+}
+
+test "a file may have a byte-order mark and Windows line endings" {
+  expect parse_text("\u{feff}scene a \{\r\n}\r\nscene b \{}\r\n")[1].location.line == 3
+}
+
+test "a keyword can be a property's name" {
+  expect parse_text("scene s \{ object = 1 }")[0].body.assignments[0].property == "object"
+}
+
+expect value_as_json(`[1,-2.50 , [true,false], "a#b",]`) == `[1, -2.50, [true, false], "a#b"]`
+expect value_as_json("[]") == "[]"
+
+test "any text can be a value" (text: Text) {
+  expect value_as_json(json.quote(text)) == json.quote(text)
+}
+
+test "a syntax error says where it is and what was expected" {
+  expect mistake_in("\nroom \{}") == "in:2: expected `scene`, but found `room`"
+  expect mistake_in("scene") == "in:1: expected a name, but found the end of the file"
+  expect mistake_in("scene s \{\nobject a/b }") == "in:2: expected a name, but found `a/b`"
+  expect mistake_in("scene s \{\nobject a \{}\n") == "in:1: this `\{` isn't closed"
+  expect mistake_in("scene s \{ x = [1 2] }") == "in:1: expected `,` or `]`, but found `2`"
+  expect mistake_in("scene s \{ x = \"a\n\" }") == "in:1: this string isn't closed"
+  expect mistake_in(`scene s { x = "\q" }`)
+    == "in:1: this string has a bad escape or a control character"
+  expect mistake_in("scene s \{ x = red }")
+    == "in:1: expected a number, a quoted string, true, false or a list, but found `red`"
+}
+
+test "nesting that would overflow the stack is refused" {
+  expect mistake_in("scene s \{ " + each("object a \{".repeat(2000), "x = " + "[".repeat(2000)))
+    == "in:1: this is nested more than 1000 deep"
+}
