@@ -113,7 +113,7 @@ fn Parser.is_at_assignment(self) -> Bool {
 fn Parser.statement(edit self, edit block: Block) {
   location = @location()
   if @is_at_assignment() {
-    block.assignments.push(Frozen.of(@assignment(location)))
+    @assignment(edit block, location)
   } else if @keyword("object") {
     name = @name()
     block.children.push(Child { name, body: @optional_block(), location })
@@ -122,10 +122,14 @@ fn Parser.statement(edit self, edit block: Block) {
   }
 }
 
-fn Parser.assignment(edit self, location: Location) -> Assignment {
+fn Parser.assignment(edit self, edit block: Block, location: Location) {
   property = @name()
+  if block.assignments.get(property) is some(first) {
+    fail Mistake { location, message: "this block already sets that at {first.location}" }
+  }
+
   @symbol("=")
-  Assignment { property, new_value: @value(), location }
+  block.assignments[property] = Frozen.of(Assignment { new_value: @value(), location })
 }
 
 fn Parser.value(edit self) -> Value {

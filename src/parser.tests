@@ -6,7 +6,7 @@ fn mistake_in(text: Str) -> Text {
 }
 
 fn value_as_json(written: Str) -> Text {
-  parse_text("scene s \{ x = {written} }")[0].body.assignments[0].new_value.json()
+  parse_text("scene s \{ x = {written} }")[0].body.assignments.value_at(0).new_value.json()
 }
 
 test "a scene has properties and nested objects" {
@@ -19,7 +19,7 @@ test "a scene has properties and nested objects" {
     """)
   expect scenes.map(scene => scene.name) == ["room"]
   body = scenes[0].body
-  expect body.assignments[0].property == "lit"
+  expect body.assignments.keys() == ["lit"]
   expect body.children.map(child => child.name) == ["floor", "table"]
   expect body.children[1].body.children[0].location == Location { file: "in", line: 4 }
 }
@@ -29,7 +29,7 @@ test "a file may have a byte-order mark and Windows line endings" {
 }
 
 test "a keyword can be a property's name" {
-  expect parse_text("scene s \{ object = 1 }")[0].body.assignments[0].property == "object"
+  expect parse_text("scene s \{ object = 1 }")[0].body.assignments.has("object")
 }
 
 expect value_as_json(`[1,-2.50 , [true,false], "a#b",]`) == `[1, -2.50, [true, false], "a#b"]`
@@ -56,3 +56,5 @@ test "nesting that would overflow the stack is refused" {
   expect mistake_in("scene s \{ " + each("object a \{".repeat(2000), "x = " + "[".repeat(2000)))
     == "in:1: this is nested more than 1000 deep"
 }
+
+expect mistake_in("scene s \{ x = 1\nx = 2 }") == "in:2: this block already sets that at in:1"

@@ -5,11 +5,8 @@ import ./value { Value }
 pub data Definition { name: Text, body: Block, location: Location }
 
 // The statements between a pair of braces. They're about one object and what's inside it.
-pub data Block {
-  children: List<Child> = [],
-  assignments: List<Frozen<Assignment>> = [],
-}
+pub data Block { children: List<Child> = [], assignments: Map<Text, Frozen<Assignment>> = Map() }
 
 pub data Child { name: Text, body: Block, location: Location }
 
-pub data Assignment { property: Text, new_value: Value, location: Location }
+pub data Assignment { new_value: Value, location: Location }
