@@ -25,11 +25,9 @@ fn object_json(path: Str, node: Node) -> Text {
       properties.object(name, sourced(value, write.assignment.location, write.layer.value))
   }
 
-  json.object()
-    .text("path", path)
-    .put("parent", node.parent)
-    .object("properties", properties)
-    .finish()
+  var entry = json.object().text("path", path).put("parent", node.parent)
+  if node.kind is :use(template) { entry = entry.text("template", template) }
+  entry.object("properties", properties).finish()
 }
 
 fn sourced(value_json: Str, location: Location, layer: Layer) -> json.Writer {

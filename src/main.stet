@@ -55,7 +55,7 @@ fn build(files: Files, scene_name: Text?, out: Path?) {
 
   definitions = load(files)
   scene = choose_scene(definitions, scene_name)
-  stage = compose.compose(scene)
+  stage = compose.compose(definitions, scene)
   io.save_or_print(out, add => flat.write(scene.name, stage, text => add(text)))
 }
 

@@ -2,7 +2,7 @@
 import json
 import scan
 import ./source { Location, Mistake, Source, max_nesting }
-import ./syntax { Assignment, Block, Child, Definition }
+import ./syntax { Assignment, Block, Child, Definition, DefinitionKind, Subpath, Target }
 import ./value { Value }
 
 const name_bytes = ascii_set_where(c => c is 'a'..='z' | 'A'..='Z' | '0'..='9' | '_' | '-')
@@ -56,6 +56,10 @@ fn Parser.expected(edit self, wanted: Str) -> Mistake {
 
 fn Parser.keyword(edit self, keyword: Str) -> Bool { @input.eat_keyword(keyword, word_bytes) }
 
+fn Parser.expect_keyword(edit self, keyword: Str) {
+  if not @keyword(keyword) { fail @expected("`{keyword}`") }
+}
+
 fn Parser.symbol(edit self, symbol: Str) {
   if not @input.eat_token(symbol) { fail @expected("`{symbol}`") }
 }
@@ -76,11 +80,25 @@ fn is_name(word: Str) -> Bool {
   not word.is_empty() and word.bytes.all(c => name_bytes.has(c))
 }
 
+fn read_subpath(word: Str) -> Subpath? {
+  if word == "." { return "" }
+  if word.split('/').all(name => is_name(name)) { "/{word}" } else { none }
+}
+
+// Reads `bin/lid.color`, or just `color` for the block's own object.
+fn read_target(word: Str) -> Target? {
+  (path, some(name)) = word.cut('.') else {
+    return if is_name(word) { Target { object: "", name: word } } else { none }
+  }
+
+  if is_name(name) { Target { object: try read_subpath(path), name } } else { none }
+}
+
 fn Parser.definition(edit self) -> Definition {
   location = @location()
-  if not @keyword("scene") { fail @expected("`scene`") }
+  kind = @word("`template` or `scene`", word => DefinitionKind.from_name(word))
   name = @name()
-  Definition { name, body: @block(), location }
+  Definition { kind, name, body: @block(), location }
 }
 
 fn Parser.block(edit self) -> Block {
@@ -116,20 +134,25 @@ fn Parser.statement(edit self, edit block: Block) {
     @assignment(edit block, location)
   } else if @keyword("object") {
     name = @name()
-    block.children.push(Child { name, body: @optional_block(), location })
+    block.children.push(Child { kind: :object, name, body: @optional_block(), location })
+  } else if @keyword("use") {
+    template = @name()
+    @expect_keyword("as")
+    name = @name()
+    block.children.push(Child { kind: :use(template), name, body: @optional_block(), location })
   } else {
-    fail @expected("`object` or a property and `=`")
+    fail @expected("`object`, `use`, or a property and `=`")
   }
 }
 
 fn Parser.assignment(edit self, edit block: Block, location: Location) {
-  property = @name()
-  if block.assignments.get(property) is some(first) {
+  target = @word("a property, such as `mass` or `bin/lid.mass`", read_target)
+  if block.assignments.get(target) is some(first) {
     fail Mistake { location, message: "this block already sets that at {first.location}" }
   }
 
   @symbol("=")
-  block.assignments[property] = Frozen.of(Assignment { new_value: @value(), location })
+  block.assignments[target] = Frozen.of(Assignment { new_value: @value(), location })
 }
 
 fn Parser.value(edit self) -> Value {

@@ -19,7 +19,7 @@ test "a scene has properties and nested objects" {
     """)
   expect scenes.map(scene => scene.name) == ["room"]
   body = scenes[0].body
-  expect body.assignments.keys() == ["lit"]
+  expect body.assignments.keys() == [Target { object: "", name: "lit" }]
   expect body.children.map(child => child.name) == ["floor", "table"]
   expect body.children[1].body.children[0].location == Location { file: "in", line: 4 }
 }
@@ -29,7 +29,7 @@ test "a file may have a byte-order mark and Windows line endings" {
 }
 
 test "a keyword can be a property's name" {
-  expect parse_text("scene s \{ object = 1 }")[0].body.assignments.has("object")
+  expect parse_text("scene s \{ object = 1 }")[0].body.assignments.key_at(0).name == "object"
 }
 
 expect value_as_json(`[1,-2.50 , [true,false], "a#b",]`) == `[1, -2.50, [true, false], "a#b"]`
@@ -40,7 +40,7 @@ test "any text can be a value" (text: Text) {
 }
 
 test "a syntax error says where it is and what was expected" {
-  expect mistake_in("\nroom \{}") == "in:2: expected `scene`, but found `room`"
+  expect mistake_in("\nroom \{}") == "in:2: expected `template` or `scene`, but found `room`"
   expect mistake_in("scene") == "in:1: expected a name, but found the end of the file"
   expect mistake_in("scene s \{\nobject a/b }") == "in:2: expected a name, but found `a/b`"
   expect mistake_in("scene s \{\nobject a \{}\n") == "in:1: this `\{` isn't closed"
@@ -58,3 +58,10 @@ test "nesting that would overflow the stack is refused" {
 }
 
 expect mistake_in("scene s \{ x = 1\nx = 2 }") == "in:2: this block already sets that at in:1"
+
+expect read_target("bin/lid.color") == Target { object: "/bin/lid", name: "color" }
+
+test "a path can't lead out of its block" {
+  expect read_target(each("../a.x", "/a.x", "a/../b.x", "a//b.x", "a/.x", ".x", "a.", "a/b"))
+    is none
+}

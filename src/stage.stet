@@ -1,18 +1,25 @@
 // The scene while it's being composed: every object by its path, with each property's history.
 import ./layer { Layer, Origin }
-import ./syntax { Assignment }
+import ./syntax { Assignment, ChildKind }
 
 pub data Write { assignment: Frozen<Assignment>, layer: Frozen<Layer> }
 
 // `beaten` has the earlier writes, with the weakest first.
 pub data Property { winner: Write, beaten: List<Write> = [] }
 
-pub data Node { parent: Text?, origin: Origin, properties: Map<Text, Property> = Map() }
+pub data Node {
+  parent: Text?,
+  kind: ChildKind,
+  origin: Origin,
+  properties: Map<Text, Property> = Map(),
+}
 
 // The nodes are in the order that they were added, so a parent comes before its children.
 pub type Stage { pub readonly nodes: Map<Text, Node> }
 
 pub fn Stage.new() -> Stage { Stage { nodes: Map() } }
+
+pub fn Stage.why_missing(self, path: Text) -> Text { "there's no {path}" }
 
 pub fn Stage.add(edit self, path: Text, take node: Node) {
   require not @nodes.has(path)

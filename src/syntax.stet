@@ -2,11 +2,21 @@
 import ./source { Location }
 import ./value { Value }
 
-pub data Definition { name: Text, body: Block, location: Location }
+pub type DefinitionKind = scene | template
+
+pub data Definition { kind: DefinitionKind, name: Text, body: Block, location: Location }
 
 // The statements between a pair of braces. They're about one object and what's inside it.
-pub data Block { children: List<Child> = [], assignments: Map<Text, Frozen<Assignment>> = Map() }
+pub data Block { children: List<Child> = [], assignments: Map<Target, Frozen<Assignment>> = Map() }
 
-pub data Child { name: Text, body: Block, location: Location }
+pub type ChildKind = object | use(template: Text)
+
+pub data Child { kind: ChildKind, name: Text, body: Block, location: Location }
+
+// What to append to a block's own path to reach an object: "/bin/lid", or "" for the block's own
+// object. There's no way to write a path that leads out of the block.
+pub type Subpath = Text where it.is_empty() or it.starts_with("/")
+
+pub data Target { object: Subpath, name: Text }
 
 pub data Assignment { new_value: Value, location: Location }

@@ -1,0 +1,40 @@
+// Helpers for tests that compile a scene from text.
+import json
+import ./compose
+import ./flat
+import ./library
+import ./source { Source }
+import ./stage { Stage }
+
+pub fn stage_of(text: Str) -> Stage {
+  definitions = library.load([Source { name: "in", text }])
+  compose.compose(definitions, definitions.scenes.value_at(0))
+}
+
+pub fn flat_text(text: Str) -> Text {
+  var output = ""
+  flat.write("s", stage_of(text), piece => output.add(piece))
+  output
+}
+
+pub fn mistake_in(text: Str) -> Text {
+  _ = flat_text(text) catch mistake { return mistake.report() }
+  "no mistake"
+}
+
+pub fn paths_in(text: Str) -> List<Text> {
+  json.parse(flat_text(text)).at("objects").items().map(object => object.at("path").text())
+}
+
+// Returns the JSON at `keys` in the flat scene's entry for `path`.
+pub fn field_in(text: Str, path: Str, keys: [Str]) -> Text {
+  scene = json.parse(flat_text(text))
+  var field = scene.at("objects").items().first_where(entry => entry.at("path").as_text() == path)
+    else panic("there's no {path}")
+  for key in keys { field = field.at(key) }
+  field.json()
+}
+
+pub fn value_in(text: Str, path: Str, property: Str) -> Text {
+  field_in(text, path, ["properties", property, "value"])
+}
