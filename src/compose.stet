@@ -26,6 +26,7 @@ fn Composer.apply_block(edit self, path: Text, block: Block, layer: Frozen<Layer
   max_depth max_nesting
 
   for child in block.children { @add_child(path, child, layer) }
+  apply_removals(edit @stage, path, block, layer)
   apply_assignments(edit @stage, path, block, layer)
 }
 
@@ -52,6 +53,16 @@ fn add_node(edit stage: Stage, path: Text, take node: Node) {
   }
 
   stage.add(path, node)
+}
+
+fn apply_removals(edit stage: Stage, path: Text, block: Block, layer: Frozen<Layer>) {
+  for removal in block.removals {
+    object = path + removal.object
+    origin = Origin { location: removal.location, layer }
+    if not stage.remove(object, origin) {
+      fail origin.mistake("nothing to remove: {stage.why_missing(object)}")
+    }
+  }
 }
 
 fn apply_assignments(edit stage: Stage, path: Text, block: Block, layer: Frozen<Layer>) {

@@ -66,3 +66,34 @@ test "a chain of templates that would overflow the stack is refused" {
   for n in 0..1000 { text.add(" template t{n} \{ use t{n + 1} as x }") }
   expect mistake_in(text) == "in:1: this scene's objects are nested more than 1000 deep"
 }
+
+test "a removal takes all that's inside the child, and nothing else" {
+  expect paths_in(scene(`use shelf as x { remove b; object b2 }; object y`))
+    == ["/s", "/s/x", "/s/x/a", "/s/x/a/lid", "/s/x/b2", "/s/y"]
+  expect paths_in(scene(`use bin as x { remove lid }; use bin as y`))
+    == ["/s", "/s/x", "/s/y", "/s/y/lid"]
+}
+
+test "a removed object is missing for its own block and those further out" {
+  text = scene(
+    each(
+      `use shelf as x { remove a }; x/a/lid.color = 3`,
+      `use shelf as x { a/lid.color = 3; remove a }`,
+    )
+  )
+  expect mistake_in(text) == "in:3: can't set `color`: /s/x/a/lid is removed at in:3"
+}
+
+test "only what's there can be removed" {
+  expect mistake_in(scene(`use bin as x { remove lit }`))
+    == "in:3: nothing to remove: there's no /s/x/lit"
+  twice = each("remove a; remove a/lid", "remove a/lid; remove a", "remove a/lid; remove a/lid")
+  expect mistake_in(scene("use shelf as x \{ {twice} }"))
+    == "in:3: nothing to remove: /s/x/a/lid is removed at in:3"
+  expect mistake_in(scene("remove .")) == "in:3: expected the path of a child, but found `.`"
+}
+
+test "a removed child's name isn't free again" {
+  expect mistake_in(scene(`use bin as x { remove lid; object lid }`))
+    == "in:3: /s/x/lid is already declared at in:1"
+}

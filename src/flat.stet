@@ -8,6 +8,7 @@ pub fn write<E>(name: Str, stage: Stage, add: fn(Str) fails E) {
   add("\{\"scene\":{json.quote(name)},\n\"objects\":[")
   var separator = "\n"
   for path, node in stage.nodes {
+    if node.removal is not none { continue }
     add(separator)
     add(object_json(path, node))
     separator = ",\n"

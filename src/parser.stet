@@ -2,7 +2,7 @@
 import json
 import scan
 import ./source { Location, Mistake, Source, max_nesting }
-import ./syntax { Assignment, Block, Child, Definition, DefinitionKind, Subpath, Target }
+import ./syntax { Assignment, Block, Child, Definition, DefinitionKind, Removal, Subpath, Target }
 import ./value { Value }
 
 const name_bytes = ascii_set_where(c => c is 'a'..='z' | 'A'..='Z' | '0'..='9' | '_' | '-')
@@ -115,6 +115,7 @@ fn Parser.block(edit self) -> Block {
     if not @input.eat_token(";") { @statement(edit block) }
   }
 
+  block.removals.sort_by(removal => removal.object[..])
   block
 }
 
@@ -140,8 +141,12 @@ fn Parser.statement(edit self, edit block: Block) {
     @expect_keyword("as")
     name = @name()
     block.children.push(Child { kind: :use(template), name, body: @optional_block(), location })
+  } else if @keyword("remove") {
+    object =
+      @word("the path of a child", word => if word == "." { none } else { read_subpath(word) })
+    block.removals.push(Removal { object, location })
   } else {
-    fail @expected("`object`, `use`, or a property and `=`")
+    fail @expected("`object`, `use`, `remove`, or a property and `=`")
   }
 }
 

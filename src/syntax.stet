@@ -7,7 +7,11 @@ pub type DefinitionKind = scene | template
 pub data Definition { kind: DefinitionKind, name: Text, body: Block, location: Location }
 
 // The statements between a pair of braces. They're about one object and what's inside it.
-pub data Block { children: List<Child> = [], assignments: Map<Target, Frozen<Assignment>> = Map() }
+pub data Block {
+  children: List<Child> = [],
+  removals: List<Removal> = [],  // These are sorted, so a parent comes before its children.
+  assignments: Map<Target, Frozen<Assignment>> = Map(),
+}
 
 pub type ChildKind = object | use(template: Text)
 
@@ -20,3 +24,5 @@ pub type Subpath = Text where it.is_empty() or it.starts_with("/")
 pub data Target { object: Subpath, name: Text }
 
 pub data Assignment { new_value: Value, location: Location }
+
+pub data Removal { object: Subpath, location: Location }
