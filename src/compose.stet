@@ -1,20 +1,31 @@
 // Expands a scene onto a stage.
 //
 // A block's children are expanded in full before any of its own statements take effect. So writes
-// reach the stage from the innermost layer to the outermost, and the last one wins.
+// reach the stage from the innermost layer to the outermost, and the last one wins. Selections go
+// the other way: a block's are noted before its children are expanded, since they decide what those
+// are.
 import ./layer { Instance, Layer, Origin }
 import ./library { Library }
+import ./selections { Requests }
 import ./source { Mistake, max_nesting }
 import ./stage { Node, Stage, Write }
 import ./syntax { Block, Child, Definition }
 
-type Composer { templates: read Map<Text, Definition>, stage: Stage }
+type Composer { templates: read Map<Text, Definition>, stage: Stage, requests: Requests }
+
+data LayerBlock { layer: Frozen<Layer>, block: read Block }
 
 pub fn compose(definitions: Library, scene: Definition) -> Stage fails Mistake {
-  var composer = Composer { templates: definitions.templates, stage: Stage.new() }
+  var composer = Composer {
+    templates: definitions.templates,
+    stage: Stage.new(),
+    requests: Requests.new(),
+  }
+
   root = "/{scene.name}"
   origin = Origin { location: scene.location, layer: Frozen.of(Layer.scene(scene.name)) }
   add_node(edit composer.stage, root, Node { parent: none, kind: :object, origin })
+  composer.requests.add(root, scene.body, origin.layer)
   composer.apply_block(root, scene.body, origin.layer) catch TooDeep(_) {
     fail origin.mistake("this scene's objects are nested more than {max_nesting} deep")
   }
@@ -27,24 +38,42 @@ fn Composer.apply_block(edit self, path: Text, block: Block, layer: Frozen<Layer
 
   for child in block.children { @add_child(path, child, layer) }
   apply_removals(edit @stage, path, block, layer)
+  check_selections(@stage, path, block, layer)
   apply_assignments(edit @stage, path, block, layer)
 }
 
 fn Composer.add_child(edit self, parent: Text, child: Child, layer: Frozen<Layer>) {
   path = "{parent}/{child.name}"
   origin = Origin { location: child.location, layer }
-  add_node(edit @stage, path, Node { parent, kind: child.kind, origin })
+  @requests.add(path, child.body, layer)
+  var node = Node { parent, kind: child.kind, origin }
   match child.kind {
-    :object => @apply_block(path, child.body, layer)
-    :use(template) => @apply_use(Instance { template, path, used_at: origin }, child.body)
+    :object => add_node(edit @stage, path, node)
+    :use(template) => @add_copy(Instance { template, path, used_at: origin }, node)
   }
+
+  @apply_block(path, child.body, layer)
 }
 
-fn Composer.apply_use(edit self, instance: Instance, overrides: Block) {
+// Applies a template's own statements, and then the chosen block of each of its variants.
+fn Composer.add_copy(edit self, instance: Instance, take node: Node) {
   templates = @templates
   template = templates.get(instance.template) else panic("the library checked every use")
-  @apply_block(instance.path, template.body, Frozen.of(Layer.template(instance)))
-  @apply_block(instance.path, overrides, instance.used_at.layer)
+  var layers: List<LayerBlock> = [
+    LayerBlock { layer: Frozen.of(Layer.template(instance)), block: template.body },
+  ]
+
+  for name, variant in template.variants {
+    decision = @requests.decide(instance.path, name, variant, layers[0].layer)
+    choice = decision.winner.choice
+    layer = Frozen.of(Layer.choice(instance, name, choice))
+    layers.push(LayerBlock { layer, block: variant.choices[choice] })
+    node.variants[name] = decision
+  }
+
+  add_node(edit @stage, instance.path, node)
+  for _, entry in reverse layers { @requests.add(instance.path, entry.block, entry.layer) }
+  for entry in layers { @apply_block(instance.path, entry.block, entry.layer) }
 }
 
 fn add_node(edit stage: Stage, path: Text, take node: Node) {
@@ -61,6 +90,20 @@ fn apply_removals(edit stage: Stage, path: Text, block: Block, layer: Frozen<Lay
     origin = Origin { location: removal.location, layer }
     if not stage.remove(object, origin) {
       fail origin.mistake("nothing to remove: {stage.why_missing(object)}")
+    }
+  }
+}
+
+fn check_selections(stage: Stage, path: Text, block: Block, layer: Frozen<Layer>) {
+  for target, selection in block.selections {
+    object = path + target.object
+    origin = Origin { location: selection.location, layer }
+    if not stage.is_present(object) {
+      fail origin.mistake("can't select `{target.name}`: {stage.why_missing(object)}")
+    }
+
+    if not stage.nodes[object].variants.has(target.name) {
+      fail origin.mistake("{object} has no variant `{target.name}`")
     }
   }
 }

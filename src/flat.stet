@@ -28,7 +28,21 @@ fn object_json(path: Str, node: Node) -> Text {
 
   var entry = json.object().text("path", path).put("parent", node.parent)
   if node.kind is :use(template) { entry = entry.text("template", template) }
+  if not node.variants.is_empty() { entry = entry.object("variants", variants_json(node)) }
   entry.object("properties", properties).finish()
+}
+
+fn variants_json(node: Node) -> json.Writer {
+  var variants = json.object()
+  for name, decision in node.variants {
+    pick = decision.winner
+    variants = variants.object(
+      name,
+      sourced(json.quote(pick.choice), pick.origin.location, pick.origin.layer.value),
+    )
+  }
+
+  variants
 }
 
 fn sourced(value_json: Str, location: Location, layer: Layer) -> json.Writer {

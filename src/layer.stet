@@ -1,7 +1,7 @@
 // Where in the expansion a statement took effect.
 import ./source { Location, Mistake }
 
-pub type Layer = scene(Text) | template(Instance)
+pub type Layer = scene(Text) | template(Instance) | choice(Instance, variant: Text, choice: Text)
 
 // One copy of a template.
 pub data Instance { template: Text, path: Text, used_at: Origin }
@@ -14,6 +14,8 @@ pub fn Layer.describe(self) -> Text {
   match self {
     :scene(name) => "scene {name}"
     :template(instance) => "template {instance.template} as {instance.path}"
+    :choice(instance, variant, choice) =>
+      "template {instance.template} ({variant} = {choice}) as {instance.path}"
   }
 }
 
@@ -21,7 +23,7 @@ pub fn Layer.describe(self) -> Text {
 pub fn Layer.trail(self) -> List<Text> {
   match self {
     :scene(_) => []
-    :template(instance) => {
+    :template(instance) | :choice(instance, _, _) => {
       var lines: List<Text> = ["in {@describe()}, used at {instance.used_at.location}"]
       lines.append(instance.used_at.layer.trail())
       lines

@@ -44,6 +44,10 @@ fn define(edit definitions: Map<Text, Definition>, take definition: Definition) 
 fn uses_in(definition: Definition) -> List<Use> {
   var uses = List<Use>()
   collect_uses(definition.body, edit uses)
+  for _, variant in definition.variants {
+    for _, choice in variant.choices { collect_uses(choice, edit uses) }
+  }
+
   uses
 }
 

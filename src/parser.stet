@@ -2,7 +2,10 @@
 import json
 import scan
 import ./source { Location, Mistake, Source, max_nesting }
-import ./syntax { Assignment, Block, Child, Definition, DefinitionKind, Removal, Subpath, Target }
+import ./syntax {
+  Assignment, Block, Child, Definition, DefinitionKind, Removal, Selection, Subpath, Target,
+  Variant,
+}
 import ./value { Value }
 
 const name_bytes = ascii_set_where(c => c is 'a'..='z' | 'A'..='Z' | '0'..='9' | '_' | '-')
@@ -98,23 +101,89 @@ fn Parser.definition(edit self) -> Definition {
   location = @location()
   kind = @word("`template` or `scene`", word => DefinitionKind.from_name(word))
   name = @name()
-  Definition { kind, name, body: @block(), location }
+  var body = Block {}, variants = Map<Text, Variant>()
+  opening = @open()
+  while @has_more(opening) {
+    if kind is :template and not @is_at_assignment() and @keyword("variant") {
+      @variant(edit variants)
+    } else {
+      @statement(edit body)
+    }
+  }
+
+  refuse_own_selection(body)
+  Definition { kind, name, body: finished(body), variants, location }
+}
+
+fn Parser.variant(edit self, edit variants: Map<Text, Variant>) {
+  location = @location()
+  name = @name()
+  if variants.get(name) is some(first) {
+    fail Mistake { location, message: "variant `{name}` is already declared at {first.location}" }
+  }
+
+  @expect_keyword("default")
+  default = @name()
+  var choices = Map<Text, Block>()
+  opening = @open()
+  while @has_more(opening) {
+    choice_location = @location()
+    choice = @name()
+    if choices.has(choice) {
+      fail Mistake {
+        location: choice_location,
+        message: "`{name}` already has a choice `{choice}`",
+      }
+    }
+
+    choices[choice] = @optional_block()
+    refuse_own_selection(choices[choice])
+  }
+
+  if not choices.has(default) {
+    fail Mistake { location, message: "the default `{default}` isn't one of the choices" }
+  }
+
+  variants[name] = Variant { default, choices, location }
+}
+
+// A copy's choices are settled before any of its template's statements take effect.
+fn refuse_own_selection(block: Block) {
+  for target, selection in block.selections {
+    if target.object.is_empty() {
+      message = "`{target.name}` can only be selected where its template is used"
+      fail Mistake { location: selection.location, message }
+    }
+  }
+}
+
+// Consumes an opening brace, and returns where it was.
+fn Parser.open(edit self) -> Location {
+  opening = @location()
+  @symbol("\{")
+  opening
+}
+
+// Moves to the next item between braces. If there isn't one, it consumes the closing brace.
+fn Parser.has_more(edit self, opening: Location) -> Bool {
+  while @input.eat_token(";") {}
+  if @input.is_at_end() {
+    fail Mistake { location: opening, message: "this `\{` isn't closed" }
+  }
+
+  not @input.eat_token("}")
 }
 
 fn Parser.block(edit self) -> Block {
   max_depth max_nesting
 
-  opening = @location()
-  @symbol("\{")
   var block = Block {}
-  while not @input.eat_token("}") {
-    if @input.is_at_end() {
-      fail Mistake { location: opening, message: "this `\{` isn't closed" }
-    }
+  opening = @open()
+  while @has_more(opening) { @statement(edit block) }
+  finished(block)
+}
 
-    if not @input.eat_token(";") { @statement(edit block) }
-  }
-
+fn finished(take block: Block) -> Block {
   block.removals.sort_by(removal => removal.object[..])
   block
 }
@@ -145,8 +214,12 @@ fn Parser.statement(edit self, edit block: Block) {
     object =
       @word("the path of a child", word => if word == "." { none } else { read_subpath(word) })
     block.removals.push(Removal { object, location })
+  } else if @keyword("select") {
+    @selection(edit block, location)
+  } else if @keyword("variant") {
+    fail Mistake { location, message: "a variant has to be directly inside a template" }
   } else {
-    fail @expected("`object`, `use`, `remove`, or a property and `=`")
+    fail @expected("`object`, `use`, `remove`, `select`, or a property and `=`")
   }
 }
 
@@ -158,6 +231,16 @@ fn Parser.assignment(edit self, edit block: Block, location: Location) {
 
   @symbol("=")
   block.assignments[target] = Frozen.of(Assignment { new_value: @value(), location })
+}
+
+fn Parser.selection(edit self, edit block: Block, location: Location) {
+  target = @word("a variant, such as `size` or `shelf/bin.size`", read_target)
+  if block.selections.get(target) is some(first) {
+    fail Mistake { location, message: "this block already selects that at {first.location}" }
+  }
+
+  @symbol("=")
+  block.selections[target] = Selection { choice: @name(), location }
 }
 
 fn Parser.value(edit self) -> Value {

@@ -65,3 +65,24 @@ test "a path can't lead out of its block" {
   expect read_target(each("../a.x", "/a.x", "a/../b.x", "a//b.x", "a/.x", ".x", "a.", "a/b"))
     is none
 }
+
+test "a variant has distinct choices, and one of them is its default" {
+  expect mistake_in(`template t { variant v default c { a; b } }`)
+    == "in:1: the default `c` isn't one of the choices"
+  expect mistake_in(`template t { variant v default a { a; a } }`)
+    == "in:1: `v` already has a choice `a`"
+  expect mistake_in(`template t { variant v default a { a } variant v default a { a } }`)
+    == "in:1: variant `v` is already declared at in:1"
+  expect mistake_in(each(`scene s { variant v`, `template t { object o { variant v`))
+    == "in:1: a variant has to be directly inside a template"
+}
+
+test "a selection is made once in a block, and from outside its template" {
+  expect mistake_in(`scene s { select a.v = x; select a.v = y }`)
+    == "in:1: this block already selects that at in:1"
+  own = each(
+    `template t { select v = a }`,
+    `template t { variant w default a { a { select v = a } } }`,
+  )
+  expect mistake_in(own) == "in:1: `v` can only be selected where its template is used"
+}

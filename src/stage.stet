@@ -7,10 +7,17 @@ pub data Write { assignment: Frozen<Assignment>, layer: Frozen<Layer> }
 // `beaten` has the earlier writes, with the weakest first.
 pub data Property { winner: Write, beaten: List<Write> = [] }
 
+pub data Pick { choice: Text, origin: Origin }
+
+// Which choice of a variant a copy got. `beaten` has the others that were asked for, with the
+// weakest first.
+pub data Decision { winner: Pick, beaten: List<Pick> }
+
 pub data Node {
   parent: Text?,
   kind: ChildKind,
   origin: Origin,
+  variants: Map<Text, Decision> = Map(),
   properties: Map<Text, Property> = Map(),
   removal: Origin? = none,
 }

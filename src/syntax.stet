@@ -4,12 +4,22 @@ import ./value { Value }
 
 pub type DefinitionKind = scene | template
 
-pub data Definition { kind: DefinitionKind, name: Text, body: Block, location: Location }
+pub data Definition {
+  kind: DefinitionKind,
+  name: Text,
+  body: Block,
+  variants: Map<Text, Variant>,
+  location: Location,
+}
+
+// A set of alternatives. Each copy of the template gets one of them.
+pub data Variant { default: Text, choices: Map<Text, Block>, location: Location }
 
 // The statements between a pair of braces. They're about one object and what's inside it.
 pub data Block {
   children: List<Child> = [],
   removals: List<Removal> = [],  // These are sorted, so a parent comes before its children.
+  selections: Map<Target, Selection> = Map(),
   assignments: Map<Target, Frozen<Assignment>> = Map(),
 }
 
@@ -26,3 +36,5 @@ pub data Target { object: Subpath, name: Text }
 pub data Assignment { new_value: Value, location: Location }
 
 pub data Removal { object: Subpath, location: Location }
+
+pub data Selection { choice: Text, location: Location }
