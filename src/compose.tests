@@ -1,10 +1,11 @@
 import ./helpers { field_in, mistake_in, paths_in, value_in }
 
 // Lines 1 and 2. A test's own scene is on line 3.
-const shelves = `template bin { mass = 1; object lid { color = 1 } }`
-  + "\n"
-  + `template shelf { use bin as a; use bin as b { lid.color = 2 } }`
-  + "\n"
+const shelves = `
+  template bin { mass = 1; object lid { color = 1 } }
+  template shelf { use bin as a; use bin as b { lid.color = 2 } }
+
+  `
 
 fn scene(body: Str) -> Text { "{shelves}scene s \{ {body} }" }
 

@@ -1,53 +1,32 @@
-// Writes the flat scene as JSON, with one object on each line.
-import json
-import ./layer { Layer }
-import ./source { Location }
+// The flat scene: what's left on the stage, placed in the world.
+import vectors { Vec3 }
+import ./pose { Pose }
+import ./source { Mistake }
 import ./stage { Node, Stage }
 
-pub fn write<E>(name: Str, stage: Stage, add: fn(Str) fails E) {
-  add("\{\"scene\":{json.quote(name)},\n\"objects\":[")
-  var separator = "\n"
+pub data Placed { node: read Node, world: Pose }
+
+// The objects are by path, and a parent comes before its children.
+pub type Flat { pub readonly objects: Map<Str, Placed> }
+
+pub fn flatten(stage: Stage) -> Flat fails Mistake {
+  var objects = Map<Str, Placed>()
   for path, node in stage.nodes {
     if node.removal is not none { continue }
-    add(separator)
-    add(object_json(path, node))
-    separator = ",\n"
+    parent_pose = if node.parent is some(parent) { objects[parent].world } else { Pose.identity() }
+    world = pose.combine(parent_pose, local_pose(node))
+      else fail node.origin.mistake("{path} is too far away for a 64-bit float")
+    objects[path] = Placed { node, world }
   }
 
-  add("\n]}\n")
+  Flat { objects }
 }
 
-fn object_json(path: Str, node: Node) -> Text {
-  var properties = json.object()
-  for name, property in node.properties {
-    write = property.winner
-    value = write.assignment.new_value.json()
-    properties =
-      properties.object(name, sourced(value, write.assignment.location, write.layer.value))
-  }
-
-  var entry = json.object().text("path", path).put("parent", node.parent)
-  if node.kind is :use(template) { entry = entry.text("template", template) }
-  if not node.variants.is_empty() { entry = entry.object("variants", variants_json(node)) }
-  entry.object("properties", properties).finish()
+fn local_pose(node: Node) -> Pose {
+  pose.local(vector(node, pose.position_property), vector(node, pose.rotation_property))
 }
 
-fn variants_json(node: Node) -> json.Writer {
-  var variants = json.object()
-  for name, decision in node.variants {
-    pick = decision.winner
-    variants = variants.object(
-      name,
-      sourced(json.quote(pick.choice), pick.origin.location, pick.origin.layer.value),
-    )
-  }
-
-  variants
-}
-
-fn sourced(value_json: Str, location: Location, layer: Layer) -> json.Writer {
-  json.object()
-    .raw("value", value_json)
-    .text("source", "{location}")
-    .text("layer", layer.describe())
+fn vector(node: Node, name: Str) -> Vec3<F64> {
+  property = node.properties.get(name) else return Vec3.zero()
+  pose.as_vector(property.winner.assignment.new_value) else panic("the parser checked its form")
 }

@@ -3,6 +3,7 @@ import json
 import ./compose
 import ./flat
 import ./library
+import ./output
 import ./source { Source }
 import ./stage { Stage }
 
@@ -12,9 +13,10 @@ pub fn stage_of(text: Str) -> Stage {
 }
 
 pub fn flat_text(text: Str) -> Text {
-  var output = ""
-  flat.write("s", stage_of(text), piece => output.add(piece))
-  output
+  stage = stage_of(text)
+  var written = ""
+  output.write("s", flat.flatten(stage), piece => written.add(piece))
+  written
 }
 
 pub fn mistake_in(text: Str) -> Text {

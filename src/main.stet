@@ -4,6 +4,7 @@ import io
 import ./compose
 import ./flat
 import ./library { Library }
+import ./output
 import ./source { Mistake, Source }
 import ./syntax { Definition }
 
@@ -56,7 +57,8 @@ fn build(files: Files, scene_name: Text?, out: Path?) {
   definitions = load(files)
   scene = choose_scene(definitions, scene_name)
   stage = compose.compose(definitions, scene)
-  io.save_or_print(out, add => flat.write(scene.name, stage, text => add(text)))
+  flat_scene = flat.flatten(stage)
+  io.save_or_print(out, add => output.write(scene.name, flat_scene, text => add(text)))
 }
 
 fn run(options: Options) {

@@ -7,11 +7,13 @@ const room = """
   }
   """
 
+const origin = `{"position":[0,0,0],"orientation":[0,0,0,1]}`
+
 const flat_room = """
   \{"scene":"room",
   "objects":[
-  \{"path":"/room","parent":null,"properties":\{}},
-  \{"path":"/room/floor","parent":"/room","properties":\{"friction":\{"value":0.8,"source":"room.scene:2","layer":"scene room"}}}
+  \{"path":"/room","parent":null,"world":{origin},"properties":\{}},
+  \{"path":"/room/floor","parent":"/room","world":{origin},"properties":\{"friction":\{"value":0.8,"source":"room.scene:2","layer":"scene room"}}}
   ]}
 
   """

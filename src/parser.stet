@@ -1,6 +1,7 @@
 // Reads the scene language, which README.md describes.
 import json
 import scan
+import ./pose
 import ./source { Location, Mistake, Source, max_nesting }
 import ./syntax {
   Assignment, Block, Child, Definition, DefinitionKind, Removal, Selection, Subpath, Target,
@@ -230,7 +231,12 @@ fn Parser.assignment(edit self, edit block: Block, location: Location) {
   }
 
   @symbol("=")
-  block.assignments[target] = Frozen.of(Assignment { new_value: @value(), location })
+  new_value = @value()
+  if pose.is_pose_property(target.name) and pose.as_vector(new_value) is none {
+    fail Mistake { location, message: "`{target.name}` has to be a list of three numbers" }
+  }
+
+  block.assignments[target] = Frozen.of(Assignment { new_value, location })
 }
 
 fn Parser.selection(edit self, edit block: Block, location: Location) {

@@ -1,13 +1,13 @@
 import ./helpers { field_in, mistake_in, paths_in, value_in }
 
 // A test's own scene is on line 6.
-const templates = [
-  `template bin { mass = 1`,
-  `  variant size default small { small { object lid } large { mass = 2; object tray } }`,
-  `  variant make default plastic { plastic; steel { mass = 9 } } }`,
-  `template shelf { use bin as a { select size = large }`,
-  `  variant duty default heavy { heavy; light { select a.size = small } } }`,
-].join("\n")
+const templates = `
+  template bin { mass = 1
+    variant size default small { small { object lid } large { mass = 2; object tray } }
+    variant make default plastic { plastic; steel { mass = 9 } } }
+  template shelf { use bin as a { select size = large }
+    variant duty default heavy { heavy; light { select a.size = small } } }
+  `
 
 fn scene(body: Str) -> Text { "{templates}\nscene s \{ {body} }" }
 
