@@ -48,7 +48,7 @@ fn Composer.add_child(edit self, parent: Text, child: Child, layer: Frozen<Layer
   @requests.add(path, child.body, layer)
   var node = Node { parent, kind: child.kind, origin }
   match child.kind {
-    :object => add_node(edit @stage, path, node)
+    :object | :joint(_) => add_node(edit @stage, path, node)
     :use(template) => @add_copy(Instance { template, path, used_at: origin }, node)
   }
 

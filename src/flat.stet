@@ -5,21 +5,47 @@ import ./source { Mistake }
 import ./stage { Node, Stage }
 
 pub data Placed { node: read Node, world: Pose }
+pub data Joint { placed: Placed, from: Text, to: Text }
 
-// The objects are by path, and a parent comes before its children.
-pub type Flat { pub readonly objects: Map<Str, Placed> }
+// Both are by path, and a parent comes before its children.
+pub type Flat { pub readonly objects: Map<Str, Placed>, pub readonly joints: Map<Str, Joint> }
 
 pub fn flatten(stage: Stage) -> Flat fails Mistake {
-  var objects = Map<Str, Placed>()
+  var objects = Map<Str, Placed>(), joints = Map<Str, Joint>()
   for path, node in stage.nodes {
     if node.removal is not none { continue }
-    parent_pose = if node.parent is some(parent) { objects[parent].world } else { Pose.identity() }
-    world = pose.combine(parent_pose, local_pose(node))
-      else fail node.origin.mistake("{path} is too far away for a 64-bit float")
-    objects[path] = Placed { node, world }
+    placed = Placed { node, world: world_pose(objects, path, node) }
+    if node.kind is :joint(ends) {
+      owner = node.parent else panic("a joint is declared inside an object")
+      from = find_part(stage, path, owner + ends.from)
+      to = find_part(stage, path, owner + ends.to)
+      joints[path] = Joint { placed, from, to }
+    } else {
+      objects[path] = placed
+    }
   }
 
-  Flat { objects }
+  Flat { objects, joints }
+}
+
+// Joints are connected last, since a variant may supply a part, and any outer layer may remove one.
+fn find_part(stage: Stage, joint: Text, take part: Text) -> Text {
+  origin = stage.nodes[joint].origin
+  if not stage.is_present(part) {
+    fail origin.mistake("joint {joint} is missing a part: {stage.why_missing(part)}")
+  }
+
+  if stage.nodes[part].kind is :joint(_) {
+    fail origin.mistake("joint {joint} can't connect {part}, which is a joint")
+  }
+
+  part
+}
+
+fn world_pose(objects: Map<Str, Placed>, path: Str, node: Node) -> Pose {
+  parent_pose = if node.parent is some(parent) { objects[parent].world } else { Pose.identity() }
+  pose.combine(parent_pose, local_pose(node))
+    else fail node.origin.mistake("{path} is too far away for a 64-bit float")
 }
 
 fn local_pose(node: Node) -> Pose {

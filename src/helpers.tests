@@ -31,8 +31,9 @@ pub fn paths_in(text: Str) -> List<Text> {
 // Returns the JSON at `keys` in the flat scene's entry for `path`.
 pub fn field_in(text: Str, path: Str, keys: [Str]) -> Text {
   scene = json.parse(flat_text(text))
-  var field = scene.at("objects").items().first_where(entry => entry.at("path").as_text() == path)
-    else panic("there's no {path}")
+  entries = scene.at("objects").items().list() + scene.at("joints").items().list()
+  var field =
+    entries.first_where(entry => entry.at("path").as_text() == path) else panic("there's no {path}")
   for key in keys { field = field.at(key) }
   field.json()
 }

@@ -14,6 +14,8 @@ const flat_room = """
   "objects":[
   \{"path":"/room","parent":null,"world":{origin},"properties":\{}},
   \{"path":"/room/floor","parent":"/room","world":{origin},"properties":\{"friction":\{"value":0.8,"source":"room.scene:2","layer":"scene room"}}}
+  ],
+  "joints":[
   ]}
 
   """

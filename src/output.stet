@@ -1,32 +1,53 @@
-// Writes the flat scene as JSON, with one object on each line.
+// Writes the flat scene as JSON, with one object or joint on each line.
 import json
-import ./flat { Flat, Placed }
+import ./flat { Flat, Joint, Placed }
 import ./layer { Layer }
 import ./pose
 import ./source { Location }
 import ./stage { Node }
 
 pub fn write<E>(name: Str, scene: Flat, add: fn(Str) fails E) {
-  add("\{\"scene\":{json.quote(name)},\n\"objects\":[")
+  add("\{\"scene\":{json.quote(name)},\n\"objects\":")
+  write_list(scene.objects, (path, placed) => object_json(path, placed), add)
+  add(",\n\"joints\":")
+  write_list(scene.joints, (path, joint) => joint_json(path, joint), add)
+  add("}\n")
+}
+
+fn write_list<T: Any, E>(entries: Map<Str, T>, to_json: fn(Str, T) -> Text, add: fn(Str) fails E) {
+  add("[")
   var separator = "\n"
-  for path, placed in scene.objects {
+  for path, entry in entries {
     add(separator)
-    add(object_json(path, placed))
+    add(to_json(path, entry))
     separator = ",\n"
   }
 
-  add("\n]}\n")
+  add("\n]")
 }
 
 fn object_json(path: Str, placed: Placed) -> Text {
   node = placed.node
-  var entry = json.object().text("path", path).put("parent", node.parent)
+  var entry = start_entry(path, placed)
   if node.kind is :use(template) { entry = entry.text("template", template) }
   if not node.variants.is_empty() { entry = entry.object("variants", variants_json(node)) }
+  finish_entry(entry, placed)
+}
+
+fn joint_json(path: Str, joint: Joint) -> Text {
+  entry = start_entry(path, joint.placed).text("from", joint.from).text("to", joint.to)
+  finish_entry(entry, joint.placed)
+}
+
+fn start_entry(path: Str, placed: Placed) -> json.Writer {
+  json.object().text("path", path).put("parent", placed.node.parent)
+}
+
+fn finish_entry(take entry: json.Writer, placed: Placed) -> Text {
   world = json.object()
     .raw("position", pose.position_json(placed.world))
     .raw("orientation", pose.orientation_json(placed.world))
-  entry.object("world", world).object("properties", properties_json(node)).finish()
+  entry.object("world", world).object("properties", properties_json(placed.node)).finish()
 }
 
 fn properties_json(node: Node) -> json.Writer {

@@ -4,7 +4,7 @@ import scan
 import ./pose
 import ./source { Location, Mistake, Source, max_nesting }
 import ./syntax {
-  Assignment, Block, Child, Definition, DefinitionKind, Removal, Selection, Subpath, Target,
+  Assignment, Block, Child, Definition, DefinitionKind, Ends, Removal, Selection, Subpath, Target,
   Variant,
 }
 import ./value { Value }
@@ -211,6 +211,8 @@ fn Parser.statement(edit self, edit block: Block) {
     @expect_keyword("as")
     name = @name()
     block.children.push(Child { kind: :use(template), name, body: @optional_block(), location })
+  } else if @keyword("joint") {
+    block.children.push(@joint(location))
   } else if @keyword("remove") {
     object =
       @word("the path of a child", word => if word == "." { none } else { read_subpath(word) })
@@ -220,7 +222,7 @@ fn Parser.statement(edit self, edit block: Block) {
   } else if @keyword("variant") {
     fail Mistake { location, message: "a variant has to be directly inside a template" }
   } else {
-    fail @expected("`object`, `use`, `remove`, `select`, or a property and `=`")
+    fail @expected("`object`, `use`, `joint`, `remove`, `select`, or a property and `=`")
   }
 }
 
@@ -237,6 +239,27 @@ fn Parser.assignment(edit self, edit block: Block, location: Location) {
   }
 
   block.assignments[target] = Frozen.of(Assignment { new_value, location })
+}
+
+fn Parser.joint(edit self, location: Location) -> Child {
+  name = @name()
+  from = @joint_end("from")
+  to = @joint_end("to")
+  if from == to {
+    fail Mistake { location, message: "joint `{name}` connects a part to itself" }
+  }
+
+  body = @optional_block()
+  if body.children.first() is some(child) {
+    fail Mistake { location: child.location, message: "a joint can't have children" }
+  }
+
+  Child { kind: :joint(Ends { from, to }), name, body, location }
+}
+
+fn Parser.joint_end(edit self, keyword: Str) -> Subpath {
+  @expect_keyword(keyword)
+  @word("the path of a part inside this block, or `.`", read_subpath)
 }
 
 fn Parser.selection(edit self, edit block: Block, location: Location) {

@@ -23,7 +23,10 @@ pub data Block {
   assignments: Map<Target, Frozen<Assignment>> = Map(),
 }
 
-pub type ChildKind = object | use(template: Text)
+pub type ChildKind = object | use(template: Text) | joint(Ends)
+
+// The two parts that a joint connects, from the block that declares it.
+pub data Ends { from: Subpath, to: Subpath }
 
 pub data Child { kind: ChildKind, name: Text, body: Block, location: Location }
 
