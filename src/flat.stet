@@ -10,6 +10,11 @@ pub data Joint { placed: Placed, from: Text, to: Text }
 // Both are by path, and a parent comes before its children.
 pub type Flat { pub readonly objects: Map<Str, Placed>, pub readonly joints: Map<Str, Joint> }
 
+// Returns an object or a joint, which has to be in the scene.
+pub fn Flat.placed(self, path: Str) -> read Placed {
+  if @joints.get(path) is some(joint) { joint.placed } else { @objects[path] }
+}
+
 pub fn flatten(stage: Stage) -> Flat fails Mistake {
   var objects = Map<Str, Placed>(), joints = Map<Str, Joint>()
   for path, node in stage.nodes {

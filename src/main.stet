@@ -1,7 +1,8 @@
-// The command: reads the scene files, and prints the flat scene.
+// The command: reads the scene files, and prints the flat scene or a history.
 import cli
 import io
 import ./compose
+import ./explain { NotFound }
 import ./flat
 import ./library { Library }
 import ./output
@@ -16,6 +17,8 @@ data Options {
 
 type Command =
   | build(files: Files, Build)  // write the flat scene as JSON
+  // tell the history of /scene/object or /scene/object.property
+  | explain(question: Text, files: Files)
 
 data Build {
   out: cli.File?,  // write to this file, and not to standard output
@@ -61,9 +64,17 @@ fn build(files: Files, scene_name: Text?, out: Path?) {
   io.save_or_print(out, add => output.write(scene.name, flat_scene, text => add(text)))
 }
 
+fn print_history(files: Files, scene_name: Text?, question: Str) {
+  definitions = load(files)
+  stage = compose.compose(definitions, choose_scene(definitions, scene_name))
+  history = explain.explain(stage, flat.flatten(stage), question)
+  io.with_stdout(add => add(history))
+}
+
 fn run(options: Options) {
   match options.command {
     :build(files, settings) => build(files, options.scene, settings.out?.path())
+    :explain(question, files) => print_history(files, options.scene, question)
   }
 }
 
@@ -78,6 +89,7 @@ fn main() -> u8 {
     return match failure {
       Mistake(mistake) => report(1, mistake.report())
       Refusal(refusal) => report(2, "flatten: {refusal.message}")
+      NotFound(missing) => report(2, "flatten: {missing.message}")
       io.Error(e) => report(2, "flatten: {e.unquoted()}")
     }
   }

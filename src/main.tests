@@ -37,6 +37,24 @@ test "build prints the flat scene, or saves it" with scenarios {
   })
 }
 
+test "explain prints a property's history" with scenarios {
+  with_tool(() => {
+    expect run_command("explain /room/floor.friction room.scene") == CommandResult {
+      stdout: `
+        /room/floor
+          declared at room.scene:2
+
+        friction = 0.8
+          1. 0.8 from room.scene:2, in scene room
+
+        `,
+    }
+
+    expect run_command("explain /room/floor.mass room.scene")
+      == refusal("/room/floor has no property or variant `mass`")
+  })
+}
+
 test "one of several scenes has to be chosen" with scenarios {
   with_tool(() => {
     expect run_command("build hall.scene room.scene --scene room").stdout == flat_room

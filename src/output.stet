@@ -1,9 +1,8 @@
 // Writes the flat scene as JSON, with one object or joint on each line.
 import json
 import ./flat { Flat, Joint, Placed }
-import ./layer { Layer }
+import ./layer { Origin }
 import ./pose
-import ./source { Location }
 import ./stage { Node }
 
 pub fn write<E>(name: Str, scene: Flat, add: fn(Str) fails E) {
@@ -53,9 +52,7 @@ fn finish_entry(take entry: json.Writer, placed: Placed) -> Text {
 fn properties_json(node: Node) -> json.Writer {
   var properties = json.object()
   for name, property in node.properties {
-    assignment = property.winner.assignment
-    entry = sourced(assignment.new_value.json(), assignment.location, property.winner.layer.value)
-    properties = properties.object(name, entry)
+    properties = properties.object(name, sourced(property.winner.json(), property.winner.origin()))
   }
 
   properties
@@ -65,18 +62,15 @@ fn variants_json(node: Node) -> json.Writer {
   var variants = json.object()
   for name, decision in node.variants {
     pick = decision.winner
-    variants = variants.object(
-      name,
-      sourced(json.quote(pick.choice), pick.origin.location, pick.origin.layer.value),
-    )
+    variants = variants.object(name, sourced(json.quote(pick.choice), pick.origin))
   }
 
   variants
 }
 
-fn sourced(value_json: Str, location: Location, layer: Layer) -> json.Writer {
+fn sourced(value_json: Str, origin: Origin) -> json.Writer {
   json.object()
     .raw("value", value_json)
-    .text("source", "{location}")
-    .text("layer", layer.describe())
+    .text("source", "{origin.location}")
+    .text("layer", origin.layer.describe())
 }

@@ -4,6 +4,9 @@ import ./syntax { Assignment, ChildKind }
 
 pub data Write { assignment: Frozen<Assignment>, layer: Frozen<Layer> }
 
+pub fn Write.json(self) -> Text { @assignment.new_value.json() }
+pub fn Write.origin(self) -> Origin { Origin { location: @assignment.location, layer: @layer } }
+
 // `beaten` has the earlier writes, with the weakest first.
 pub data Property { winner: Write, beaten: List<Write> = [] }
 
