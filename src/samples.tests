@@ -1,0 +1,148 @@
+// Makes random scenes for the model, and writes them in the scene language. Most paths are taken
+// from what's really there, so that many scenes are valid and many overrides collide.
+import random
+import ./model { Assign, Body, Kind, Names, Part, Select, Template, Thing }
+
+pub data Sample { templates: List<Template>, scene: Body }
+
+type Maker { rng: random.Rng, templates: List<Template> = [] }
+
+// Some of these start alike, which would confuse a careless comparison of paths.
+const names: List<Text> = ["a", "a1", "a-b", "b", "b1", "c", "c_", "d", "e", "f", "g", "h"]
+
+pub fn sample(seed: u64) -> Sample {
+  var maker = Maker { rng: random.new(seed) }
+  for _ in 0..3 {
+    template = maker.template()
+    maker.templates.push(template)
+  }
+
+  scene = maker.body([Thing {}], 2)
+  Sample { templates: maker.templates, scene }
+}
+
+fn Maker.template(edit self) -> Template {
+  body = @body([Thing {}], 1)
+  things = @after(body, [Thing {}])
+  var variants = List<List<Body>>()
+  for _ in 0..@rng.below(3) { variants.push([@body(things, 0), @body(things, 0)]) }
+  Template { body, variants }
+}
+
+// If the body is invalid, any things will do.
+fn Maker.after(self, body: Body, before: [Thing]) -> List<Thing> {
+  var things = copy before
+  model.apply(@templates, body, body.selects, edit things) catch _ {}
+  things
+}
+
+fn Maker.body(edit self, before: [Thing], depth: Int) -> Body {
+  var body = Body {}
+  for _ in 0..@rng.below(2) + depth {
+    part = @part(@after(body, before), depth)
+    body.parts.push(part)
+  }
+
+  if @rng.below(8) == 0 {
+    path = @path(@after(body, before))
+    if not path.is_empty() { body.removes.push(path) }
+  }
+
+  things = @after(body, before)
+  for thing in things.filter(thing => not thing.is_removed) {
+    for variant in 0..thing.choices.size {
+      if @rng.below(5) > 0 { continue }
+      body.selects.push(Select { path: thing.path, variant, choice: @rng.below(2) })
+    }
+  }
+
+  for _ in 0..@rng.below(4) {
+    assign = @assign(@path(@after(body, before)))
+    if body.assigns.all(other => (other.path, other.property) != (assign.path, assign.property)) {
+      body.assigns.push(assign)
+    }
+  }
+
+  body
+}
+
+fn Maker.part(edit self, siblings: [Thing], depth: Int) -> Part {
+  free = names.filter(name => siblings.all(thing => thing.path != [name]))
+  name = copy (@rng.choice(free) else names[0])
+  objects = siblings.filter(thing => thing.ends.is_empty())
+  from = @path(objects)
+  to = @path(objects)
+  if from != to and @rng.below(2) == 0 {
+    return Part { name, kind: :joint(from, to), body: Body {} }
+  }
+
+  is_use = not @templates.is_empty() and @rng.below(4) > 0
+  kind: Kind = if is_use { :use(@rng.below(@templates.size)) } else { :object }
+  bare = Part { name, kind, body: Body {} }
+  if depth == 0 { return bare }
+  inside = @after(Body { parts: [bare] }, [Thing {}])[1..]
+    .map(thing => Thing { ..thing, path: copy thing.path[1..] })
+  Part { ..bare, body: @body(if inside.is_empty() { [Thing {}] } else { inside }, depth - 1) }
+}
+
+// Now and then this is a path that's missing or removed.
+fn Maker.path(edit self, things: [Thing]) -> Names {
+  roll = @rng.below(400)
+  if roll == 0 { return ["missing"] }
+  paths = things.filter(thing => roll < 20 or not thing.is_removed).map(thing => thing.path)
+  paths[@rng.below(paths.size)]
+}
+
+fn Maker.assign(edit self, path: Names) -> Assign {
+  (property, step, count) = match @rng.below(4) {
+    0 => ("rotation", 90, 4)
+    1 => ("position", 1, 20)
+    else => ("color", 1, 256)
+  }
+
+  numbers = [step * @rng.below(count), step * @rng.below(count), step * @rng.below(count)]
+  Assign { path, property, numbers }
+}
+
+pub fn Sample.written(self) -> Text {
+  var text = "scene s {braced(statements(@scene))}\n"
+  for number, template in @templates {
+    var lines = List<Text>()
+    for variant, choices in template.variants {
+      blocks = choices.map(choice => braced(statements(choice)))
+      lines.push("variant v{variant} default c0 \{ c0 {blocks[0]} c1 {blocks[1]} }")
+    }
+
+    text.add("template t{number} {braced(lines + statements(template.body))}\n")
+  }
+
+  text
+}
+
+// The children come last, to show that a statement's place in its block doesn't matter.
+fn statements(body: Body) -> List<Text> {
+  body.assigns.map(assign => "{target(assign.path, assign.property)} = {assign.numbers}")
+    + body.selects.map(
+      select => "select {target(select.path, "v{select.variant}")} = c{select.choice}"
+    )
+    + body.removes.map(path => "remove {path.join("/")}")
+    + body.parts.map(part => "{heading(part)} {braced(statements(part.body))}")
+}
+
+fn heading(part: Part) -> Text {
+  match part.kind {
+    :object => "object {part.name}"
+    :use(number) => "use t{number} as {part.name}"
+    :joint(from, to) => "joint {part.name} from {end(from)} to {end(to)}"
+  }
+}
+
+fn braced(lines: [Text]) -> Text { "\{\n{lines.join("\n")}\n}" }
+
+fn end(path: Names) -> Text {
+  if path.is_empty() { "." } else { path.join("/") }
+}
+
+fn target(path: Names, name: Str) -> Text {
+  if path.is_empty() { name } else { "{path.join("/")}.{name}" }
+}
