@@ -22,6 +22,17 @@ echo 'scene room { object floor }' > room.scene
 expect_exit 0 "$PROGRAM" build room.scene -o flat.json
 expect_text flat.json '"path":"/room/floor"'
 
+examples=$(dirname "$0")/../examples
+expect_exit 0 "$PROGRAM" build "$examples/parts.scene" "$examples/stockroom.scene"
+expect_text out '"from":"/stockroom/floor","to":"/stockroom/picking/north"'
+expect_exit 0 "$PROGRAM" explain /stockroom/picking/south/right/lid.color "$examples"/*.scene
+expect_text out '4. "red" from '
+
+echo 'scene room { use bin as b { lit.color = "red" } }' > typo.scene
+expect_exit 1 "$PROGRAM" build "$examples/parts.scene" typo.scene
+expect_text err "typo.scene:1: can't set \`color\`: there's no /room/b/lit"
+test ! -s out
+
 expect_exit 2 "$PROGRAM" build missing
 expect_text err 'no such file or folder'
 

@@ -1,0 +1,41 @@
+#!/usr/bin/env python3
+"""Runs the built program on a large scene, and on scenes that nest as deep as is allowed."""
+import json
+import os
+import pathlib
+import subprocess
+
+PARTS = pathlib.Path(__file__).parent.parent / "examples" / "parts.scene"
+
+
+def run(text, *command):
+    pathlib.Path("in.scene").write_text(text)
+    arguments = [os.environ["PROGRAM"], *command, PARTS, "in.scene"]
+    return subprocess.run(arguments, check=True, stdout=subprocess.PIPE, text=True).stdout
+
+
+# 6,000 aisles, each with 13 objects and 4 joints.
+aisles = "".join(f"use aisle as a{n} {{ position = [{n}, 0, 0] }}\n" for n in range(100))
+halls = "".join(f"use hall as h{n} {{ position = [0, {10 * n}, 0] }}\n" for n in range(60))
+warehouse = f"template hall {{ {aisles} }} scene w {{ {halls} h59/a99/south/left/lid.color = 7 }}"
+
+scene = json.loads(run(warehouse, "build"))
+objects = {entry["path"]: entry for entry in scene["objects"]}
+assert len(objects) == len(scene["objects"]) == 1 + 60 + 6000 * 13
+assert len(scene["joints"]) == 6000 * 4
+for joint in scene["joints"]:
+    assert (joint["from"], joint["to"]) == (joint["parent"], joint["parent"] + "/lid")
+
+lid = "/w/h59/a99/south/left/lid"
+assert objects[lid]["world"]["position"] == [99.3, 589, 1.02]
+assert [path for path, entry in objects.items()
+        if entry["properties"].get("color", {}).get("value") == 7] == [lid]
+assert "2. 7 from in.scene" in run(warehouse, "explain", lid + ".color")
+
+deep_list = "[" * 1000 + "]" * 1000
+blocks = "scene s { " + "object x { " * 999 + f"v = {deep_list}" + "}" * 1000
+templates = f"scene s {{ use t1 as x }} template t999 {{ v = {deep_list} }}" + "".join(
+    f" template t{n} {{ use t{n + 1} as x }}" for n in range(1, 999))
+for text in [blocks, templates]:
+    assert deep_list in run(text, "build")
+    assert deep_list in run(text, "explain", "/s" + "/x" * 999)
