@@ -15,7 +15,16 @@ type Composer { templates: read Map<Text, Definition>, stage: Stage, requests: R
 
 data LayerBlock { layer: Frozen<Layer>, block: read Block }
 
+// Each of the block's overrides is aimed at an object that's there, and gives it its value.
+spec fn has_the_last_word(stage: Stage, path: Text, block: Block) -> Bool {
+  every target, assignment in block.assignments {
+    stage.obeys(path + target.object, target.name, assignment)
+  }
+}
+
 pub fn compose(definitions: Library, scene: Definition) -> Stage fails Mistake {
+  claim if succeeds { has_the_last_word(result, "/{scene.name}", scene.body) }
+
   var composer = Composer {
     templates: definitions.templates,
     stage: Stage.new(),
@@ -36,6 +45,9 @@ pub fn compose(definitions: Library, scene: Definition) -> Stage fails Mistake {
 fn Composer.apply_block(edit self, path: Text, block: Block, layer: Frozen<Layer>) {
   max_depth max_nesting
 
+  // This holds whatever the templates inside the block, and their variants, have set.
+  claim if succeeds { has_the_last_word(@stage, path, block) }
+
   for child in block.children { @add_child(path, child, layer) }
   apply_removals(edit @stage, path, block, layer)
   check_selections(@stage, path, block, layer)
@@ -43,6 +55,11 @@ fn Composer.apply_block(edit self, path: Text, block: Block, layer: Frozen<Layer
 }
 
 fn Composer.add_child(edit self, parent: Text, child: Child, layer: Frozen<Layer>) {
+  // The block of a use beats the template that it copies.
+  claim if succeeds {
+    has_the_last_word(@stage, "{parent}/{child.name}", child.body)
+  }
+
   path = "{parent}/{child.name}"
   origin = Origin { location: child.location, layer }
   @requests.add(path, child.body, layer)
@@ -85,6 +102,12 @@ fn add_node(edit stage: Stage, path: Text, take node: Node) {
 }
 
 fn apply_removals(edit stage: Stage, path: Text, block: Block, layer: Frozen<Layer>) {
+  claim if succeeds {
+    every removal in block.removals {
+      (old stage).has_object(path + removal.object) and not stage.has_object(path + removal.object)
+    }
+  }
+
   for removal in block.removals {
     object = path + removal.object
     origin = Origin { location: removal.location, layer }
@@ -95,6 +118,11 @@ fn apply_removals(edit stage: Stage, path: Text, block: Block, layer: Frozen<Lay
 }
 
 fn check_selections(stage: Stage, path: Text, block: Block, layer: Frozen<Layer>) {
+  claim succeeds == every target, _ in block.selections {
+    stage.has_object(path + target.object)
+      and stage.nodes[path + target.object].variants.has(target.name)
+  }
+
   for target, selection in block.selections {
     object = path + target.object
     origin = Origin { location: selection.location, layer }
@@ -109,7 +137,16 @@ fn check_selections(stage: Stage, path: Text, block: Block, layer: Frozen<Layer>
 }
 
 fn apply_assignments(edit stage: Stage, path: Text, block: Block, layer: Frozen<Layer>) {
+  claim if succeeds { has_the_last_word(stage, path, block) }
+  claim succeeds
+    == every target, _ in block.assignments { (old stage).has_object(path + target.object) }
+
   for target, assignment in block.assignments {
+    invariant every other: Text { stage.has_object(other) == (old stage).has_object(other) }
+    invariant every done, written in block.assignments {
+      _rest.has(done) or stage.obeys(path + done.object, done.name, written)
+    }
+
     object = path + target.object
     if not stage.set(object, target.name, Write { assignment, layer }) {
       origin = Origin { location: assignment.location, layer }

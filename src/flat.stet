@@ -2,7 +2,7 @@
 import vectors { Vec3 }
 import ./pose { Pose }
 import ./source { Mistake }
-import ./stage { Node, Stage }
+import ./stage { Node, Stage, is_within }
 
 pub data Placed { node: read Node, world: Pose }
 pub data Joint { placed: Placed, from: Text, to: Text }
@@ -16,8 +16,39 @@ pub fn Flat.placed(self, path: Str) -> read Placed {
 }
 
 pub fn flatten(stage: Stage) -> Flat fails Mistake {
+  // Everything that wasn't removed is there, once, and nothing else is.
+  claim if succeeds {
+    every path: Text {
+      stage.has_object(path) == (result.objects.has(path) or result.joints.has(path))
+    }
+  }
+
+  claim if succeeds {
+    every path, _ in result.joints { not result.objects.has(path) }
+  }
+
+  // A joint connects objects of the flat scene, which are inside the one that declares it.
+  claim if succeeds {
+    every _, joint in result.joints {
+      result.objects.has(joint.from) and result.objects.has(joint.to)
+    }
+  }
+
+  claim if succeeds {
+    every _, joint in result.joints {
+      joint.placed.node.parent is some(owner)
+        and is_within(joint.from, owner)
+        and is_within(joint.to, owner)
+    }
+  }
+
   var objects = Map<Str, Placed>(), joints = Map<Str, Joint>()
   for path, node in stage.nodes {
+    invariant every _, joint in joints { is_part(stage, joint.from) and is_part(stage, joint.to) }
+    invariant every done: Text {
+      _rest.has(done) or not is_part(stage, done) or objects.has(done)
+    }
+
     if node.removal is not none { continue }
     placed = Placed { node, world: world_pose(objects, path, node) }
     if node.kind is :joint(ends) {
@@ -31,6 +62,10 @@ pub fn flatten(stage: Stage) -> Flat fails Mistake {
   }
 
   Flat { objects, joints }
+}
+
+spec fn is_part(stage: Stage, path: Text) -> Bool {
+  stage.has_object(path) and stage.nodes[path].kind is not :joint(_)
 }
 
 // Joints are connected last, since a variant may supply a part, and any outer layer may remove one.
