@@ -18,3 +18,23 @@ SPEC.md is a short brief, so these were decided without its owner.
 5. Changing one copy of a template changes no other copy.
 6. A property's history is complete and in order, and ends with the value that the simulator gets.
 7. An object moves and turns with everything that it's inside.
+
+## Other rules that a user would notice
+- One block can't set the same property, or select the same variant, twice.
+- A removed object is missing for the block that removed it, and for every stronger one. Its name
+  can't be used again, so to swap a part, use a variant.
+- A block can only aim at what it or a weaker block has added. But joints are connected last, so a
+  template's joint may name a part that a variant or the use adds to that copy.
+- A joint connects two different objects, and has no children. Its ends can't be overridden: remove
+  it, and add another.
+- A template can't select its own variants, and a scene has none.
+- A selection of a choice that doesn't exist is an error, even if a stronger selection beats it.
+- Syntax errors, unknown templates and templates that contain themselves are reported in all of the
+  files. Missing objects are only found in the templates and choices that the scene uses.
+- Only the first mistake is reported, and nothing is written then. `explain` needs a valid scene too,
+  though it can tell of a removed object.
+- `--out` can't name an input file, and replaces a regular file whole or not at all.
+- A property's number is passed on as it was written, and has to fit in a 64-bit float. World
+  positions are rounded to 9 decimal places, and orientations to 12.
+- Objects and lists can nest 1,000 deep, counting the scene. SPEC.md gives no limit: this one turns
+  a stack overflow into an ordinary error.
