@@ -27,10 +27,20 @@ pub fn flatten(stage: Stage) -> Flat fails Mistake {
     every path, _ in result.joints { not result.objects.has(path) }
   }
 
-  // A joint connects objects of the flat scene, which are inside the one that declares it.
+  // Each entry has the properties, choices and histories of the node with its path.
+  claim if succeeds {
+    every path, placed in result.objects { is_object_at(stage, path, placed) }
+  }
+
+  claim if succeeds {
+    every path, joint in result.joints { is_joint_at(stage, path, joint) }
+  }
+
+  // A joint connects two different objects of the flat scene, which are inside the one that
+  // declares it.
   claim if succeeds {
     every _, joint in result.joints {
-      result.objects.has(joint.from) and result.objects.has(joint.to)
+      result.objects.has(joint.from) and result.objects.has(joint.to) and joint.from != joint.to
     }
   }
 
@@ -40,6 +50,15 @@ pub fn flatten(stage: Stage) -> Flat fails Mistake {
         and is_within(joint.from, owner)
         and is_within(joint.to, owner)
     }
+  }
+
+  // Everything moves and turns with its parent, and so with all that it's inside.
+  claim if succeeds {
+    every _, placed in result.objects { follows_parent(result.objects, placed) }
+  }
+
+  claim if succeeds {
+    every _, joint in result.joints { follows_parent(result.objects, joint.placed) }
   }
 
   var objects = Map<Str, Placed>(), joints = Map<Str, Joint>()
@@ -62,6 +81,32 @@ pub fn flatten(stage: Stage) -> Flat fails Mistake {
   }
 
   Flat { objects, joints }
+}
+
+spec fn is_object_at(stage: Stage, path: Text, placed: Placed) -> Bool {
+  stage.nodes.get(path) is some(node)
+    and identical(placed.node, node)
+    and node.kind is not :joint(_)
+}
+
+// Its ends are the ones that it names, in that order, looked up from its own parent.
+spec fn is_joint_at(stage: Stage, path: Text, joint: Joint) -> Bool {
+  stage.nodes.get(path) is some(node)
+    and identical(joint.placed.node, node)
+    and node.kind is :joint(ends)
+    and node.parent is some(owner)
+    and joint.from == owner + ends.from
+    and joint.to == owner + ends.to
+}
+
+// Its pose in the world is its own pose, combined with its parent's pose in the world.
+spec fn follows_parent(objects: Map<Str, Placed>, placed: Placed) -> Bool {
+  parent = placed.node.parent else return is_placed_in(Pose.identity(), placed)
+  objects.get(parent) is some(outer) and is_placed_in(outer.world, placed)
+}
+
+spec fn is_placed_in(frame: Pose, placed: Placed) -> Bool {
+  identical(placed.world, frame.times(local_pose(placed.node)))
 }
 
 spec fn is_part(stage: Stage, path: Text) -> Bool {

@@ -26,7 +26,7 @@ pub data Block {
 pub type ChildKind = object | use(template: Text) | joint(Ends)
 
 // The two parts that a joint connects, from the block that declares it.
-pub data Ends { from: Subpath, to: Subpath }
+pub data Ends { from: Subpath, to: Subpath } where from != to
 
 pub data Child { kind: ChildKind, name: Text, body: Block, location: Location }
 
