@@ -44,17 +44,27 @@ pub fn compose(definitions: Library, scene: Definition) -> Stage fails Mistake {
 
 fn Composer.apply_block(edit self, path: Text, block: Block, layer: Frozen<Layer>) {
   max_depth max_nesting
+  proved require @stage.is_open(path)
+  claim if succeeds { @stage.is_open(path) }
 
   // This holds whatever the templates inside the block, and their variants, have set.
   claim if succeeds { has_the_last_word(@stage, path, block) }
 
-  for child in block.children { @add_child(path, child, layer) }
+  for child in block.children {
+    invariant @stage.is_open(path)
+
+    @add_child(path, child, layer)
+  }
+
   apply_removals(edit @stage, path, block, layer)
   check_selections(@stage, path, block, layer)
   apply_assignments(edit @stage, path, block, layer)
 }
 
 fn Composer.add_child(edit self, parent: Text, child: Child, layer: Frozen<Layer>) {
+  proved require @stage.is_open(parent)
+  claim if succeeds { @stage.is_open(parent) }
+
   // The block of a use beats the template that it copies.
   claim if succeeds {
     has_the_last_word(@stage, "{parent}/{child.name}", child.body)
@@ -74,6 +84,9 @@ fn Composer.add_child(edit self, parent: Text, child: Child, layer: Frozen<Layer
 
 // Applies a template's own statements, and then the chosen block of each of its variants.
 fn Composer.add_copy(edit self, instance: Instance, take node: Node) {
+  proved require @stage.has_room_for(instance.path, node.parent)
+  claim if succeeds { @stage.is_open(instance.path) }
+
   templates = @templates
   template = templates.get(instance.template) else panic("the library checked every use")
   var layers: List<LayerBlock> = [
@@ -90,10 +103,16 @@ fn Composer.add_copy(edit self, instance: Instance, take node: Node) {
 
   add_node(edit @stage, instance.path, node)
   for _, entry in reverse layers { @requests.add(instance.path, entry.block, entry.layer) }
-  for entry in layers { @apply_block(instance.path, entry.block, entry.layer) }
+  for entry in layers {
+    invariant @stage.is_open(instance.path)
+
+    @apply_block(instance.path, entry.block, entry.layer)
+  }
 }
 
 fn add_node(edit stage: Stage, path: Text, take node: Node) {
+  proved require stage.has_room_for(path, node.parent)
+
   if stage.nodes.get(path) is some(first) {
     fail node.origin.mistake("{path} is already declared at {first.origin.location}")
   }
@@ -107,6 +126,8 @@ fn apply_removals(edit stage: Stage, path: Text, block: Block, layer: Frozen<Lay
       (old stage).has_object(path + removal.object) and not stage.has_object(path + removal.object)
     }
   }
+
+  claim stage.last_path() == (old stage).last_path()
 
   for removal in block.removals {
     object = path + removal.object
@@ -138,6 +159,7 @@ fn check_selections(stage: Stage, path: Text, block: Block, layer: Frozen<Layer>
 
 fn apply_assignments(edit stage: Stage, path: Text, block: Block, layer: Frozen<Layer>) {
   claim if succeeds { has_the_last_word(stage, path, block) }
+  claim stage.last_path() == (old stage).last_path()
   claim succeeds
     == every target, _ in block.assignments { (old stage).has_object(path + target.object) }
 

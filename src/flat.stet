@@ -2,7 +2,8 @@
 import vectors { Vec3 }
 import ./pose { Pose }
 import ./source { Mistake }
-import ./stage { Node, Stage, is_within }
+import ./stage { Node, Stage }
+import ./tree { is_within }
 
 pub data Placed { node: read Node, world: Pose }
 pub data Joint { placed: Placed, from: Text, to: Text }

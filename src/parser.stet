@@ -4,8 +4,8 @@ import scan
 import ./pose
 import ./source { Location, Mistake, Source, max_nesting }
 import ./syntax {
-  Assignment, Block, Child, Definition, DefinitionKind, Ends, Removal, Selection, Subpath, Target,
-  Variant,
+  Assignment, Block, Child, Definition, DefinitionKind, Ends, Name, Removal, Selection, Subpath,
+  Target, Variant,
 }
 import ./value { Value }
 
@@ -76,7 +76,7 @@ fn Parser.word<T>(edit self, wanted: Str, read: fn(Str) -> T?) -> T {
   meaning
 }
 
-fn Parser.name(edit self) -> Text {
+fn Parser.name(edit self) -> Name {
   @word("a name", word => if is_name(word) { Text(word) } else { none })
 }
 

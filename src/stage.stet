@@ -1,6 +1,7 @@
 // The scene while it's being composed: every object by its path, with each property's history.
 import ./layer { Layer, Origin }
 import ./syntax { Assignment, ChildKind }
+import ./tree { ancestors_of_child, is_child, is_inside, is_within, within_is_transitive }
 
 pub data Write { assignment: Frozen<Assignment>, layer: Frozen<Layer> }
 
@@ -25,21 +26,34 @@ pub data Node {
   removal: Origin? = none,
 }
 
-// The nodes are in the order that they were added, and each is directly followed by all that's
-// inside it. A removed node stays, so that its path isn't reused and its history can be explained.
+// The nodes are in the order that they were added. A removed node stays, so that its path isn't
+// reused and its history can be explained.
 pub type Stage { pub readonly nodes: Map<Text, Node> }
+  // Each node is directly followed by all that's inside it, which `remove` relies on.
+  claim every at in 0..@nodes.size { is_in_place(@nodes, at) }
+
+// The scene comes first. Any other node comes right after its parent, or after something in that.
+spec fn is_in_place(nodes: Map<Text, Node>, at: Int) -> Bool {
+  require 0 <= at < nodes.size
+
+  parent = nodes.value_at(at).parent else return at == 0 and is_child(nodes.key_at(at), "")
+  at > 0 and is_child(nodes.key_at(at), parent) and is_within(nodes.key_at(at - 1), parent)
+}
 
 pub fn Stage.new() -> Stage { Stage { nodes: Map() } }
 
-// /s/bin/lid is within /s/bin, and /s/bin2 isn't.
-pub spec fn is_within(path: Str, ancestor: Str) -> Bool {
-  path == ancestor or (path.starts_with(ancestor) and path.get(ancestor.size) == '/')
+pub spec fn Stage.last_path(self) -> Text? {
+  if @nodes.is_empty() { none } else { @nodes.key_at(@nodes.size - 1) }
 }
 
-fn is_inside(path: Str, ancestor: Str) -> Bool {
-  claim result == is_within(path, ancestor)
+// Nothing has been added after this object's contents, so it can still be given a child.
+pub spec fn Stage.is_open(self, path: Text) -> Bool {
+  @last_path() is some(last) and is_within(last, path)
+}
 
-  path.strip_prefix(ancestor) is some(rest) and (rest.is_empty() or rest.starts_with("/"))
+pub spec fn Stage.has_room_for(self, path: Text, parent: Text?) -> Bool {
+  is_child(path, parent else "")
+    and if parent is some(outer) { @is_open(outer) } else { @nodes.is_empty() }
 }
 
 pub spec fn Stage.has_object(self, path: Text) -> Bool {
@@ -77,6 +91,7 @@ pub fn Stage.why_missing(self, path: Text) -> Text {
 
 pub fn Stage.add(edit self, path: Text, take node: Node) {
   proved require not @nodes.has(path)  // No object ever replaces another.
+  proved require @has_room_for(path, node.parent)
 
   @nodes[path] = node
 }
@@ -119,9 +134,12 @@ pub fn Stage.set(edit self, path: Text, name: Text, take write: Write) -> Bool {
 // Removes an object and all that's inside it. Returns false if there's no such object.
 pub fn Stage.remove(edit self, path: Text, origin: Origin) -> Bool {
   claim result == (old self).has_object(path)
-  claim not @has_object(path)
-  claim every other: Text {
-    if @has_object(other) { (old self).has_object(other) }
+  claim if result {
+    every other: Text {
+      @has_object(other) == ((old self).has_object(other) and not is_within(other, path))
+    }
+  } else {
+    identical(self, old self)
   }
 
   claim every other: Text {
@@ -130,6 +148,7 @@ pub fn Stage.remove(edit self, path: Text, origin: Origin) -> Bool {
 
   if not @is_present(path) { return false }
   first = @nodes.position(path) else panic("the object is present")
+  proof contents_follow(self, first)
   for position in first..@nodes.size {
     if not is_inside(@nodes.key_at(position), path) { break }
     edit node = @nodes.value_at(position)
@@ -137,4 +156,35 @@ pub fn Stage.remove(edit self, path: Text, origin: Origin) -> Bool {
   }
 
   true
+}
+
+// What's inside a node is one unbroken run, which starts at that node.
+proof fn contents_follow(stage: Stage, first: Int) {
+  require 0 <= first < stage.nodes.size
+  claim every last in 0..stage.nodes.size {
+    if is_within(stage.nodes.key_at(last), stage.nodes.key_at(first)) {
+      first <= last
+        and every at in first..last { is_within(stage.nodes.key_at(at), stage.nodes.key_at(first)) }
+    }
+  } by {
+    run_ends_at(stage, first, last)
+  }
+}
+
+proof fn run_ends_at(stage: Stage, first: Int, last: Int) {
+  require 0 <= first < stage.nodes.size, 0 <= last < stage.nodes.size
+  require is_within(stage.nodes.key_at(last), stage.nodes.key_at(first))
+  decreases last
+  claim first <= last
+  claim every at in first..last { is_within(stage.nodes.key_at(at), stage.nodes.key_at(first)) }
+
+  if last != first {
+    nodes = stage.nodes
+    prove is_in_place(nodes, last) and is_in_place(nodes, first)
+    ancestors_of_child(nodes.key_at(last), nodes.value_at(last).parent else "", nodes.key_at(first))
+    if nodes.value_at(last).parent is some(parent) {
+      within_is_transitive(nodes.key_at(last - 1), parent, nodes.key_at(first))
+      run_ends_at(stage, first, last - 1)
+    }
+  }
 }

@@ -2,11 +2,14 @@
 import ./source { Location }
 import ./value { Value }
 
+// One step of a path.
+pub type Name = Text where not it.has('/')
+
 pub type DefinitionKind = scene | template
 
 pub data Definition {
   kind: DefinitionKind,
-  name: Text,
+  name: Name,
   body: Block,
   variants: Map<Text, Variant>,
   location: Location,
@@ -28,7 +31,7 @@ pub type ChildKind = object | use(template: Text) | joint(Ends)
 // The two parts that a joint connects, from the block that declares it.
 pub data Ends { from: Subpath, to: Subpath } where from != to
 
-pub data Child { kind: ChildKind, name: Text, body: Block, location: Location }
+pub data Child { kind: ChildKind, name: Name, body: Block, location: Location }
 
 // What to append to a block's own path to reach an object: "/bin/lid", or "" for the block's own
 // object. There's no way to write a path that leads out of the block.
