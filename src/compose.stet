@@ -47,6 +47,9 @@ fn Composer.apply_block(edit self, path: Text, block: Block, layer: Frozen<Layer
   proved require @stage.is_open(path)
   claim if succeeds { @stage.is_open(path) }
 
+  claim if succeeds { @stage.differs_only_within(old @stage, path) }
+  claim if succeeds { @stage.keeps_histories(old @stage) }
+
   // This holds whatever the templates inside the block, and their variants, have set.
   claim if succeeds { has_the_last_word(@stage, path, block) }
 
@@ -64,6 +67,13 @@ fn Composer.apply_block(edit self, path: Text, block: Block, layer: Frozen<Layer
 fn Composer.add_child(edit self, parent: Text, child: Child, layer: Frozen<Layer>) {
   proved require @stage.is_open(parent)
   claim if succeeds { @stage.is_open(parent) }
+
+  // Nothing that's said about one copy, by its template or by its use, changes anything else.
+  claim if succeeds {
+    @stage.differs_only_within(old @stage, "{parent}/{child.name}")
+  }
+
+  claim if succeeds { @stage.keeps_histories(old @stage) }
 
   // The block of a use beats the template that it copies.
   claim if succeeds {
@@ -86,6 +96,8 @@ fn Composer.add_child(edit self, parent: Text, child: Child, layer: Frozen<Layer
 fn Composer.add_copy(edit self, instance: Instance, take node: Node) {
   proved require @stage.has_room_for(instance.path, node.parent)
   claim if succeeds { @stage.is_open(instance.path) }
+  claim if succeeds { @stage.differs_only_within(old @stage, instance.path) }
+  claim if succeeds { @stage.keeps_histories(old @stage) }
 
   templates = @templates
   template = templates.get(instance.template) else panic("the library checked every use")
@@ -128,6 +140,8 @@ fn apply_removals(edit stage: Stage, path: Text, block: Block, layer: Frozen<Lay
   }
 
   claim stage.last_path() == (old stage).last_path()
+  claim stage.differs_only_within(old stage, path)
+  claim stage.keeps_histories(old stage)
 
   for removal in block.removals {
     object = path + removal.object
@@ -160,6 +174,8 @@ fn check_selections(stage: Stage, path: Text, block: Block, layer: Frozen<Layer>
 fn apply_assignments(edit stage: Stage, path: Text, block: Block, layer: Frozen<Layer>) {
   claim if succeeds { has_the_last_word(stage, path, block) }
   claim stage.last_path() == (old stage).last_path()
+  claim stage.differs_only_within(old stage, path)
+  claim stage.keeps_histories(old stage)
   claim succeeds
     == every target, _ in block.assignments { (old stage).has_object(path + target.object) }
 

@@ -81,6 +81,22 @@ pub spec fn Stage.obeys(self, path: Text, name: Text, assignment: Frozen<Assignm
     and identical(property.winner.assignment, assignment)
 }
 
+// Nothing outside `path` has been added, removed or changed since `before`.
+pub spec fn Stage.differs_only_within(self, before: Stage, path: Text) -> Bool {
+  every other: Text {
+    is_within(other, path) or identical(@nodes.get(other), before.nodes.get(other))
+  }
+}
+
+// Every history that `before` had is still there, at the start of the present one.
+pub spec fn Stage.keeps_histories(self, before: Stage) -> Bool {
+  every path: Text {
+    every name: Text {
+      before.history(path, name).is_prefix_of(@history(path, name))
+    }
+  }
+}
+
 pub fn Stage.why_missing(self, path: Text) -> Text {
   if @nodes.get(path) is some(node) and node.removal is some(removal) {
     return "{path} is removed at {removal.location}"
