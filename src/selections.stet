@@ -1,5 +1,6 @@
 // Decides which choice of a variant each copy of a template gets.
 import ./layer { Layer, Origin }
+import ./meaning { Scope, aims_at_one, default_pick }
 import ./stage { Decision, Pick }
 import ./syntax { Block, Variant }
 
@@ -9,9 +10,34 @@ pub type Requests { waiting: Map<(Text, Text), List<Pick>> }
 
 pub fn Requests.new() -> Requests { Requests { waiting: Map() } }
 
+// The selections of one variant, with the weakest first.
+pub spec fn Requests.pending(self, path: Text, name: Text) -> [Pick] {
+  picks = @waiting.get((path, name)) else return []
+  picks.reversed()
+}
+
 // Notes a block's selections. They're weaker than all that were noted before.
 pub fn Requests.add(edit self, path: Text, block: Block, layer: Frozen<Layer>) {
+  spec scope = Scope { path, block, layer }
+  claim every object: Text {
+    every name: Text {
+      @pending(object, name) == scope.picks(object, name) + (old self).pending(object, name)
+    }
+  }
+
   for target, selection in block.selections {
+    invariant every object: Text {
+      every name: Text {
+        @pending(object, name)
+          == if scope.target(object, name) is some(aim) and _rest.has(aim) {
+            (old self).pending(object, name)
+          } else {
+            scope.picks(object, name) + (old self).pending(object, name)
+          }
+      }
+    }
+
+    proof aims_at_one(scope, target)
     pick = Pick { choice: selection.choice, origin: Origin { location: selection.location, layer } }
     @waiting.get_or_insert((path + target.object, target.name), []).push(pick)
   }
@@ -25,6 +51,20 @@ pub fn Requests.decide(
   variant: Variant,
   layer: Frozen<Layer>,
 ) -> Decision {
+  // The history has the default and then every selection, and the strongest wins.
+  claim if succeeds {
+    result.history() == [default_pick(variant, layer)] + (old self).pending(path, name)
+  }
+
+  claim succeeds
+    == every pick in (old self).pending(path, name) { variant.choices.has(pick.choice) }
+  claim every object: Text {
+    every other: Text {
+      (object == path and other == name)
+        or @pending(object, other) == (old self).pending(object, other)
+    }
+  }
+
   var picks = @waiting.swap_remove((path, name)) else []
   for pick in picks {
     if not variant.choices.has(pick.choice) {

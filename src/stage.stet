@@ -17,6 +17,8 @@ pub data Pick { choice: Text, origin: Origin }
 // weakest first.
 pub data Decision { winner: Pick, beaten: List<Pick> }
 
+pub spec fn Decision.history(self) -> [Pick] { @beaten + [@winner] }
+
 pub data Node {
   parent: Text?,
   kind: ChildKind,
