@@ -6,10 +6,12 @@
 // are.
 import ./layer { Instance, Layer, Origin }
 import ./library { Library }
+import ./meaning { Declaration, Scope, picks_in }
 import ./selections { Requests }
 import ./source { Mistake, max_nesting }
 import ./stage { Node, Stage, Write }
 import ./syntax { Block, Child, Definition }
+import ./tree { is_child }
 
 type Composer { templates: read Map<Text, Definition>, stage: Stage, requests: Requests }
 
@@ -20,6 +22,22 @@ spec fn has_the_last_word(stage: Stage, path: Text, block: Block) -> Bool {
   every target, assignment in block.assignments {
     stage.obeys(path + target.object, target.name, assignment)
   }
+}
+
+// The object can be given children, and the selections that wait for those come from `around`.
+spec fn Composer.is_ready(self, path: Text, around: [Scope]) -> Bool {
+  @stage.is_open(path) and every child: Text {
+    if is_child(child, path) and not @stage.nodes.has(child) { @requests.come_from(around, child) }
+  }
+}
+
+// All that has happened since `before` is within `path`, and has lost nothing.
+spec fn Composer.only_adds_within(self, before: Composer, path: Text) -> Bool {
+  @stage.differs_only_within(before.stage, path)
+    and @stage.keeps_nodes(before.stage)
+    and @stage.keeps_histories(before.stage)
+    and @requests.differ_only_within(before.requests, path)
+    and identical(@templates, before.templates)
 }
 
 pub fn compose(definitions: Library, scene: Definition) -> Stage fails Mistake {
@@ -35,28 +53,34 @@ pub fn compose(definitions: Library, scene: Definition) -> Stage fails Mistake {
   origin = Origin { location: scene.location, layer: Frozen.of(Layer.scene(scene.name)) }
   add_node(edit composer.stage, root, Node { parent: none, kind: :object, origin })
   composer.requests.add(root, scene.body, origin.layer)
-  composer.apply_block(root, scene.body, origin.layer) catch TooDeep(_) {
+  spec top = Scope { path: root, block: scene.body, layer: origin.layer }
+  composer.apply_block(root, scene.body, origin.layer, proof_only([top])) catch TooDeep(_) {
     fail origin.mistake("this scene's objects are nested more than {max_nesting} deep")
   }
 
   take composer.stage
 }
 
-fn Composer.apply_block(edit self, path: Text, block: Block, layer: Frozen<Layer>) {
+fn Composer.apply_block(
+  edit self,
+  path: Text,
+  block: Block,
+  layer: Frozen<Layer>,
+  around: ProofOnly<[Scope]>,
+) {
   max_depth max_nesting
-  proved require @stage.is_open(path)
-  claim if succeeds { @stage.is_open(path) }
-
-  claim if succeeds { @stage.differs_only_within(old @stage, path) }
-  claim if succeeds { @stage.keeps_histories(old @stage) }
+  proved require @is_ready(path, around)
+  claim if succeeds { @is_ready(path, around) }
+  claim if succeeds { @only_adds_within(old self, path) }
 
   // This holds whatever the templates inside the block, and their variants, have set.
   claim if succeeds { has_the_last_word(@stage, path, block) }
 
   for child in block.children {
-    invariant @stage.is_open(path)
+    invariant @is_ready(path, around)
+    invariant @only_adds_within(old self, path)
 
-    @add_child(path, child, layer)
+    @add_child(path, child, layer, around)
   }
 
   apply_removals(edit @stage, path, block, layer)
@@ -64,16 +88,25 @@ fn Composer.apply_block(edit self, path: Text, block: Block, layer: Frozen<Layer
   apply_assignments(edit @stage, path, block, layer)
 }
 
-fn Composer.add_child(edit self, parent: Text, child: Child, layer: Frozen<Layer>) {
-  proved require @stage.is_open(parent)
-  claim if succeeds { @stage.is_open(parent) }
+fn Composer.add_child(
+  edit self,
+  parent: Text,
+  child: Child,
+  layer: Frozen<Layer>,
+  around: ProofOnly<[Scope]>,
+) {
+  proved require @is_ready(parent, around)
+  claim if succeeds { @is_ready(parent, around) }
 
   // Nothing that's said about one copy, by its template or by its use, changes anything else.
-  claim if succeeds {
-    @stage.differs_only_within(old @stage, "{parent}/{child.name}")
-  }
+  claim if succeeds { @only_adds_within(old self, "{parent}/{child.name}") }
 
-  claim if succeeds { @stage.keeps_histories(old @stage) }
+  claim if succeeds {
+    @stage.nodes.get("{parent}/{child.name}") is some(node)
+      and Declaration { path: "{parent}/{child.name}", parent, child, layer, around }.describes(
+        @templates, node,
+      )
+  }
 
   // The block of a use beats the template that it copies.
   claim if succeeds {
@@ -81,23 +114,39 @@ fn Composer.add_child(edit self, parent: Text, child: Child, layer: Frozen<Layer
   }
 
   path = "{parent}/{child.name}"
+  spec declaration = Declaration { path, parent, child, layer, around }
   origin = Origin { location: child.location, layer }
   @requests.add(path, child.body, layer)
+  prove is_child(path, parent)
+  prove @stage.nodes.has(path) or @requests.come_from([declaration.body()] + around, path)
   var node = Node { parent, kind: child.kind, origin }
   match child.kind {
     :object | :joint(_) => add_node(edit @stage, path, node)
-    :use(template) => @add_copy(Instance { template, path, used_at: origin }, node)
+    :use(template) =>
+      @add_copy(Instance { template, path, used_at: origin }, node, proof_only(declaration))
   }
 
-  @apply_block(path, child.body, layer)
+  @apply_block(path, child.body, layer, proof_only(declaration.inside(@templates)))
 }
 
 // Applies a template's own statements, and then the chosen block of each of its variants.
-fn Composer.add_copy(edit self, instance: Instance, take node: Node) {
-  proved require @stage.has_room_for(instance.path, node.parent)
-  claim if succeeds { @stage.is_open(instance.path) }
-  claim if succeeds { @stage.differs_only_within(old @stage, instance.path) }
-  claim if succeeds { @stage.keeps_histories(old @stage) }
+fn Composer.add_copy(edit self, instance: Instance, take node: Node, use: ProofOnly<Declaration>) {
+  proved require use.child.kind == :use(instance.template)
+    and instance == use.instance(instance.template)
+  proved require identical(node, Node {
+    parent: use.parent,
+    kind: use.child.kind,
+    origin: use.origin(),
+  })
+
+  proved require @stage.has_room_for(use.path, use.parent)
+  proved require @stage.nodes.has(use.path)
+    or @requests.come_from([use.body()] + use.around, use.path)
+  claim if succeeds { @is_ready(use.path, use.inside(@templates)) }
+  claim if succeeds { @only_adds_within(old self, use.path) }
+  claim if succeeds {
+    @stage.nodes.get(use.path) is some(added) and use.describes(@templates, added)
+  }
 
   templates = @templates
   template = templates.get(instance.template) else panic("the library checked every use")
@@ -105,7 +154,36 @@ fn Composer.add_copy(edit self, instance: Instance, take node: Node) {
     LayerBlock { layer: Frozen.of(Layer.template(instance)), block: template.body },
   ]
 
+  spec copied = use.copied(templates)
+  spec asked = @requests
+  spec is_new = not @stage.nodes.has(use.path)
   for name, variant in template.variants {
+    invariant layers.size >= 1 and layers.size + _rest.size() == copied.size
+    invariant every at in 0..template.variants.size {
+      _rest.has(template.variants.key_at(at)) == (at >= layers.size - 1)
+    }
+
+    invariant if is_new {
+      every at, entry in layers { entry.is_scope(use.path, copied[at]) }
+    }
+
+    invariant every object: Text {
+      every other: Text {
+        (object == use.path and template.variants.has(other) and not _rest.has(other))
+          or @requests.pending(object, other) == asked.pending(object, other)
+      }
+    }
+
+    invariant every other: Text {
+      node.variants.has(other) == (template.variants.has(other) and not _rest.has(other))
+    }
+
+    invariant if is_new {
+      every other, made in node.variants {
+        made.history() == use.picks(instance.template, other, template.variants[other])
+      }
+    }
+
     decision = @requests.decide(instance.path, name, variant, layers[0].layer)
     choice = decision.winner.choice
     layer = Frozen.of(Layer.choice(instance, name, choice))
@@ -114,12 +192,32 @@ fn Composer.add_copy(edit self, instance: Instance, take node: Node) {
   }
 
   add_node(edit @stage, instance.path, node)
-  for _, entry in reverse layers { @requests.add(instance.path, entry.block, entry.layer) }
-  for entry in layers {
-    invariant @stage.is_open(instance.path)
+  prove use.describes(templates, @stage.nodes[use.path])
+  spec decided = @requests
+  for at, entry in reverse layers {
+    invariant every object: Text {
+      every name: Text {
+        @requests.pending(object, name)
+          == picks_in(copied[at..], object, name) + decided.pending(object, name)
+      }
+    }
 
-    @apply_block(instance.path, entry.block, entry.layer)
+    invariant @requests.differ_only_within(decided, use.path)
+
+    @requests.add(instance.path, entry.block, entry.layer)
   }
+
+  spec started = self
+  for entry in layers {
+    invariant @is_ready(use.path, use.inside(templates))
+    invariant @only_adds_within(started, use.path)
+
+    @apply_block(instance.path, entry.block, entry.layer, proof_only(use.inside(templates)))
+  }
+}
+
+spec fn LayerBlock.is_scope(self, path: Text, scope: Scope) -> Bool {
+  identical(scope, Scope { path, block: @block, layer: @layer })
 }
 
 fn add_node(edit stage: Stage, path: Text, take node: Node) {
@@ -142,6 +240,7 @@ fn apply_removals(edit stage: Stage, path: Text, block: Block, layer: Frozen<Lay
   claim stage.last_path() == (old stage).last_path()
   claim stage.differs_only_within(old stage, path)
   claim stage.keeps_histories(old stage)
+  claim stage.keeps_nodes(old stage)
 
   for removal in block.removals {
     object = path + removal.object
@@ -176,6 +275,7 @@ fn apply_assignments(edit stage: Stage, path: Text, block: Block, layer: Frozen<
   claim stage.last_path() == (old stage).last_path()
   claim stage.differs_only_within(old stage, path)
   claim stage.keeps_histories(old stage)
+  claim stage.keeps_nodes(old stage)
   claim succeeds
     == every target, _ in block.assignments { (old stage).has_object(path + target.object) }
 

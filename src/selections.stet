@@ -1,8 +1,9 @@
 // Decides which choice of a variant each copy of a template gets.
 import ./layer { Layer, Origin }
-import ./meaning { Scope, aims_at_one, default_pick }
+import ./meaning { Scope, aims_at_one, default_pick, picks_in }
 import ./stage { Decision, Pick }
 import ./syntax { Block, Variant }
+import ./tree { is_within }
 
 // The selections that are waiting for their copy, by its path and the variant's name. Each list has
 // the strongest first.
@@ -14,6 +15,23 @@ pub fn Requests.new() -> Requests { Requests { waiting: Map() } }
 pub spec fn Requests.pending(self, path: Text, name: Text) -> [Pick] {
   picks = @waiting.get((path, name)) else return []
   picks.reversed()
+}
+
+// Within `path`, what's waiting is just what these blocks select.
+pub spec fn Requests.come_from(self, scopes: [Scope], path: Text) -> Bool {
+  every object: Text {
+    every name: Text {
+      if is_within(object, path) { @pending(object, name) == picks_in(scopes, object, name) }
+    }
+  }
+}
+
+pub spec fn Requests.differ_only_within(self, before: Requests, path: Text) -> Bool {
+  every object: Text {
+    every name: Text {
+      is_within(object, path) or @pending(object, name) == before.pending(object, name)
+    }
+  }
 }
 
 // Notes a block's selections. They're weaker than all that were noted before.

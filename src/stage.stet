@@ -99,6 +99,17 @@ pub spec fn Stage.keeps_histories(self, before: Stage) -> Bool {
   }
 }
 
+// Every node that `before` had is still there, with the same parent, kind and choices.
+pub spec fn Stage.keeps_nodes(self, before: Stage) -> Bool {
+  every path, was in before.nodes {
+    @nodes.get(path) is some(node)
+      and node.parent == was.parent
+      and node.kind == was.kind
+      and node.origin == was.origin
+      and identical(node.variants, was.variants)
+  }
+}
+
 pub fn Stage.why_missing(self, path: Text) -> Text {
   if @nodes.get(path) is some(node) and node.removal is some(removal) {
     return "{path} is removed at {removal.location}"
