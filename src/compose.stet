@@ -6,14 +6,22 @@
 // are.
 import ./layer { Instance, Layer, Origin }
 import ./library { Library }
-import ./meaning { Declaration, Scope, picks_in }
+import ./meaning {
+  Declaration, Scope, Step, aims_at_one, block_steps, child_steps, children_steps, copied_steps,
+  has_histories_of, picks_in, scene_steps,
+}
 import ./selections { Requests }
 import ./source { Mistake, max_nesting }
 import ./stage { Node, Stage, Write }
 import ./syntax { Block, Child, Definition }
 import ./tree { is_child }
 
-type Composer { templates: read Map<Text, Definition>, stage: Stage, requests: Requests }
+type Composer {
+  templates: read Map<Text, Definition>,
+  stage: Stage,
+  requests: Requests,
+  steps: ProofOnly<[Step]>,
+}
 
 data LayerBlock { layer: Frozen<Layer>, block: read Block }
 
@@ -24,9 +32,11 @@ spec fn has_the_last_word(stage: Stage, path: Text, block: Block) -> Bool {
   }
 }
 
+spec fn Composer.is_in_step(self) -> Bool { has_histories_of(@stage, @steps) }
+
 // The object can be given children, and the selections that wait for those come from `around`.
 spec fn Composer.is_ready(self, path: Text, around: [Scope]) -> Bool {
-  @stage.is_open(path) and every child: Text {
+  @is_in_step() and @stage.is_open(path) and every child: Text {
     if is_child(child, path) and not @stage.nodes.has(child) { @requests.come_from(around, child) }
   }
 }
@@ -42,16 +52,20 @@ spec fn Composer.only_adds_within(self, before: Composer, path: Text) -> Bool {
 
 pub fn compose(definitions: Library, scene: Definition) -> Stage fails Mistake {
   claim if succeeds { has_the_last_word(result, "/{scene.name}", scene.body) }
+  claim if succeeds {
+    has_histories_of(result, scene_steps(definitions.templates, scene))
+  }
 
   var composer = Composer {
     templates: definitions.templates,
     stage: Stage.new(),
     requests: Requests.new(),
+    steps: proof_only([]),
   }
 
   root = "/{scene.name}"
   origin = Origin { location: scene.location, layer: Frozen.of(Layer.scene(scene.name)) }
-  add_node(edit composer.stage, root, Node { parent: none, kind: :object, origin })
+  composer.stage.add(root, Node { parent: none, kind: :object, origin })
   composer.requests.add(root, scene.body, origin.layer)
   spec top = Scope { path: root, block: scene.body, layer: origin.layer }
   composer.apply_block(root, scene.body, origin.layer, proof_only([top])) catch TooDeep(_) {
@@ -69,23 +83,42 @@ fn Composer.apply_block(
   around: ProofOnly<[Scope]>,
 ) {
   max_depth max_nesting
+  spec scope = Scope { path, block, layer }
   proved require @is_ready(path, around)
+  claim if succeeds {
+    identical(@steps, old @steps + block_steps(@templates, scope, around))
+  }
+
   claim if succeeds { @is_ready(path, around) }
   claim if succeeds { @only_adds_within(old self, path) }
 
   // This holds whatever the templates inside the block, and their variants, have set.
   claim if succeeds { has_the_last_word(@stage, path, block) }
 
-  for child in block.children {
+  for at, child in block.children {
+    invariant identical(@steps, old @steps + children_steps(@templates, scope, around, at))
     invariant @is_ready(path, around)
     invariant @only_adds_within(old self, path)
 
     @add_child(path, child, layer, around)
   }
 
+  @apply_statements(path, block, layer)
+}
+
+// Applies what a block says about objects that are already there.
+fn Composer.apply_statements(edit self, path: Text, block: Block, layer: Frozen<Layer>) {
+  spec step = Step.apply(Scope { path, block, layer })
+  proved require @is_in_step()
+  claim if succeeds { identical(@steps, old @steps + [step]) and @is_in_step() }
+  claim if succeeds { @only_adds_within(old self, path) }
+  claim if succeeds { has_the_last_word(@stage, path, block) }
+  claim identical(@requests, old @requests) and @stage.last_path() == (old @stage).last_path()
+
   apply_removals(edit @stage, path, block, layer)
   check_selections(@stage, path, block, layer)
   apply_assignments(edit @stage, path, block, layer)
+  @steps = proof_only(@steps + [step])
 }
 
 fn Composer.add_child(
@@ -96,6 +129,10 @@ fn Composer.add_child(
   around: ProofOnly<[Scope]>,
 ) {
   proved require @is_ready(parent, around)
+  claim if succeeds {
+    identical(@steps, old @steps + child_steps(@templates, parent, child, layer, around))
+  }
+
   claim if succeeds { @is_ready(parent, around) }
 
   // Nothing that's said about one copy, by its template or by its use, changes anything else.
@@ -121,7 +158,7 @@ fn Composer.add_child(
   prove @stage.nodes.has(path) or @requests.come_from([declaration.body()] + around, path)
   var node = Node { parent, kind: child.kind, origin }
   match child.kind {
-    :object | :joint(_) => add_node(edit @stage, path, node)
+    :object | :joint(_) => @declare(path, node, proof_only(declaration))
     :use(template) =>
       @add_copy(Instance { template, path, used_at: origin }, node, proof_only(declaration))
   }
@@ -131,17 +168,23 @@ fn Composer.add_child(
 
 // Applies a template's own statements, and then the chosen block of each of its variants.
 fn Composer.add_copy(edit self, instance: Instance, take node: Node, use: ProofOnly<Declaration>) {
-  proved require use.child.kind == :use(instance.template)
-    and instance == use.instance(instance.template)
+  proved require use.child.kind == :use(instance.template) and instance == use.instance()
   proved require identical(node, Node {
     parent: use.parent,
     kind: use.child.kind,
     origin: use.origin(),
   })
 
-  proved require @stage.has_room_for(use.path, use.parent)
+  proved require @stage.has_room_for(use.path, use.parent) and @is_in_step()
   proved require @stage.nodes.has(use.path)
     or @requests.come_from([use.body()] + use.around, use.path)
+  claim if succeeds {
+    identical(
+      @steps,
+      old @steps + [:declare(use)] + copied_steps(@templates, use, use.copied(@templates).size),
+    )
+  }
+
   claim if succeeds { @is_ready(use.path, use.inside(@templates)) }
   claim if succeeds { @only_adds_within(old self, use.path) }
   claim if succeeds {
@@ -180,7 +223,7 @@ fn Composer.add_copy(edit self, instance: Instance, take node: Node, use: ProofO
 
     invariant if is_new {
       every other, made in node.variants {
-        made.history() == use.picks(instance.template, other, template.variants[other])
+        made.history() == use.picks(other, template.variants[other])
       }
     }
 
@@ -191,8 +234,7 @@ fn Composer.add_copy(edit self, instance: Instance, take node: Node, use: ProofO
     node.variants[name] = decision
   }
 
-  add_node(edit @stage, instance.path, node)
-  prove use.describes(templates, @stage.nodes[use.path])
+  @declare(instance.path, node, use)
   spec decided = @requests
   for at, entry in reverse layers {
     invariant every object: Text {
@@ -208,7 +250,8 @@ fn Composer.add_copy(edit self, instance: Instance, take node: Node, use: ProofO
   }
 
   spec started = self
-  for entry in layers {
+  for at, entry in layers {
+    invariant identical(@steps, started.steps + copied_steps(templates, use, at))
     invariant @is_ready(use.path, use.inside(templates))
     invariant @only_adds_within(started, use.path)
 
@@ -220,14 +263,30 @@ spec fn LayerBlock.is_scope(self, path: Text, scope: Scope) -> Bool {
   identical(scope, Scope { path, block: @block, layer: @layer })
 }
 
-fn add_node(edit stage: Stage, path: Text, take node: Node) {
-  proved require stage.has_room_for(path, node.parent)
+fn Composer.declare(edit self, path: Text, take node: Node, declaration: ProofOnly<Declaration>) {
+  proved require @is_in_step() and @stage.has_room_for(path, node.parent)
+  proved require path == declaration.path and node.properties.is_empty() and node.removal is none
+  claim succeeds == not (old @stage).nodes.has(path)
+  claim if succeeds {
+    declaration.describes(@templates, node) == declaration.describes(@templates, @stage.nodes[path])
+  }
 
-  if stage.nodes.get(path) is some(first) {
+  claim if succeeds {
+    identical(@steps, old @steps + [:declare(declaration)]) and @is_in_step()
+  }
+
+  claim if succeeds {
+    @only_adds_within(old self, path) and @stage.last_path() == path
+  }
+
+  claim identical(@requests, old @requests)
+
+  if @stage.nodes.get(path) is some(first) {
     fail node.origin.mistake("{path} is already declared at {first.origin.location}")
   }
 
-  stage.add(path, node)
+  @stage.add(path, node)
+  @steps = proof_only(@steps + [:declare(declaration)])
 }
 
 fn apply_removals(edit stage: Stage, path: Text, block: Block, layer: Frozen<Layer>) {
@@ -239,7 +298,12 @@ fn apply_removals(edit stage: Stage, path: Text, block: Block, layer: Frozen<Lay
 
   claim stage.last_path() == (old stage).last_path()
   claim stage.differs_only_within(old stage, path)
-  claim stage.keeps_histories(old stage)
+  claim every object: Text {
+    every name: Text {
+      identical(stage.history(object, name), (old stage).history(object, name))
+    }
+  }
+
   claim stage.keeps_nodes(old stage)
 
   for removal in block.removals {
@@ -271,10 +335,21 @@ fn check_selections(stage: Stage, path: Text, block: Block, layer: Frozen<Layer>
 }
 
 fn apply_assignments(edit stage: Stage, path: Text, block: Block, layer: Frozen<Layer>) {
+  spec scope = Scope { path, block, layer }
   claim if succeeds { has_the_last_word(stage, path, block) }
   claim stage.last_path() == (old stage).last_path()
   claim stage.differs_only_within(old stage, path)
-  claim stage.keeps_histories(old stage)
+  claim if succeeds {
+    every object: Text {
+      every name: Text {
+        identical(
+          stage.history(object, name),
+          (old stage).history(object, name) + scope.writes(object, name),
+        )
+      }
+    }
+  }
+
   claim stage.keeps_nodes(old stage)
   claim succeeds
     == every target, _ in block.assignments { (old stage).has_object(path + target.object) }
@@ -285,6 +360,20 @@ fn apply_assignments(edit stage: Stage, path: Text, block: Block, layer: Frozen<
       _rest.has(done) or stage.obeys(path + done.object, done.name, written)
     }
 
+    invariant every object: Text {
+      every name: Text {
+        identical(
+          stage.history(object, name),
+          if scope.target(object, name) is some(aim) and _rest.has(aim) {
+            (old stage).history(object, name)
+          } else {
+            (old stage).history(object, name) + scope.writes(object, name)
+          },
+        )
+      }
+    }
+
+    proof aims_at_one(scope, target)
     object = path + target.object
     if not stage.set(object, target.name, Write { assignment, layer }) {
       origin = Origin { location: assignment.location, layer }

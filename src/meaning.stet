@@ -1,6 +1,6 @@
 // What a scene means, for the claims of the code that expands it. None of this is compiled.
 import ./layer { Instance, Layer, Origin }
-import ./stage { Node, Pick, Write }
+import ./stage { Node, Pick, Stage, Write }
 import ./syntax { Block, Child, Definition, Target, Variant }
 import ./tree { is_within }
 
@@ -9,7 +9,7 @@ pub spec data Scope { path: Text, block: Block, layer: Frozen<Layer> }
 
 // How the block would have to name a property or a variant of `object`, if that's within its reach.
 pub spec fn Scope.target(self, object: Text, name: Text) -> Target? {
-  if not is_within(object, @path) { return none }
+  if not is_within(object, @path) or max(object.size, name.size) > max_text_size { return none }
   Target { object: object[@path.size..], name }
 }
 
@@ -64,23 +64,25 @@ pub spec fn Declaration.body(self) -> Scope {
   Scope { path: @path, block: @child.body, layer: @layer }
 }
 
-pub spec fn Declaration.instance(self, template: Text) -> Instance {
+pub spec fn Declaration.instance(self) -> Instance {
+  template = if @child.kind is :use(name) { name } else { "" }
   Instance { template, path: @path, used_at: @origin() }
 }
 
 // The history of one of a copy's variants: the default, and then each selection, going outward.
-pub spec fn Declaration.picks(self, template: Text, name: Text, variant: Variant) -> [Pick] {
-  layer = Frozen.of(Layer.template(@instance(template)))
+pub spec fn Declaration.picks(self, name: Text, variant: Variant) -> [Pick] {
+  layer = Frozen.of(Layer.template(@instance()))
   [default_pick(variant, layer)] + picks_in([@body()] + @around, @path, name)
 }
 
 // The outermost selection wins.
-pub spec fn Declaration.chosen(self, template: Text, name: Text, variant: Variant) -> Scope {
+pub spec fn Declaration.chosen(self, entry: MapEntry<Text, Variant>) -> Scope {
+  (name, variant) = (entry.key, entry.value)
   choice = picks_in([@body()] + @around, @path, name).last()?.choice else variant.default
   Scope {
     path: @path,
     block: variant.choices.get(choice) else Block {},
-    layer: Frozen.of(Layer.choice(@instance(template), name, choice)),
+    layer: Frozen.of(Layer.choice(@instance(), name, choice)),
   }
 }
 
@@ -88,8 +90,8 @@ pub spec fn Declaration.chosen(self, template: Text, name: Text, variant: Varian
 pub spec fn Declaration.copied(self, templates: Templates) -> [Scope] {
   :use(name) = @child.kind else return []
   template = templates.get(name) else return []
-  [Scope { path: @path, block: template.body, layer: Frozen.of(Layer.template(@instance(name))) }]
-    + template.variants.entry_list().map(entry => @chosen(name, entry.key, entry.value))
+  [Scope { path: @path, block: template.body, layer: Frozen.of(Layer.template(@instance())) }]
+    + template.variants.entry_list().map(entry => @chosen(entry))
 }
 
 // What's around the children of this object.
@@ -105,8 +107,7 @@ pub spec fn Declaration.describes(self, templates: Templates, node: Node) -> Boo
     and if @child.kind is :use(template) {
       templates.get(template) is some(definition) and every name: Text {
         if definition.variants.get(name) is some(variant) {
-          node.variants.get(name) is some(decision)
-            and decision.history() == @picks(template, name, variant)
+          node.variants.get(name) is some(decision) and decision.history() == @picks(name, variant)
         } else {
           not node.variants.has(name)
         }
@@ -114,6 +115,81 @@ pub spec fn Declaration.describes(self, templates: Templates, node: Node) -> Boo
     } else {
       node.variants.is_empty()
     }
+}
+
+// Expanding a scene declares objects and applies blocks, with the weakest block first.
+pub spec type Step = declare(Declaration) | apply(Scope)
+
+// A block's children come first, and then its own removals and overrides.
+pub spec fn block_steps(templates: Templates, scope: Scope, around: [Scope]) -> [Step] {
+  decreases (room_in(scope.path), 2, 0)
+
+  children_steps(templates, scope, around, scope.block.children.size) + [:apply(scope)]
+}
+
+// The steps of the block's first `count` children.
+pub spec fn children_steps(
+  templates: Templates,
+  scope: Scope,
+  around: [Scope],
+  count: Int,
+) -> [Step] {
+  decreases (room_in(scope.path), 1, count)
+
+  child = scope.block.children.get(count - 1) else return []
+  children_steps(templates, scope, around, count - 1)
+    + child_steps(templates, scope.path, child, scope.layer, around)
+}
+
+// A child is declared, then gets the blocks that it copies, and then its own.
+pub spec fn child_steps(
+  templates: Templates,
+  parent: Text,
+  child: Child,
+  layer: Frozen<Layer>,
+  around: [Scope],
+) -> [Step] {
+  decreases (room_in(parent), 0, 0)
+
+  path = "{parent}/{child.name}"
+  if path.size > max_text_size { return [] }
+  declaration = Declaration { path, parent, child, layer, around }
+  [:declare(declaration)]
+    + copied_steps(templates, declaration, declaration.copied(templates).size)
+    + block_steps(templates, declaration.body(), declaration.inside(templates))
+}
+
+// The steps of the first `count` blocks that a `use` copies.
+pub spec fn copied_steps(templates: Templates, use: Declaration, count: Int) -> [Step] {
+  decreases (room_in(use.path), 3, count)
+
+  scope = use.copied(templates).get(count - 1) else return []
+  copied_steps(templates, use, count - 1) + block_steps(templates, scope, use.inside(templates))
+}
+
+spec fn room_in(path: Text) -> Int { max(max_text_size - path.size, 0) }
+
+pub spec fn scene_scope(scene: Definition) -> Scope {
+  Scope { path: "/{scene.name}", block: scene.body, layer: Frozen.of(Layer.scene(scene.name)) }
+}
+
+pub spec fn scene_steps(templates: Templates, scene: Definition) -> [Step] {
+  block_steps(templates, scene_scope(scene), [scene_scope(scene)])
+}
+
+// Every override of one property, from the weakest to the strongest.
+pub spec fn writes_in(steps: [Step], object: Text, name: Text) -> [Write] {
+  steps.flat_map(step => if step is :apply(scope) { scope.writes(object, name) } else { [] })
+}
+
+// Each history has every override that was aimed at it, in order, and nothing else.
+pub spec fn has_histories_of(stage: Stage, steps: [Step]) -> Bool {
+  opaque
+  every object: Text {
+    every name: Text {
+      identical(stage.history(object, name), writes_in(steps, object, name))
+    }
+  }
 }
 
 // A target stands for one property or variant of one object, and no other target does.
