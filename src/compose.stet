@@ -8,7 +8,7 @@ import ./layer { Instance, Layer, Origin }
 import ./library { Library }
 import ./meaning {
   Declaration, Scope, Step, aims_at_one, block_steps, child_steps, children_steps, copied_steps,
-  has_histories_of, picks_in, scene_steps,
+  has_histories_of, has_nodes_of, picks_in, scene_steps,
 }
 import ./selections { Requests }
 import ./source { Mistake, max_nesting }
@@ -32,7 +32,9 @@ spec fn has_the_last_word(stage: Stage, path: Text, block: Block) -> Bool {
   }
 }
 
-spec fn Composer.is_in_step(self) -> Bool { has_histories_of(@stage, @steps) }
+spec fn Composer.is_in_step(self) -> Bool {
+  has_histories_of(@stage, @steps) and has_nodes_of(@stage, @templates, @steps)
+}
 
 // The object can be given children, and the selections that wait for those come from `around`.
 spec fn Composer.is_ready(self, path: Text, around: [Scope]) -> Bool {
@@ -54,6 +56,10 @@ pub fn compose(definitions: Library, scene: Definition) -> Stage fails Mistake {
   claim if succeeds { has_the_last_word(result, "/{scene.name}", scene.body) }
   claim if succeeds {
     has_histories_of(result, scene_steps(definitions.templates, scene))
+  }
+
+  claim if succeeds {
+    has_nodes_of(result, definitions.templates, scene_steps(definitions.templates, scene))
   }
 
   var composer = Composer {
@@ -138,13 +144,6 @@ fn Composer.add_child(
   // Nothing that's said about one copy, by its template or by its use, changes anything else.
   claim if succeeds { @only_adds_within(old self, "{parent}/{child.name}") }
 
-  claim if succeeds {
-    @stage.nodes.get("{parent}/{child.name}") is some(node)
-      and Declaration { path: "{parent}/{child.name}", parent, child, layer, around }.describes(
-        @templates, node,
-      )
-  }
-
   // The block of a use beats the template that it copies.
   claim if succeeds {
     has_the_last_word(@stage, "{parent}/{child.name}", child.body)
@@ -187,9 +186,6 @@ fn Composer.add_copy(edit self, instance: Instance, take node: Node, use: ProofO
 
   claim if succeeds { @is_ready(use.path, use.inside(@templates)) }
   claim if succeeds { @only_adds_within(old self, use.path) }
-  claim if succeeds {
-    @stage.nodes.get(use.path) is some(added) and use.describes(@templates, added)
-  }
 
   templates = @templates
   template = templates.get(instance.template) else panic("the library checked every use")
@@ -266,11 +262,8 @@ spec fn LayerBlock.is_scope(self, path: Text, scope: Scope) -> Bool {
 fn Composer.declare(edit self, path: Text, take node: Node, declaration: ProofOnly<Declaration>) {
   proved require @is_in_step() and @stage.has_room_for(path, node.parent)
   proved require path == declaration.path and node.properties.is_empty() and node.removal is none
+  proved require @stage.nodes.has(path) or declaration.describes(@templates, node)
   claim succeeds == not (old @stage).nodes.has(path)
-  claim if succeeds {
-    declaration.describes(@templates, node) == declaration.describes(@templates, @stage.nodes[path])
-  }
-
   claim if succeeds {
     identical(@steps, old @steps + [:declare(declaration)]) and @is_in_step()
   }
@@ -296,7 +289,7 @@ fn apply_removals(edit stage: Stage, path: Text, block: Block, layer: Frozen<Lay
     }
   }
 
-  claim stage.last_path() == (old stage).last_path()
+  claim stage.last_path() == (old stage).last_path() and stage.paths() == (old stage).paths()
   claim stage.differs_only_within(old stage, path)
   claim every object: Text {
     every name: Text {
@@ -337,7 +330,7 @@ fn check_selections(stage: Stage, path: Text, block: Block, layer: Frozen<Layer>
 fn apply_assignments(edit stage: Stage, path: Text, block: Block, layer: Frozen<Layer>) {
   spec scope = Scope { path, block, layer }
   claim if succeeds { has_the_last_word(stage, path, block) }
-  claim stage.last_path() == (old stage).last_path()
+  claim stage.last_path() == (old stage).last_path() and stage.paths() == (old stage).paths()
   claim stage.differs_only_within(old stage, path)
   claim if succeeds {
     every object: Text {

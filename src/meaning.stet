@@ -192,6 +192,20 @@ pub spec fn has_histories_of(stage: Stage, steps: [Step]) -> Bool {
   }
 }
 
+pub spec fn paths_in(steps: [Step]) -> [Text] {
+  steps.flat_map(step => if step is :declare(declaration) { [declaration.path] } else { [] })
+}
+
+// After the scene itself, there's one node for each declaration, in order, and it's as declared.
+pub spec fn has_nodes_of(stage: Stage, templates: Templates, steps: [Step]) -> Bool {
+  opaque
+  stage.nodes.size > 0 and stage.paths()[1..] == paths_in(steps) and every step in steps {
+    if step is :declare(declaration) {
+      stage.nodes.get(declaration.path) is some(node) and declaration.describes(templates, node)
+    }
+  }
+}
+
 // A target stands for one property or variant of one object, and no other target does.
 pub proof fn aims_at_one(scope: Scope, target: Target) {
   claim every object: Text {

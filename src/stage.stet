@@ -44,6 +44,8 @@ spec fn is_in_place(nodes: Map<Text, Node>, at: Int) -> Bool {
 
 pub fn Stage.new() -> Stage { Stage { nodes: Map() } }
 
+pub spec fn Stage.paths(self) -> [Text] { @nodes.entry_list().map(entry => entry.key) }
+
 pub spec fn Stage.last_path(self) -> Text? {
   if @nodes.is_empty() { none } else { @nodes.key_at(@nodes.size - 1) }
 }
