@@ -8,7 +8,7 @@ import ./layer { Instance, Layer, Origin }
 import ./library { Library }
 import ./meaning {
   Declaration, Scope, Step, aims_at_one, block_steps, child_steps, children_steps, copied_steps,
-  has_histories_of, has_nodes_of, picks_in, scene_steps,
+  after_applying, after_declaring, is_result_of, picks_in, scene_steps,
 }
 import ./selections { Requests }
 import ./source { Mistake, max_nesting }
@@ -32,13 +32,11 @@ spec fn has_the_last_word(stage: Stage, path: Text, block: Block) -> Bool {
   }
 }
 
-spec fn Composer.is_in_step(self) -> Bool {
-  has_histories_of(@stage, @steps) and has_nodes_of(@stage, @templates, @steps)
-}
+spec fn Composer.is_in_step(self) -> Bool { is_result_of(@stage, @templates, @steps) }
 
 // The object can be given children, and the selections that wait for those come from `around`.
 spec fn Composer.is_ready(self, path: Text, around: [Scope]) -> Bool {
-  @is_in_step() and @stage.is_open(path) and every child: Text {
+  @is_in_step() and @stage.is_open(path) and @stage.has_object(path) and every child: Text {
     if is_child(child, path) and not @stage.nodes.has(child) { @requests.come_from(around, child) }
   }
 }
@@ -55,11 +53,7 @@ spec fn Composer.only_adds_within(self, before: Composer, path: Text) -> Bool {
 pub fn compose(definitions: Library, scene: Definition) -> Stage fails Mistake {
   claim if succeeds { has_the_last_word(result, "/{scene.name}", scene.body) }
   claim if succeeds {
-    has_histories_of(result, scene_steps(definitions.templates, scene))
-  }
-
-  claim if succeeds {
-    has_nodes_of(result, definitions.templates, scene_steps(definitions.templates, scene))
+    is_result_of(result, definitions.templates, scene_steps(definitions.templates, scene))
   }
 
   var composer = Composer {
@@ -114,17 +108,22 @@ fn Composer.apply_block(
 
 // Applies what a block says about objects that are already there.
 fn Composer.apply_statements(edit self, path: Text, block: Block, layer: Frozen<Layer>) {
-  spec step = Step.apply(Scope { path, block, layer })
+  spec scope = Scope { path, block, layer }
   proved require @is_in_step()
-  claim if succeeds { identical(@steps, old @steps + [step]) and @is_in_step() }
+  claim if succeeds {
+    identical(@steps, old @steps + [:apply(scope)]) and @is_in_step()
+  }
+
   claim if succeeds { @only_adds_within(old self, path) }
   claim if succeeds { has_the_last_word(@stage, path, block) }
+  claim if succeeds { @stage.has_object(path) == (old @stage).has_object(path) }
   claim identical(@requests, old @requests) and @stage.last_path() == (old @stage).last_path()
 
   apply_removals(edit @stage, path, block, layer)
   check_selections(@stage, path, block, layer)
   apply_assignments(edit @stage, path, block, layer)
-  @steps = proof_only(@steps + [step])
+  proof after_applying(old @stage, @stage, @templates, @steps, scope)
+  @steps = proof_only(@steps + [:apply(scope)])
 }
 
 fn Composer.add_child(
@@ -261,7 +260,10 @@ spec fn LayerBlock.is_scope(self, path: Text, scope: Scope) -> Bool {
 
 fn Composer.declare(edit self, path: Text, take node: Node, declaration: ProofOnly<Declaration>) {
   proved require @is_in_step() and @stage.has_room_for(path, node.parent)
-  proved require path == declaration.path and node.properties.is_empty() and node.removal is none
+  proved require path == declaration.path
+    and node.parent == declaration.parent
+    and node.properties.is_empty()
+    and node.removal is none
   proved require @stage.nodes.has(path) or declaration.describes(@templates, node)
   claim succeeds == not (old @stage).nodes.has(path)
   claim if succeeds {
@@ -269,7 +271,7 @@ fn Composer.declare(edit self, path: Text, take node: Node, declaration: ProofOn
   }
 
   claim if succeeds {
-    @only_adds_within(old self, path) and @stage.last_path() == path
+    @only_adds_within(old self, path) and @stage.last_path() == path and @stage.has_object(path)
   }
 
   claim identical(@requests, old @requests)
@@ -279,6 +281,7 @@ fn Composer.declare(edit self, path: Text, take node: Node, declaration: ProofOn
   }
 
   @stage.add(path, node)
+  proof after_declaring(old @stage, @stage, @templates, @steps, declaration)
   @steps = proof_only(@steps + [:declare(declaration)])
 }
 
@@ -286,6 +289,13 @@ fn apply_removals(edit stage: Stage, path: Text, block: Block, layer: Frozen<Lay
   claim if succeeds {
     every removal in block.removals {
       (old stage).has_object(path + removal.object) and not stage.has_object(path + removal.object)
+    }
+  }
+
+  claim if succeeds {
+    every object: Text {
+      stage.has_object(object)
+        == ((old stage).has_object(object) and not Scope { path, block, layer }.removes(object))
     }
   }
 
@@ -344,6 +354,7 @@ fn apply_assignments(edit stage: Stage, path: Text, block: Block, layer: Frozen<
   }
 
   claim stage.keeps_nodes(old stage)
+  claim every object: Text { stage.has_object(object) == (old stage).has_object(object) }
   claim succeeds
     == every target, _ in block.assignments { (old stage).has_object(path + target.object) }
 

@@ -1,8 +1,10 @@
 // What a scene means, for the claims of the code that expands it. None of this is compiled.
+part proofs/meaning
+
 import ./layer { Instance, Layer, Origin }
 import ./stage { Node, Pick, Stage, Write }
 import ./syntax { Block, Child, Definition, Target, Variant }
-import ./tree { is_within }
+import ./tree { ancestors_of_child, is_child, is_within }
 
 // A block, as it applies to one object.
 pub spec data Scope { path: Text, block: Block, layer: Frozen<Layer> }
@@ -23,6 +25,20 @@ pub spec fn Scope.picks(self, object: Text, name: Text) -> [Pick] {
       origin: Origin { location: selection.location, layer: @layer },
     },
   ]
+}
+
+// The block removes this object, or one that it's inside.
+pub spec fn Scope.removes(self, object: Text) -> Bool {
+  any removal in @block.removals { is_within(object, @path + removal.object) }
+}
+
+// Each of the block's overrides, removals and selections names something that was declared.
+pub spec fn Scope.has_its_targets(self, stage: Stage) -> Bool {
+  (every target, _ in @block.assignments { stage.nodes.has(@path + target.object) })
+    and (every removal in @block.removals { stage.nodes.has(@path + removal.object) })
+    and every target, _ in @block.selections {
+      stage.nodes.get(@path + target.object) is some(node) and node.variants.has(target.name)
+    }
 }
 
 // The block's override of this property, if it has one.
@@ -206,12 +222,29 @@ pub spec fn has_nodes_of(stage: Stage, templates: Templates, steps: [Step]) -> B
   }
 }
 
-// A target stands for one property or variant of one object, and no other target does.
-pub proof fn aims_at_one(scope: Scope, target: Target) {
-  claim every object: Text {
-    every name: Text {
-      (scope.target(object, name) == target)
-        == (object == scope.path + target.object and name == target.name)
-    }
+// No statement of any block, however deep, is aimed at nothing.
+pub spec fn has_targets_of(stage: Stage, steps: [Step]) -> Bool {
+  opaque
+  every step in steps {
+    if step is :apply(scope) { scope.has_its_targets(stage) }
   }
+}
+
+pub spec fn is_removed_in(steps: [Step], object: Text) -> Bool {
+  any step in steps { step is :apply(scope) and scope.removes(object) }
+}
+
+// A node is gone if some block removes it or what it's inside, and for no other reason.
+pub spec fn has_removals_of(stage: Stage, steps: [Step]) -> Bool {
+  opaque
+  every path, _ in stage.nodes { stage.has_object(path) == not is_removed_in(steps, path) }
+}
+
+// The stage holds all that the steps call for, and nothing else.
+pub spec fn is_result_of(stage: Stage, templates: Templates, steps: [Step]) -> Bool {
+  opaque
+  has_nodes_of(stage, templates, steps)
+    and has_histories_of(stage, steps)
+    and has_removals_of(stage, steps)
+    and has_targets_of(stage, steps)
 }

@@ -57,7 +57,11 @@ pub spec fn Stage.is_open(self, path: Text) -> Bool {
 
 pub spec fn Stage.has_room_for(self, path: Text, parent: Text?) -> Bool {
   is_child(path, parent else "")
-    and if parent is some(outer) { @is_open(outer) } else { @nodes.is_empty() }
+    and if parent is some(outer) {
+      @is_open(outer) and @has_object(outer)
+    } else {
+      @nodes.is_empty()
+    }
 }
 
 pub spec fn Stage.has_object(self, path: Text) -> Bool {

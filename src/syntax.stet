@@ -41,6 +41,7 @@ pub data Target { object: Subpath, name: Text }
 
 pub data Assignment { new_value: Value, location: Location }
 
-pub data Removal { object: Subpath, location: Location }
+// A block can't remove its own object, to which a stronger block may yet add children.
+pub data Removal { object: Subpath, location: Location } where not object.is_empty()
 
 pub data Selection { choice: Text, location: Location }

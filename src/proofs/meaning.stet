@@ -1,0 +1,122 @@
+// Lemmas that take the stage from one step of a scene to the next.
+part of meaning
+
+// A target stands for one property or variant of one object, and no other target does.
+pub proof fn aims_at_one(scope: Scope, target: Target) {
+  claim every object: Text {
+    every name: Text {
+      (scope.target(object, name) == target)
+        == (object == scope.path + target.object and name == target.name)
+    }
+  }
+}
+
+pub proof fn after_declaring(
+  before: Stage,
+  after: Stage,
+  templates: Templates,
+  steps: [Step],
+  declaration: Declaration,
+) {
+  spec path = declaration.path
+
+  require is_result_of(before, templates, steps)
+  require is_child(path, declaration.parent), before.has_object(declaration.parent)
+  require not before.nodes.has(path), after.paths() == before.paths() + [path]
+  require after.has_object(path), after.nodes[path].properties.is_empty()
+  require declaration.describes(templates, after.nodes[path])
+  require every other: Text {
+    other == path or identical(after.nodes.get(other), before.nodes.get(other))
+  }
+
+  claim is_result_of(after, templates, steps + [:declare(declaration)])
+
+  more = steps + [Step.declare(declaration)]
+  prove has_nodes_of(after, templates, more) by {
+    unfold has_nodes_of(before, templates, steps)
+    unfold has_nodes_of(after, templates, more)
+  }
+
+  prove has_histories_of(after, more) by {
+    unfold has_histories_of(before, steps)
+    unfold has_histories_of(after, more)
+  }
+
+  prove has_targets_of(after, more) by {
+    unfold has_targets_of(before, steps)
+    unfold has_targets_of(after, more)
+  }
+
+  starts_present(before, steps, path, declaration.parent)
+  prove every object: Text { is_removed_in(more, object) == is_removed_in(steps, object) }
+  prove has_removals_of(after, more) by {
+    unfold has_removals_of(before, steps)
+    unfold has_removals_of(after, more)
+  }
+}
+
+// An earlier removal can't cover a new child, since it would have taken the parent too.
+proof fn starts_present(stage: Stage, steps: [Step], path: Text, parent: Text) {
+  require has_removals_of(stage, steps), has_targets_of(stage, steps)
+  require is_child(path, parent), stage.has_object(parent), not stage.nodes.has(path)
+  claim not is_removed_in(steps, path)
+
+  unfold has_removals_of(stage, steps)
+  unfold has_targets_of(stage, steps)
+  prove not is_removed_in(steps, parent)
+  prove every ancestor, _ in stage.nodes {
+    is_within(path, ancestor) == is_within(parent, ancestor)
+  } by {
+    ancestors_of_child(path, parent, ancestor)
+  }
+}
+
+pub proof fn after_applying(
+  before: Stage,
+  after: Stage,
+  templates: Templates,
+  steps: [Step],
+  scope: Scope,
+) {
+  require is_result_of(before, templates, steps), scope.has_its_targets(before)
+  require after.paths() == before.paths(), after.keeps_nodes(before)
+  require every object: Text {
+    after.has_object(object) == (before.has_object(object) and not scope.removes(object))
+  }
+
+  require every object: Text {
+    every name: Text {
+      identical(
+        after.history(object, name),
+        before.history(object, name) + scope.writes(object, name),
+      )
+    }
+  }
+
+  claim is_result_of(after, templates, steps + [:apply(scope)])
+
+  more = steps + [Step.apply(scope)]
+  prove has_nodes_of(after, templates, more) by {
+    unfold has_nodes_of(before, templates, steps)
+    unfold has_nodes_of(after, templates, more)
+  }
+
+  prove has_histories_of(after, more) by {
+    unfold has_histories_of(before, steps)
+    unfold has_histories_of(after, more)
+  }
+
+  prove has_targets_of(after, more) by {
+    unfold has_targets_of(before, steps)
+    unfold has_targets_of(after, more)
+  }
+
+  prove every object: Text {
+    is_removed_in(more, object) == (is_removed_in(steps, object) or scope.removes(object))
+  }
+
+  prove has_removals_of(after, more) by {
+    unfold has_removals_of(before, steps)
+    unfold has_removals_of(after, more)
+  }
+}
