@@ -32,6 +32,14 @@ spec fn has_the_last_word(stage: Stage, path: Text, block: Block) -> Bool {
   }
 }
 
+// Each of the block's selections is aimed at an object that's there, and has that variant.
+spec fn can_select(stage: Stage, path: Text, block: Block) -> Bool {
+  every target, _ in block.selections {
+    stage.has_object(path + target.object)
+      and stage.nodes[path + target.object].variants.has(target.name)
+  }
+}
+
 spec fn Composer.is_in_step(self) -> Bool { is_result_of(@stage, @templates, @steps) }
 
 // The object can be given children, and the selections that wait for those come from `around`.
@@ -52,6 +60,14 @@ spec fn Composer.only_adds_within(self, before: Composer, path: Text) -> Bool {
 
 pub fn compose(definitions: Library, scene: Definition) -> Stage fails Mistake {
   claim if succeeds { has_the_last_word(result, "/{scene.name}", scene.body) }
+  claim if succeeds { can_select(result, "/{scene.name}", scene.body) }
+  claim if succeeds {
+    result.nodes.size > 0
+      and result.nodes.key_at(0) == "/{scene.name}"
+      and result.nodes.value_at(0).kind is :object
+      and result.nodes.value_at(0).variants.is_empty()
+  }
+
   claim if succeeds {
     is_result_of(result, definitions.templates, scene_steps(definitions.templates, scene))
   }
@@ -93,7 +109,9 @@ fn Composer.apply_block(
   claim if succeeds { @only_adds_within(old self, path) }
 
   // This holds whatever the templates inside the block, and their variants, have set.
-  claim if succeeds { has_the_last_word(@stage, path, block) }
+  claim if succeeds {
+    has_the_last_word(@stage, path, block) and can_select(@stage, path, block)
+  }
 
   for at, child in block.children {
     invariant identical(@steps, old @steps + children_steps(@templates, scope, around, at))
@@ -115,7 +133,10 @@ fn Composer.apply_statements(edit self, path: Text, block: Block, layer: Frozen<
   }
 
   claim if succeeds { @only_adds_within(old self, path) }
-  claim if succeeds { has_the_last_word(@stage, path, block) }
+  claim if succeeds {
+    has_the_last_word(@stage, path, block) and can_select(@stage, path, block)
+  }
+
   claim if succeeds { @stage.has_object(path) == (old @stage).has_object(path) }
   claim identical(@requests, old @requests) and @stage.last_path() == (old @stage).last_path()
 
@@ -319,10 +340,7 @@ fn apply_removals(edit stage: Stage, path: Text, block: Block, layer: Frozen<Lay
 }
 
 fn check_selections(stage: Stage, path: Text, block: Block, layer: Frozen<Layer>) {
-  claim succeeds == every target, _ in block.selections {
-    stage.has_object(path + target.object)
-      and stage.nodes[path + target.object].variants.has(target.name)
-  }
+  claim succeeds == can_select(stage, path, block)
 
   for target, selection in block.selections {
     object = path + target.object

@@ -53,6 +53,17 @@ fn choose_scene(definitions: Library, wanted: Text?) -> read Definition {
 }
 
 fn build(files: Files, scene_name: Text?, out: Path?) {
+  // Nothing is written unless the whole scene is valid, and then it's the one that rules.stet is
+  // about.
+  claim before io.save_or_print(_, _) { flat.flatten returned _ }
+  claim before flat.flatten(given) {
+    last compose.compose returned stage and identical(stage, given)
+  }
+
+  claim before output.write(_, given, _) {
+    last flat.flatten returned written and identical(written, given)
+  }
+
   if out is some(path) and files.any(file => io.is_same_file(file.path(), path)) {
     fail Refusal { message: "--out names one of the input files" }
   }

@@ -139,6 +139,7 @@ pub spec type Step = declare(Declaration) | apply(Scope)
 // A block's children come first, and then its own removals and overrides.
 pub spec fn block_steps(templates: Templates, scope: Scope, around: [Scope]) -> [Step] {
   decreases (room_in(scope.path), 2, 0)
+  claim stay_within(result, scope.path, around)
 
   children_steps(templates, scope, around, scope.block.children.size) + [:apply(scope)]
 }
@@ -151,6 +152,7 @@ pub spec fn children_steps(
   count: Int,
 ) -> [Step] {
   decreases (room_in(scope.path), 1, count)
+  claim stay_within(result, scope.path, around)
 
   child = scope.block.children.get(count - 1) else return []
   children_steps(templates, scope, around, count - 1)
@@ -166,6 +168,7 @@ pub spec fn child_steps(
   around: [Scope],
 ) -> [Step] {
   decreases (room_in(parent), 0, 0)
+  claim stay_within(result, "{parent}/{child.name}", around)
 
   path = "{parent}/{child.name}"
   if path.size > max_text_size { return [] }
@@ -178,9 +181,22 @@ pub spec fn child_steps(
 // The steps of the first `count` blocks that a `use` copies.
 pub spec fn copied_steps(templates: Templates, use: Declaration, count: Int) -> [Step] {
   decreases (room_in(use.path), 3, count)
+  claim stay_within(result, use.path, use.around)
 
   scope = use.copied(templates).get(count - 1) else return []
   copied_steps(templates, use, count - 1) + block_steps(templates, scope, use.inside(templates))
+}
+
+// No step reaches outside `path`, and the strongest block in `around` is the strongest for them
+// all.
+pub spec fn stay_within(steps: [Step], path: Text, around: [Scope]) -> Bool {
+  every step in steps {
+    match step {
+      :apply(scope) => is_within(scope.path, path)
+      :declare(declaration) => is_within(declaration.path, path)
+        and (around.is_empty() or identical(declaration.around.last(), around.last()))
+    }
+  }
 }
 
 spec fn room_in(path: Text) -> Int { max(max_text_size - path.size, 0) }

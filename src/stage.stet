@@ -28,6 +28,12 @@ pub data Node {
   removal: Origin? = none,
 }
 
+// Every write to a property, from the weakest to the winner.
+pub spec fn Node.history(self, name: Text) -> [Write] {
+  property = @properties.get(name) else return []
+  property.beaten + [property.winner]
+}
+
 // The nodes are in the order that they were added. A removed node stays, so that its path isn't
 // reused and its history can be explained.
 pub type Stage { pub readonly nodes: Map<Text, Node> }
@@ -74,11 +80,9 @@ pub fn Stage.is_present(self, path: Text) -> Bool {
   @nodes.get(path) is some(node) and node.removal is none
 }
 
-// Every write to a property, from the weakest to the winner.
 pub spec fn Stage.history(self, path: Text, name: Text) -> [Write] {
   node = @nodes.get(path) else return []
-  property = node.properties.get(name) else return []
-  property.beaten + [property.winner]
+  node.history(name)
 }
 
 // The object is in the scene, and this assignment gives the property its value.

@@ -120,3 +120,75 @@ pub proof fn after_applying(
     unfold has_removals_of(after, more)
   }
 }
+
+pub proof fn has_a_declaration(steps: [Step], path: Text) {
+  require paths_in(steps).has(path)
+  claim any step in steps { step is :declare(declaration) and declaration.path == path }
+}
+
+// Every node but the scene's own is made by one of the steps.
+pub proof fn is_declared(stage: Stage, templates: Templates, steps: [Step], path: Text) {
+  require is_result_of(stage, templates, steps),
+    stage.nodes.has(path),
+    path != stage.nodes.key_at(0)
+  claim any step in steps {
+    step is :declare(declaration)
+      and declaration.path == path
+      and declaration.describes(templates, stage.nodes[path])
+  }
+
+  unfold is_result_of(stage, templates, steps)
+  unfold has_nodes_of(stage, templates, steps)
+  has_a_declaration(steps, path)
+}
+
+pub proof fn scene_selection_wins(
+  stage: Stage,
+  templates: Templates,
+  scene: Definition,
+  target: Target,
+) {
+  spec path = "/{scene.name}" + target.object
+  spec steps = scene_steps(templates, scene)
+
+  require is_result_of(stage, templates, steps), scene.body.selections.has(target)
+  require stage.nodes.has(path),
+    stage.nodes[path].variants.has(target.name),
+    path != stage.nodes.key_at(0)
+
+  claim stage.nodes[path].variants[target.name].winner.choice
+    == scene.body.selections[target].choice
+
+  is_declared(stage, templates, steps, path)
+  prove every step in steps {
+    if step is :declare(declaration)
+        and declaration.path == path
+        and declaration.describes(templates, stage.nodes[path]) {
+      stage.nodes[path].variants[target.name].winner.choice == scene.body.selections[target].choice
+    }
+  } by {
+    if step is :declare(declaration) {
+      outermost_wins(templates, declaration, stage.nodes[path], scene_scope(scene), target)
+    }
+  }
+}
+
+proof fn outermost_wins(
+  templates: Templates,
+  declaration: Declaration,
+  node: Node,
+  scope: Scope,
+  target: Target,
+) {
+  require declaration.describes(templates, node), node.variants.has(target.name)
+  require identical(declaration.around.last(), scope), scope.block.selections.has(target)
+  require declaration.path == scope.path + target.object
+  claim node.variants[target.name].winner.choice == scope.block.selections[target].choice
+
+  aims_at_one(scope, target)
+  scopes = [declaration.body()] + declaration.around
+  prove identical(scopes, scopes[..scopes.size - 1] + [scope])
+  prove picks_in(scopes, declaration.path, target.name)
+    == picks_in(scopes[..scopes.size - 1], declaration.path, target.name)
+      + scope.picks(declaration.path, target.name)
+}

@@ -1,0 +1,84 @@
+// The rules of NOTES.md, from a scene's definitions through to the flat scene that's written out.
+import ./compose { compose }
+import ./flat { Flat, flatten }
+import ./library { Library }
+import ./meaning {
+  is_declared, is_removed_in, paths_in, scene_selection_wins, scene_steps, writes_in, Templates,
+}
+import ./stage { Node }
+import ./syntax { Definition, Target }
+
+spec fn entry(scene: Flat, path: Text) -> Node? {
+  if scene.joints.get(path) is some(joint) { return joint.placed.node }
+  placed = scene.objects.get(path) else return none
+  placed.node
+}
+
+// It has each object and joint that's declared and not removed, and nothing else.
+pub proof fn has_what_is_declared(definitions: Library, scene: Definition, path: Text) {
+  spec steps = scene_steps(definitions.templates, scene)
+  claim if compose(definitions, scene) returns stage and flatten(stage) returns written {
+    (entry(written, path) is not none)
+      == ((path == "/{scene.name}" or paths_in(steps).has(path)) and not is_removed_in(steps, path))
+  }
+}
+
+pub proof fn histories_are_complete(
+  definitions: Library,
+  scene: Definition,
+  path: Text,
+  name: Text,
+) {
+  spec steps = scene_steps(definitions.templates, scene)
+  claim if compose(definitions, scene) returns stage
+      and flatten(stage) returns written
+      and entry(written, path) is some(node) {
+    identical(node.history(name), writes_in(steps, path, name))
+  }
+}
+
+pub proof fn joints_connect_their_own_parts(definitions: Library, scene: Definition, path: Text) {
+  spec steps = scene_steps(definitions.templates, scene)
+  claim if compose(definitions, scene) returns stage
+      and flatten(stage) returns written
+      and written.joints.get(path) is some(joint) {
+    any step in steps {
+      step is :declare(declaration)
+        and declaration.path == path
+        and declaration.child.kind is :joint(ends)
+        and joint.placed.node.parent == declaration.parent
+        and joint.from == declaration.parent + ends.from
+        and joint.to == declaration.parent + ends.to
+    }
+  }
+
+  if compose(definitions, scene) returns stage
+      and stage.nodes.has(path)
+      and path != "/{scene.name}" {
+    is_declared(stage, definitions.templates, steps, path)
+  }
+}
+
+pub proof fn scene_overrides_are_final(definitions: Library, scene: Definition) {
+  claim if compose(definitions, scene) returns stage and flatten(stage) returns written {
+    every target, assignment in scene.body.assignments {
+      entry(written, "/{scene.name}" + target.object) is some(node)
+        and node.properties.get(target.name) is some(property)
+        and identical(property.winner.assignment, assignment)
+    }
+  }
+}
+
+pub proof fn scene_selections_are_final(definitions: Library, scene: Definition, target: Target) {
+  claim if compose(definitions, scene) returns stage
+      and flatten(stage) returns written
+      and scene.body.selections.get(target) is some(selection) {
+    entry(written, "/{scene.name}" + target.object) is some(node)
+      and node.variants.get(target.name) is some(decision)
+      and decision.winner.choice == selection.choice
+  }
+
+  if compose(definitions, scene) returns stage and scene.body.selections.has(target) {
+    scene_selection_wins(stage, definitions.templates, scene, target)
+  }
+}
