@@ -8,7 +8,7 @@ import ./layer { Instance, Layer, Origin }
 import ./library { Library }
 import ./meaning {
   Declaration, Scope, Step, aims_at_one, block_steps, child_steps, children_steps, copied_steps,
-  after_applying, after_declaring, is_result_of, picks_in, scene_steps,
+  after_applying, after_declaring, is_result_of, picks_in, scene_selections, scene_steps,
 }
 import ./selections { Requests }
 import ./source { Mistake, max_nesting }
@@ -83,7 +83,7 @@ pub fn compose(definitions: Library, scene: Definition) -> Stage fails Mistake {
   origin = Origin { location: scene.location, layer: Frozen.of(Layer.scene(scene.name)) }
   composer.stage.add(root, Node { parent: none, kind: :object, origin })
   composer.requests.add(root, scene.body, origin.layer)
-  spec top = Scope { path: root, block: scene.body, layer: origin.layer }
+  spec top = scene_selections(scene)
   composer.apply_block(root, scene.body, origin.layer, proof_only([top])) catch TooDeep(_) {
     fail origin.mistake("this scene's objects are nested more than {max_nesting} deep")
   }

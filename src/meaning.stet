@@ -206,7 +206,12 @@ pub spec fn scene_scope(scene: Definition) -> Scope {
 }
 
 pub spec fn scene_steps(templates: Templates, scene: Definition) -> [Step] {
-  block_steps(templates, scene_scope(scene), [scene_scope(scene)])
+  block_steps(templates, scene_scope(scene), [scene_selections(scene)])
+}
+
+// Only a block's selections bear on how its children are expanded.
+pub spec fn scene_selections(scene: Definition) -> Scope {
+  Scope { ..scene_scope(scene), block: Block { selections: scene.body.selections } }
 }
 
 // Every override of one property, from the weakest to the strongest.
@@ -263,4 +268,21 @@ pub spec fn is_result_of(stage: Stage, templates: Templates, steps: [Step]) -> B
     and has_histories_of(stage, steps)
     and has_removals_of(stage, steps)
     and has_targets_of(stage, steps)
+}
+
+// The two blocks are the same, except for what's in the braces of one child, and what it's a copy
+// of.
+pub spec fn differ_only_in(a: Block, b: Block, changed: Int) -> Bool {
+  0 <= changed < a.children.size
+    and b.children.size == a.children.size
+    and b.children[changed].name == a.children[changed].name
+    and identical(b, Block { ..a, children: b.children })
+    and every at, child in a.children { at == changed or identical(b.children[at], child) }
+}
+
+// Both have this object or neither does, and they give its property the same history.
+pub spec fn agree_on(a: [Step], b: [Step], object: Text, name: Text) -> Bool {
+  paths_in(a).has(object) == paths_in(b).has(object)
+    and is_removed_in(a, object) == is_removed_in(b, object)
+    and identical(writes_in(a, object, name), writes_in(b, object, name))
 }

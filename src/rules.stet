@@ -3,10 +3,12 @@ import ./compose { compose }
 import ./flat { Flat, flatten }
 import ./library { Library }
 import ./meaning {
-  is_declared, is_removed_in, paths_in, scene_selection_wins, scene_steps, writes_in, Templates,
+  differ_only_in, is_declared, scenes_agree, is_removed_in, paths_in, scene_selection_wins,
+  scene_steps, writes_in, Templates,
 }
 import ./stage { Node }
 import ./syntax { Definition, Target }
+import ./tree { is_within }
 
 spec fn entry(scene: Flat, path: Text) -> Node? {
   if scene.joints.get(path) is some(joint) { return joint.placed.node }
@@ -81,4 +83,33 @@ pub proof fn scene_selections_are_final(definitions: Library, scene: Definition,
   if compose(definitions, scene) returns stage and scene.body.selections.has(target) {
     scene_selection_wins(stage, definitions.templates, scene, target)
   }
+}
+
+pub proof fn changing_one_copy_changes_no_other(
+  definitions: Library,
+  a: Definition,
+  b: Definition,
+  changed: Int,
+  path: Text,
+  name: Text,
+) {
+  require a.name == b.name, differ_only_in(a.body, b.body, changed)
+  require not is_within(path, "/{a.name}/{a.body.children[changed].name}")
+  claim if compose(definitions, a) returns stage
+      and flatten(stage) returns written
+      and compose(definitions, b) returns other_stage
+      and flatten(other_stage) returns other {
+    if entry(written, path) is some(node) {
+      entry(other, path) is some(other_node)
+        and identical(node.history(name), other_node.history(name))
+    } else {
+      entry(other, path) is none
+    }
+  }
+
+  scenes_agree(definitions.templates, a, b, changed, path, name)
+  has_what_is_declared(definitions, a, path)
+  has_what_is_declared(definitions, b, path)
+  histories_are_complete(definitions, a, path, name)
+  histories_are_complete(definitions, b, path, name)
 }

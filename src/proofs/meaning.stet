@@ -168,7 +168,7 @@ pub proof fn scene_selection_wins(
     }
   } by {
     if step is :declare(declaration) {
-      outermost_wins(templates, declaration, stage.nodes[path], scene_scope(scene), target)
+      outermost_wins(templates, declaration, stage.nodes[path], scene_selections(scene), target)
     }
   }
 }
@@ -191,4 +191,97 @@ proof fn outermost_wins(
   prove picks_in(scopes, declaration.path, target.name)
     == picks_in(scopes[..scopes.size - 1], declaration.path, target.name)
       + scope.picks(declaration.path, target.name)
+}
+
+pub proof fn scenes_agree(
+  templates: Templates,
+  a: Definition,
+  b: Definition,
+  changed: Int,
+  object: Text,
+  name: Text,
+) {
+  require a.name == b.name, differ_only_in(a.body, b.body, changed)
+  require not is_within(object, "/{a.name}/{a.body.children[changed].name}")
+  claim agree_on(scene_steps(templates, a), scene_steps(templates, b), object, name)
+
+  (first, second, around, count) =
+    (scene_scope(a), scene_scope(b), [scene_selections(a)], a.body.children.size)
+  prove identical(scene_selections(a), scene_selections(b))
+  children_agree(templates, first, second, around, count, changed, object, name)
+  prove agree_on([:apply(first)], [:apply(second)], object, name)
+  agree_when_joined(
+    children_steps(templates, first, around, count),
+    children_steps(templates, second, around, count),
+    [:apply(first)],
+    [:apply(second)],
+    object,
+    name,
+  )
+}
+
+proof fn children_agree(
+  templates: Templates,
+  a: Scope,
+  b: Scope,
+  around: [Scope],
+  count: Int,
+  changed: Int,
+  object: Text,
+  name: Text,
+) {
+  require a.path == b.path, a.layer == b.layer, differ_only_in(a.block, b.block, changed)
+  require not is_within(object, "{a.path}/{a.block.children[changed].name}")
+  require 0 <= count <= a.block.children.size
+  decreases count
+  claim agree_on(
+    children_steps(templates, a, around, count),
+    children_steps(templates, b, around, count),
+    object,
+    name,
+  )
+
+  if count > 0 {
+    children_agree(templates, a, b, around, count - 1, changed, object, name)
+    first = child_steps(templates, a.path, a.block.children[count - 1], a.layer, around)
+    second = child_steps(templates, b.path, b.block.children[count - 1], b.layer, around)
+    if count - 1 == changed {
+      path = "{a.path}/{a.block.children[changed].name}"
+      says_nothing_outside(first, path, around, object, name)
+      says_nothing_outside(second, path, around, object, name)
+    }
+
+    agree_when_joined(
+      children_steps(templates, a, around, count - 1),
+      children_steps(templates, b, around, count - 1),
+      first,
+      second,
+      object,
+      name,
+    )
+  }
+}
+
+proof fn says_nothing_outside(
+  steps: [Step],
+  path: Text,
+  around: [Scope],
+  object: Text,
+  name: Text,
+) {
+  require stay_within(steps, path, around), not is_within(object, path)
+  claim not paths_in(steps).has(object), not is_removed_in(steps, object)
+  claim writes_in(steps, object, name).is_empty()
+}
+
+proof fn agree_when_joined(
+  a: [Step],
+  b: [Step],
+  after_a: [Step],
+  after_b: [Step],
+  object: Text,
+  name: Text,
+) {
+  require agree_on(a, b, object, name), agree_on(after_a, after_b, object, name)
+  claim agree_on(a + after_a, b + after_b, object, name)
 }
