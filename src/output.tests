@@ -3,10 +3,20 @@ import vectors { vec3 }
 import extra/space
 import ./explain
 import ./helpers { flat_text, mistake_in, stage_of }
-import ./model { Invalid, Names, Thing }
+import ./model { Invalid, Names, Source, Thing }
 import ./samples
 
 fn absolute(path: [Text]) -> Text { "/s" + path.map(name => "/{name}").join("") }
+
+// Where each of a sample's statements is.
+type Places { lines: Map<Int, Int> }
+
+fn Places.of(self, id: Int) -> Text { "in:{@lines[id]}" }
+
+fn Places.describe(self, source: Source) -> Text {
+  chosen = if source.layer.chosen_by is some(id) { ", chosen at {@of(id)}" } else { "" }
+  "{@of(source.id)}, in {source.layer.name}{chosen}"
+}
 
 // Returns whether the scene is valid.
 fn check_against_model(seed: u64) -> Bool {
@@ -17,23 +27,24 @@ fn check_against_model(seed: u64) -> Bool {
     return false
   }
 
+  places = Places { lines: samples.line_numbers(text) }
   scene = json.parse(flat_text(text))
   for (list, end_count) in [("objects", 0), ("joints", 2)] {
-    expected = things.filter(thing => not thing.is_removed and thing.ends.size == end_count)
+    expected = things.filter(thing => thing.removed is none and thing.ends.size == end_count)
     entries = scene.at(list).items().list()
     expect entries.map(entry => entry.at("path").text())
       == expected.map(thing => absolute(thing.path))
     for index, thing in expected {
-      check_entry(entries[index], thing)
+      check_entry(entries[index], thing, places)
       check_pose(entries[index].at("world"), things, thing.path)
     }
   }
 
-  check_histories(text, things)
+  check_histories(text, things, places)
   true
 }
 
-fn check_entry(entry: json.Node, thing: Thing) {
+fn check_entry(entry: json.Node, thing: Thing, places: Places) {
   if not thing.path.is_empty() {
     expect entry.at("parent").text() == absolute(thing.path[..thing.path.size - 1])
   }
@@ -42,14 +53,31 @@ fn check_entry(entry: json.Node, thing: Thing) {
     expect entry.at("from").text() == absolute(from) and entry.at("to").text() == absolute(to)
   }
 
-  for variant, choice in thing.choices {
-    expect entry.at("variants").at("v{variant}").at("value").text() == "c{choice}"
+  expect entry.at("template").as_text() == thing.template.map(number => "t{number}")
+  variant_count = if entry.at("variants").has_value() {
+    entry.at("variants").entries().count()
+  } else {
+    0
+  }
+
+  expect variant_count == thing.choices.size
+  for variant, history in thing.choices {
+    (written, winner) = (entry.at("variants").at("v{variant}"), history[history.size - 1])
+    expect written.at("value").text() == "c{winner.choice}"
+    check_source(written, winner.source, places)
   }
 
   expect entry.at("properties").entries().count() == thing.histories.size
   for name, history in thing.histories {
-    expect entry.at("properties").at(name).at("value").decode<[Int; 3]>() == history.last()
+    (written, winner) = (entry.at("properties").at(name), history[history.size - 1])
+    expect written.at("value").decode<[Int; 3]>() == winner.numbers
+    check_source(written, winner.source, places)
   }
+}
+
+fn check_source(written: json.Node, source: Source, places: Places) {
+  expect written.at("source").text() == places.of(source.id)
+  expect written.at("layer").text() == source.layer.name
 }
 
 // Three points that aren't in a line settle both the position and the orientation.
@@ -66,19 +94,83 @@ fn to_vector(point: [Int; 3]) -> vectors.Vec3<F64> {
   vec3(F64(point[0]), F64(point[1]), F64(point[2]))
 }
 
-fn check_histories(text: Str, things: [Thing]) {
+// An answer is an introduction, a paragraph for each variant and property, and one for the pose.
+fn check_histories(text: Str, things: [Thing], places: Places) {
   stage = stage_of(text)
   scene = flat.flatten(stage)
   for thing in things {
-    for name, history in thing.histories {
+    opening = introduction(thing, places)
+    var whole = copy opening
+    for name, paragraph in paragraphs(thing, places) {
+      whole.add(paragraph)
       answer = explain.explain(stage, scene, "{absolute(thing.path)}.{name}")
-      steps = answer.lines().filter(line => line.get(2) is some(c) and c.is_digit())
-      expect steps.size == history.size
-      for index, numbers in history {
-        expect steps[index].starts_with("  {index + 1}. {numbers} from ")
-      }
+      has_pose = name == "position" or name == "rotation"
+      expect without_world(answer)
+        == opening + paragraph + if has_pose { pose_paragraph(things, thing, places) } else { "" }
+    }
+
+    expect without_world(explain.explain(stage, scene, absolute(thing.path)))
+      == whole + pose_paragraph(things, thing, places)
+  }
+}
+
+fn introduction(thing: Thing, places: Places) -> Text {
+  var text = "{absolute(thing.path)}\n  declared at {places.of(thing.declared.id)}\n"
+  for (name, id) in thing.declared.layer.uses { text.add("  in {name}, used at {places.of(id)}\n") }
+  if thing.removed is some(source) {
+    text.add("  removed at {places.describe(source)}, so it isn't in the flat scene\n")
+  } else if thing.ends is [from, to] {
+    text.add("  connects {absolute(from)} to {absolute(to)}\n")
+  }
+
+  text
+}
+
+// Returns the history of each variant and property, by its name.
+fn paragraphs(thing: Thing, places: Places) -> Map<Text, Text> {
+  var texts = Map<Text, Text>()
+  for variant, history in thing.choices {
+    steps = history.map(step => ("c{step.choice}", step.source))
+    texts["v{variant}"] = numbered("select v{variant}", steps, places)
+  }
+
+  for name, history in thing.histories {
+    texts[name] = numbered(name, history.map(step => ("{step.numbers}", step.source)), places)
+  }
+
+  texts
+}
+
+fn numbered(heading: Str, steps: [(Text, Source)], places: Places) -> Text {
+  var text = "\n{heading} = {steps[steps.size - 1].0}\n"
+  for index, (value, source) in steps {
+    text.add("  {index + 1}. {value} from {places.describe(source)}\n")
+  }
+
+  text
+}
+
+fn pose_paragraph(things: [Thing], thing: Thing, places: Places) -> Text {
+  if thing.removed is not none { return "" }
+  var text = "\nworld\n"
+  for size in 0..thing.path.size + 1 {
+    outer = things[model.find(things, copy thing.path[..size])]
+    for name in ["position", "rotation"] {
+      step = outer.histories.get(name)?.last() else continue
+      text.add(
+        "  {absolute(outer.path)}.{name} = {step.numbers} from {places.describe(step.source)}\n"
+      )
     }
   }
+
+  text
+}
+
+// The model has no quaternions, so the numbers of a pose are left to `check_pose`.
+fn without_world(answer: Str) -> Text {
+  answer.lines()
+    .map(line => if line.starts_with("world position ") { "world\n" } else { "{line}\n" })
+    .join("")
 }
 
 test "the flat scene and every history match the model" (seed: u64) {

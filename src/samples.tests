@@ -1,11 +1,11 @@
 // Makes random scenes for the model, and writes them in the scene language. Most paths are taken
 // from what's really there, so that many scenes are valid and many overrides collide.
 import random
-import ./model { Assign, Body, Kind, Names, Part, Select, Template, Thing }
+import ./model { Assign, Body, Kind, Names, Part, Remove, Select, Template, Thing, Variant }
 
 pub data Sample { templates: List<Template>, scene: Body }
 
-type Maker { rng: random.Rng, templates: List<Template> = [] }
+type Maker { rng: random.Rng, templates: List<Template> = [], last_id: Int = 0 }
 
 // Some of these start alike, which would confuse a careless comparison of paths.
 const names: List<Text> = ["a", "a1", "a-b", "b", "b1", "c", "c_", "d", "e", "f", "g", "h"]
@@ -21,18 +21,27 @@ pub fn sample(seed: u64) -> Sample {
   Sample { templates: maker.templates, scene }
 }
 
+fn Maker.id(edit self) -> Int {
+  @last_id += 1
+  @last_id
+}
+
 fn Maker.template(edit self) -> Template {
   body = @body([Thing {}], 1)
   things = @after(body, [Thing {}])
-  var variants = List<List<Body>>()
-  for _ in 0..@rng.below(3) { variants.push([@body(things, 0), @body(things, 0)]) }
+  var variants = List<Variant>()
+  for _ in 0..@rng.below(3) {
+    choices: List<Body> = [@body(things, 0), @body(things, 0)]
+    variants.push(Variant { id: @id(), default: @rng.below(2), choices })
+  }
+
   Template { body, variants }
 }
 
 // If the body is invalid, any things will do.
 fn Maker.after(self, body: Body, before: [Thing]) -> List<Thing> {
   var things = copy before
-  model.apply(@templates, body, body.selects, edit things) catch _ {}
+  model.apply_alone(@templates, body, edit things) catch _ {}
   things
 }
 
@@ -45,14 +54,14 @@ fn Maker.body(edit self, before: [Thing], depth: Int) -> Body {
 
   if @rng.below(8) == 0 {
     path = @path(@after(body, before))
-    if not path.is_empty() { body.removes.push(path) }
+    if not path.is_empty() { body.removes.push(Remove { id: @id(), path }) }
   }
 
   things = @after(body, before)
-  for thing in things.filter(thing => not thing.is_removed) {
+  for thing in things.filter(thing => thing.removed is none) {
     for variant in 0..thing.choices.size {
       if @rng.below(5) > 0 { continue }
-      body.selects.push(Select { path: thing.path, variant, choice: @rng.below(2) })
+      body.selects.push(Select { id: @id(), path: thing.path, variant, choice: @rng.below(2) })
     }
   }
 
@@ -73,12 +82,12 @@ fn Maker.part(edit self, siblings: [Thing], depth: Int) -> Part {
   from = @path(objects)
   to = @path(objects)
   if from != to and @rng.below(2) == 0 {
-    return Part { name, kind: :joint(from, to), body: Body {} }
+    return Part { id: @id(), name, kind: :joint(from, to), body: Body {} }
   }
 
   is_use = not @templates.is_empty() and @rng.below(4) > 0
   kind: Kind = if is_use { :use(@rng.below(@templates.size)) } else { :object }
-  bare = Part { name, kind, body: Body {} }
+  bare = Part { id: @id(), name, kind, body: Body {} }
   if depth == 0 { return bare }
   inside = @after(Body { parts: [bare] }, [Thing {}])[1..]
     .map(thing => Thing { ..thing, path: copy thing.path[1..] })
@@ -89,7 +98,7 @@ fn Maker.part(edit self, siblings: [Thing], depth: Int) -> Part {
 fn Maker.path(edit self, things: [Thing]) -> Names {
   roll = @rng.below(400)
   if roll == 0 { return ["missing"] }
-  paths = things.filter(thing => roll < 20 or not thing.is_removed).map(thing => thing.path)
+  paths = things.filter(thing => roll < 20 or thing.removed is none).map(thing => thing.path)
   paths[@rng.below(paths.size)]
 }
 
@@ -101,32 +110,46 @@ fn Maker.assign(edit self, path: Names) -> Assign {
   }
 
   numbers = [step * @rng.below(count), step * @rng.below(count), step * @rng.below(count)]
-  Assign { path, property, numbers }
+  Assign { id: @id(), path, property, numbers }
 }
 
+// The line of each statement ends with a comment that has its id. The scene's own is 0.
 pub fn Sample.written(self) -> Text {
-  var text = "scene s {braced(statements(@scene))}\n"
+  var text = "scene s {braced(0, statements(@scene))}\n"
   for number, template in @templates {
     var lines = List<Text>()
-    for variant, choices in template.variants {
-      blocks = choices.map(choice => braced(statements(choice)))
-      lines.push("variant v{variant} default c0 \{ c0 {blocks[0]} c1 {blocks[1]} }")
+    for index, variant in template.variants {
+      blocks = variant.choices.map(choice => braced(none, statements(choice)))
+      choices = braced(variant.id, ["c0 {blocks[0]}", "c1 {blocks[1]}"])
+      lines.push("variant v{index} default c{variant.default} {choices}")
     }
 
-    text.add("template t{number} {braced(lines + statements(template.body))}\n")
+    text.add("template t{number} {braced(none, lines + statements(template.body))}\n")
   }
 
   text
 }
 
+// Returns the number of each statement's line, by its id.
+pub fn line_numbers(written: Str) -> Map<Int, Int> {
+  var numbers = Map<Int, Int>()
+  for index, line in written.lines() {
+    if line.cut('#').1?.to_int() is some(id) { numbers[id] = index + 1 }
+  }
+
+  numbers
+}
+
 // The children come last, to show that a statement's place in its block doesn't matter.
 fn statements(body: Body) -> List<Text> {
-  body.assigns.map(assign => "{target(assign.path, assign.property)} = {assign.numbers}")
+  body.assigns.map(
+    assign => "{target(assign.path, assign.property)} = {assign.numbers} #{assign.id}"
+  )
     + body.selects.map(
-      select => "select {target(select.path, "v{select.variant}")} = c{select.choice}"
+      select => "select {target(select.path, "v{select.variant}")} = c{select.choice} #{select.id}"
     )
-    + body.removes.map(path => "remove {path.join("/")}")
-    + body.parts.map(part => "{heading(part)} {braced(statements(part.body))}")
+    + body.removes.map(remove => "remove {remove.path.join("/")} #{remove.id}")
+    + body.parts.map(part => "{heading(part)} {braced(part.id, statements(part.body))}")
 }
 
 fn heading(part: Part) -> Text {
@@ -137,7 +160,10 @@ fn heading(part: Part) -> Text {
   }
 }
 
-fn braced(lines: [Text]) -> Text { "\{\n{lines.join("\n")}\n}" }
+fn braced(id: Int?, lines: [Text]) -> Text {
+  comment = if id is some(number) { " #{number}" } else { "" }
+  "\{{comment}\n{lines.join("\n")}\n}"
+}
 
 fn end(path: Names) -> Text {
   if path.is_empty() { "." } else { path.join("/") }
