@@ -185,3 +185,19 @@ test "the random scenes include many valid ones, and many that aren't" {
 
   expect 100 <= valid <= 270
 }
+
+test "the random scenes make each mistake that expanding one can find" {
+  reports = List.filled_by(300, seed => mistake_in(samples.sample(u64(seed)).written()))
+  mistakes: List<Text> = [
+    "can't set",
+    "nothing to remove",
+    "can't select",
+    "has no variant",
+    "has no choice",
+    "is already declared",
+    "is missing a part",
+    "which is a joint",
+  ]
+
+  expect mistakes.filter(words => not reports.any(report => report.contains(words))) == []
+}

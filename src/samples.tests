@@ -26,13 +26,20 @@ fn Maker.id(edit self) -> Int {
   @last_id
 }
 
+// Whether to allow a mistake here.
+fn Maker.is_slip(edit self) -> Bool { @rng.below(300) == 0 }
+
 fn Maker.template(edit self) -> Template {
   body = @body([Thing {}], 1)
-  things = @after(body, [Thing {}])
+  var things = @after(body, [Thing {}])
   var variants = List<Variant>()
   for _ in 0..@rng.below(3) {
     choices: List<Body> = [@body(things, 0), @body(things, 0)]
-    variants.push(Variant { id: @id(), default: @rng.below(2), choices })
+    variant = Variant { id: @id(), default: @rng.below(2), choices }
+
+    // Sometimes the next variant relies on what this one's default adds.
+    if @rng.below(3) == 0 { things = @after(variant.choices[variant.default], things) }
+    variants.push(variant)
   }
 
   Template { body, variants }
@@ -52,7 +59,7 @@ fn Maker.body(edit self, before: [Thing], depth: Int) -> Body {
     body.parts.push(part)
   }
 
-  if @rng.below(8) == 0 {
+  while @rng.below(if body.removes.is_empty() { 8 } else { 4 }) == 0 {
     path = @path(@after(body, before))
     if not path.is_empty() { body.removes.push(Remove { id: @id(), path }) }
   }
@@ -61,7 +68,16 @@ fn Maker.body(edit self, before: [Thing], depth: Int) -> Body {
   for thing in things.filter(thing => thing.removed is none) {
     for variant in 0..thing.choices.size {
       if @rng.below(5) > 0 { continue }
-      body.selects.push(Select { id: @id(), path: thing.path, variant, choice: @rng.below(2) })
+      choice = if @is_slip() { 2 } else { @rng.below(2) }
+      body.selects.push(Select { id: @id(), path: thing.path, variant, choice })
+    }
+  }
+
+  // No template has a variant 2.
+  if @is_slip() {
+    path = @path(things)
+    if not path.is_empty() {
+      body.selects.push(Select { id: @id(), path, variant: 2, choice: 0 })
     }
   }
 
@@ -76,13 +92,15 @@ fn Maker.body(edit self, before: [Thing], depth: Int) -> Body {
 }
 
 fn Maker.part(edit self, siblings: [Thing], depth: Int) -> Part {
-  free = names.filter(name => siblings.all(thing => thing.path != [name]))
+  is_careless = @rng.below(30) == 0  // It may then reuse a name, or connect a joint.
+  free = names.filter(name => is_careless or siblings.all(thing => thing.path != [name]))
   name = copy (@rng.choice(free) else names[0])
-  objects = siblings.filter(thing => thing.ends.is_empty())
+  objects = siblings.filter(thing => is_careless or thing.ends.is_empty())
   from = @path(objects)
   to = @path(objects)
   if from != to and @rng.below(2) == 0 {
-    return Part { id: @id(), name, kind: :joint(from, to), body: Body {} }
+    own = Body { assigns: if @rng.below(2) == 0 { [@assign([])] } else { [] } }
+    return Part { id: @id(), name, kind: :joint(from, to), body: own }
   }
 
   is_use = not @templates.is_empty() and @rng.below(4) > 0
