@@ -94,6 +94,12 @@ test "only what's there can be removed" {
   expect mistake_in(scene("remove .")) == "in:3: expected the path of a child, but found `.`"
 }
 
+test "the order of a scene's own removals doesn't matter either" {
+  twice = each("remove x; remove x/lid", "remove x/lid; remove x")
+  expect mistake_in(scene("use bin as x; {twice}"))
+    == "in:3: nothing to remove: /s/x/lid is removed at in:3"
+}
+
 test "a removed child's name isn't free again" {
   expect mistake_in(scene(`use bin as x { remove lid; object lid }`))
     == "in:3: /s/x/lid is already declared at in:1"

@@ -65,6 +65,48 @@ test "one of several scenes has to be chosen" with scenarios {
   })
 }
 
+test "explain tells of the scene that's chosen" with scenarios {
+  with_tool(() => {
+    expect run_command("explain /room/floor.friction hall.scene room.scene -s room").stdout
+      .contains("friction = 0.8")
+    expect run_command("explain /room/floor hall.scene room.scene -s hall")
+      == refusal("there's no /room/floor; every path starts with /hall")
+  })
+}
+
+test "the files share their templates, and can come in any order" with scenarios {
+  with_tool(() => {
+    write_file("a", `scene s { use shelf as x }`)
+    write_file("b", `template shelf { use bin as y }`)
+    write_file("c", `template bin { mass = 1 }`)
+    first = run_command("build a b c")
+    expect first.stdout.contains(`{"value":1,"source":"c:1","layer":"template bin as /s/x/y"}`)
+    for files in ["a c b", "b a c", "b c a", "c a b", "c b a"] {
+      expect run_command("build {files}") == first
+    }
+  })
+}
+
+test "a joint's mistake, which is found last, still stops all output" with scenarios {
+  with_tool(() => {
+    write_file("loose", `scene s { object a; joint j from a to b }`)
+    expect run_command(each("build loose", "build loose -o flat.json", "explain /s/a loose"))
+      == CommandResult {
+        exit_code: 1,
+        stderr: "loose:1: joint /s/j is missing a part: there's no /s/b\n",
+      }
+
+    expect read_file("flat.json") is none
+  })
+}
+
+test "a wrong command line exits with 2" with scenarios {
+  with_tool(() => {
+    outcome = run_command(each("", "build", "explain /room", "build room.scene --loud"))
+    expect outcome.exit_code == 2 and outcome.stdout == ""
+  })
+}
+
 test "a mistake exits with 1, and leaves the last good output alone" with scenarios {
   with_tool(() => {
     write_file("flat.json", "good")

@@ -44,6 +44,10 @@ test "a syntax error says where it is and what was expected" {
   expect mistake_in("scene") == "in:1: expected a name, but found the end of the file"
   expect mistake_in("scene s \{\nobject a/b }") == "in:2: expected a name, but found `a/b`"
   expect mistake_in("scene s \{\nobject a \{}\n") == "in:1: this `\{` isn't closed"
+  expect mistake_in("scene s (") == "in:1: expected `\{`, but found `(`"
+  expect mistake_in(`scene s { use t x }`) == "in:1: expected `as`, but found `x`"
+  expect mistake_in(`scene s { mass 1 }`)
+    == "in:1: expected `object`, `use`, `joint`, `remove`, `select`, or a property and `=`, but found `mass`"
   expect mistake_in("scene s \{ x = [1 2] }") == "in:1: expected `,` or `]`, but found `2`"
   expect mistake_in("scene s \{ x = \"a\n\" }") == "in:1: this string isn't closed"
   expect mistake_in(`scene s { x = "\q" }`)

@@ -57,3 +57,9 @@ test "a template can't contain itself through a choice" {
   expect mistake_in(`template t { variant v default a { a; b { use t as x } } } scene s {}`)
     == "in:1: template `t` contains itself: t uses t"
 }
+
+test "an unknown template is refused even in a choice that isn't chosen" {
+  expect mistake_in(
+    `template t { variant v default a { a; b { use u as x } } } scene s { use t as y }`
+  ) == "in:1: there's no template `u`"
+}
