@@ -114,6 +114,7 @@ fn Composer.apply_block(
   }
 
   for at, child in block.children {
+    // The first `at` children are done, and the next one can follow them.
     invariant identical(@steps, old @steps + children_steps(@templates, scope, around, at))
     invariant @is_ready(path, around)
     invariant @only_adds_within(old self, path)

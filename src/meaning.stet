@@ -4,7 +4,7 @@ part proofs/meaning
 import ./layer { Instance, Layer, Origin }
 import ./stage { Node, Pick, Stage, Write }
 import ./syntax { Block, Child, Definition, Target, Variant }
-import ./tree { ancestors_of_child, is_child, is_within }
+import ./tree { is_child, is_within }
 
 // A block, as it applies to one object.
 pub spec data Scope { path: Text, block: Block, layer: Frozen<Layer> }

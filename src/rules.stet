@@ -3,8 +3,8 @@ import ./compose { compose }
 import ./flat { Flat, flatten }
 import ./library { Library }
 import ./meaning {
-  differ_only_in, is_declared, scenes_agree, is_removed_in, paths_in, scene_selection_wins,
-  scene_steps, writes_in, Templates,
+  differ_only_in, is_declared, is_present_if_declared, scenes_agree, is_removed_in, paths_in,
+  scene_selection_wins, scene_steps, writes_in, Templates,
 }
 import ./stage { Node }
 import ./syntax { Definition, Target }
@@ -22,6 +22,11 @@ pub proof fn has_what_is_declared(definitions: Library, scene: Definition, path:
   claim if compose(definitions, scene) returns stage and flatten(stage) returns written {
     (entry(written, path) is not none)
       == ((path == "/{scene.name}" or paths_in(steps).has(path)) and not is_removed_in(steps, path))
+  }
+
+  // Without this step, the proof needs the long search.
+  if compose(definitions, scene) returns stage {
+    is_present_if_declared(stage, definitions.templates, steps, path)
   }
 }
 

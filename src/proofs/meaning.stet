@@ -61,14 +61,7 @@ proof fn starts_present(stage: Stage, steps: [Step], path: Text, parent: Text) {
   require is_child(path, parent), stage.has_object(parent), not stage.nodes.has(path)
   claim not is_removed_in(steps, path)
 
-  unfold has_removals_of(stage, steps)
-  unfold has_targets_of(stage, steps)
   prove not is_removed_in(steps, parent)
-  prove every ancestor, _ in stage.nodes {
-    is_within(path, ancestor) == is_within(parent, ancestor)
-  } by {
-    ancestors_of_child(path, parent, ancestor)
-  }
 }
 
 pub proof fn after_applying(
@@ -96,34 +89,28 @@ pub proof fn after_applying(
   claim is_result_of(after, templates, steps + [:apply(scope)])
 
   more = steps + [Step.apply(scope)]
-  prove has_nodes_of(after, templates, more) by {
-    unfold has_nodes_of(before, templates, steps)
-    unfold has_nodes_of(after, templates, more)
-  }
+  prove has_nodes_of(after, templates, more) by { unfold has_nodes_of(after, templates, more) }
 
-  prove has_histories_of(after, more) by {
-    unfold has_histories_of(before, steps)
-    unfold has_histories_of(after, more)
-  }
+  prove has_histories_of(after, more)
 
-  prove has_targets_of(after, more) by {
-    unfold has_targets_of(before, steps)
-    unfold has_targets_of(after, more)
-  }
+  prove has_targets_of(after, more) by { unfold has_targets_of(before, steps) }
 
   prove every object: Text {
     is_removed_in(more, object) == (is_removed_in(steps, object) or scope.removes(object))
   }
-
-  prove has_removals_of(after, more) by {
-    unfold has_removals_of(before, steps)
-    unfold has_removals_of(after, more)
-  }
 }
 
-pub proof fn has_a_declaration(steps: [Step], path: Text) {
-  require paths_in(steps).has(path)
-  claim any step in steps { step is :declare(declaration) and declaration.path == path }
+// An object is present just if it's the scene or is declared, and nothing removes it.
+pub proof fn is_present_if_declared(stage: Stage, templates: Templates, steps: [Step], path: Text) {
+  require is_result_of(stage, templates, steps), stage.nodes.size > 0
+  claim stage.has_object(path)
+    == ((path == stage.nodes.key_at(0) or paths_in(steps).has(path))
+      and not is_removed_in(steps, path))
+
+  unfold has_nodes_of(stage, templates, steps)
+  unfold has_removals_of(stage, steps)
+  prove stage.paths() == [stage.nodes.key_at(0)] + paths_in(steps)
+  prove stage.nodes.has(path) == stage.paths().has(path)
 }
 
 // Every node but the scene's own is made by one of the steps.
@@ -137,9 +124,7 @@ pub proof fn is_declared(stage: Stage, templates: Templates, steps: [Step], path
       and declaration.describes(templates, stage.nodes[path])
   }
 
-  unfold is_result_of(stage, templates, steps)
   unfold has_nodes_of(stage, templates, steps)
-  has_a_declaration(steps, path)
 }
 
 pub proof fn scene_selection_wins(
@@ -185,9 +170,7 @@ proof fn outermost_wins(
   require declaration.path == scope.path + target.object
   claim node.variants[target.name].winner.choice == scope.block.selections[target].choice
 
-  aims_at_one(scope, target)
   scopes = [declaration.body()] + declaration.around
-  prove identical(scopes, scopes[..scopes.size - 1] + [scope])
   prove picks_in(scopes, declaration.path, target.name)
     == picks_in(scopes[..scopes.size - 1], declaration.path, target.name)
       + scope.picks(declaration.path, target.name)
@@ -210,14 +193,6 @@ pub proof fn scenes_agree(
   prove identical(scene_selections(a), scene_selections(b))
   children_agree(templates, first, second, around, count, changed, object, name)
   prove agree_on([:apply(first)], [:apply(second)], object, name)
-  agree_when_joined(
-    children_steps(templates, first, around, count),
-    children_steps(templates, second, around, count),
-    [:apply(first)],
-    [:apply(second)],
-    object,
-    name,
-  )
 }
 
 proof fn children_agree(
