@@ -4,11 +4,13 @@
 // reach the stage from the innermost layer to the outermost, and the last one wins. Selections go
 // the other way: a block's are noted before its children are expanded, since they decide what those
 // are.
+//
+// The parameters named `around` and the other proof-only values are explained in meaning.stet.
 import ./layer { Instance, Layer, Origin }
 import ./library { Library }
 import ./meaning {
-  Declaration, Scope, Step, aims_at_one, block_steps, child_steps, children_steps, copied_steps,
-  after_applying, after_declaring, is_result_of, picks_in, scene_selections, scene_steps,
+  Declaration, Scope, Step, after_applying, after_declaring, aims_at_one, block_steps, child_steps,
+  children_steps, copied_steps, is_result_of, picks_in, scene_selections, scene_steps,
 }
 import ./selections { Requests }
 import ./source { Mistake, max_nesting }
@@ -20,7 +22,7 @@ type Composer {
   templates: read Map<Text, Definition>,
   stage: Stage,
   requests: Requests,
-  steps: ProofOnly<[Step]>,
+  steps: ProofOnly<[Step]>,  // The steps of the scene that have been taken so far.
 }
 
 data LayerBlock { layer: Frozen<Layer>, block: read Block }
@@ -61,6 +63,8 @@ spec fn Composer.only_adds_within(self, before: Composer, path: Text) -> Bool {
 pub fn compose(definitions: Library, scene: Definition) -> Stage fails Mistake {
   claim if succeeds { has_the_last_word(result, "/{scene.name}", scene.body) }
   claim if succeeds { can_select(result, "/{scene.name}", scene.body) }
+
+  // The stage starts with the scene itself, and holds just what the scene's steps call for.
   claim if succeeds {
     result.nodes.size > 0
       and result.nodes.key_at(0) == "/{scene.name}"
@@ -216,7 +220,7 @@ fn Composer.add_copy(edit self, instance: Instance, take node: Node, use: ProofO
 
   spec copied = use.copied(templates)
   spec asked = @requests
-  spec is_new = not @stage.nodes.has(use.path)
+  spec is_new = not @stage.nodes.has(use.path)  // Otherwise `declare` fails below.
   for name, variant in template.variants {
     invariant layers.size >= 1 and layers.size + _rest.size() == copied.size
     invariant every at in 0..template.variants.size {

@@ -1,10 +1,19 @@
 // What a scene means, for the claims of the code that expands it. None of this is compiled.
+//
+// A scene stands for a list of steps, `scene_steps`, which is README.md's "What wins" written out.
+// `is_result_of` says what the stage has to hold after them.
 part proofs/meaning
 
 import ./layer { Instance, Layer, Origin }
 import ./stage { Node, Pick, Stage, Write }
 import ./syntax { Block, Child, Definition, Target, Variant }
 import ./tree { is_child, is_within }
+
+pub type Templates = Map<Text, Definition>
+
+// No text of a running program is longer. This is what ends the expansion of a template that
+// contains itself, which the program refuses.
+const max_text_size = 1 << 48
 
 // A block, as it applies to one object.
 pub spec data Scope { path: Text, block: Block, layer: Frozen<Layer> }
@@ -56,8 +65,6 @@ pub spec fn picks_in(scopes: [Scope], object: Text, name: Text) -> [Pick] {
   scopes.flat_map(scope => scope.picks(object, name))
 }
 
-pub type Templates = Map<Text, Definition>
-
 // An `object`, a `use` or a `joint`, as it applies to one parent. `around` has the blocks of that
 // parent and of all that it's inside, from the weakest to the strongest.
 pub spec data Declaration {
@@ -67,10 +74,6 @@ pub spec data Declaration {
   layer: Frozen<Layer>,
   around: [Scope],
 } where path.size <= max_text_size
-
-// No text of a running program is longer. This is what ends the expansion of a template that
-// contains itself, which the program refuses.
-pub const max_text_size = 1 << 48
 
 pub spec fn Declaration.origin(self) -> Origin {
   Origin { location: @child.location, layer: @layer }
@@ -91,7 +94,7 @@ pub spec fn Declaration.picks(self, name: Text, variant: Variant) -> [Pick] {
   [default_pick(variant, layer)] + picks_in([@body()] + @around, @path, name)
 }
 
-// The outermost selection wins.
+// The chosen block of one variant. The outermost selection wins.
 pub spec fn Declaration.chosen(self, entry: MapEntry<Text, Variant>) -> Scope {
   (name, variant) = (entry.key, entry.value)
   choice = picks_in([@body()] + @around, @path, name).last()?.choice else variant.default
@@ -270,19 +273,11 @@ pub spec fn is_result_of(stage: Stage, templates: Templates, steps: [Step]) -> B
     and has_targets_of(stage, steps)
 }
 
-// The two blocks are the same, except for what's in the braces of one child, and what it's a copy
-// of.
+// The two blocks are the same, except for one child, which only has to keep its name.
 pub spec fn differ_only_in(a: Block, b: Block, changed: Int) -> Bool {
   0 <= changed < a.children.size
     and b.children.size == a.children.size
     and b.children[changed].name == a.children[changed].name
     and identical(b, Block { ..a, children: b.children })
     and every at, child in a.children { at == changed or identical(b.children[at], child) }
-}
-
-// Both have this object or neither does, and they give its property the same history.
-pub spec fn agree_on(a: [Step], b: [Step], object: Text, name: Text) -> Bool {
-  paths_in(a).has(object) == paths_in(b).has(object)
-    and is_removed_in(a, object) == is_removed_in(b, object)
-    and identical(writes_in(a, object, name), writes_in(b, object, name))
 }

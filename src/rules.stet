@@ -1,10 +1,11 @@
 // The rules of NOTES.md, from a scene's definitions through to the flat scene that's written out.
+// Nothing imports this module. `stet prove` proves it along with the rest of the project.
 import ./compose { compose }
 import ./flat { Flat, flatten }
 import ./library { Library }
 import ./meaning {
-  differ_only_in, is_declared, is_present_if_declared, scenes_agree, is_removed_in, paths_in,
-  scene_selection_wins, scene_steps, writes_in, Templates,
+  differ_only_in, is_declared, is_present_if_declared, is_removed_in, paths_in,
+  scene_selection_wins, scene_steps, scenes_agree, writes_in,
 }
 import ./stage { Node }
 import ./syntax { Definition, Target }
@@ -16,7 +17,7 @@ spec fn entry(scene: Flat, path: Text) -> Node? {
   placed.node
 }
 
-// It has each object and joint that's declared and not removed, and nothing else.
+// The flat scene has each object and joint that's declared and not removed, and nothing else.
 pub proof fn has_what_is_declared(definitions: Library, scene: Definition, path: Text) {
   spec steps = scene_steps(definitions.templates, scene)
   claim if compose(definitions, scene) returns stage and flatten(stage) returns written {
@@ -30,6 +31,7 @@ pub proof fn has_what_is_declared(definitions: Library, scene: Definition, path:
   }
 }
 
+// A property has had each value that was aimed at it, in order, and the simulator gets the last.
 pub proof fn histories_are_complete(
   definitions: Library,
   scene: Definition,
@@ -44,6 +46,8 @@ pub proof fn histories_are_complete(
   }
 }
 
+// A joint's parent is the object whose block declares it, and its ends are the ones that it names,
+// looked up from there.
 pub proof fn joints_connect_their_own_parts(definitions: Library, scene: Definition, path: Text) {
   spec steps = scene_steps(definitions.templates, scene)
   claim if compose(definitions, scene) returns stage
@@ -66,6 +70,7 @@ pub proof fn joints_connect_their_own_parts(definitions: Library, scene: Definit
   }
 }
 
+// No template, however it's written, can keep a scene's own override from the simulator.
 pub proof fn scene_overrides_are_final(definitions: Library, scene: Definition) {
   claim if compose(definitions, scene) returns stage and flatten(stage) returns written {
     every target, assignment in scene.body.assignments {
@@ -76,6 +81,7 @@ pub proof fn scene_overrides_are_final(definitions: Library, scene: Definition) 
   }
 }
 
+// Nor can one overrule the scene's own selection.
 pub proof fn scene_selections_are_final(definitions: Library, scene: Definition, target: Target) {
   claim if compose(definitions, scene) returns stage
       and flatten(stage) returns written
@@ -90,6 +96,7 @@ pub proof fn scene_selections_are_final(definitions: Library, scene: Definition,
   }
 }
 
+// Rewriting a child of the scene adds or removes nothing outside it, and changes no history there.
 pub proof fn changing_one_copy_changes_no_other(
   definitions: Library,
   a: Definition,

@@ -1,4 +1,6 @@
 // The scene while it's being composed: every object by its path, with each property's history.
+part proofs/stage
+
 import ./layer { Layer, Origin }
 import ./syntax { Assignment, ChildKind }
 import ./tree { ancestors_of_child, is_child, is_inside, is_within, within_is_transitive }
@@ -61,6 +63,7 @@ pub spec fn Stage.is_open(self, path: Text) -> Bool {
   @last_path() is some(last) and is_within(last, path)
 }
 
+// A node can be added here without breaking the order, or landing inside a removed object.
 pub spec fn Stage.has_room_for(self, path: Text, parent: Text?) -> Bool {
   is_child(path, parent else "")
     and if parent is some(outer) {
@@ -195,35 +198,4 @@ pub fn Stage.remove(edit self, path: Text, origin: Origin) -> Bool {
   }
 
   true
-}
-
-// What's inside a node is one unbroken run, which starts at that node.
-proof fn contents_follow(stage: Stage, first: Int) {
-  require 0 <= first < stage.nodes.size
-  claim every last in 0..stage.nodes.size {
-    if is_within(stage.nodes.key_at(last), stage.nodes.key_at(first)) {
-      first <= last
-        and every at in first..last { is_within(stage.nodes.key_at(at), stage.nodes.key_at(first)) }
-    }
-  } by {
-    run_ends_at(stage, first, last)
-  }
-}
-
-proof fn run_ends_at(stage: Stage, first: Int, last: Int) {
-  require 0 <= first < stage.nodes.size, 0 <= last < stage.nodes.size
-  require is_within(stage.nodes.key_at(last), stage.nodes.key_at(first))
-  decreases last
-  claim first <= last
-  claim every at in first..last { is_within(stage.nodes.key_at(at), stage.nodes.key_at(first)) }
-
-  if last != first {
-    nodes = stage.nodes
-    prove is_in_place(nodes, last) and is_in_place(nodes, first)
-    ancestors_of_child(nodes.key_at(last), nodes.value_at(last).parent else "", nodes.key_at(first))
-    if nodes.value_at(last).parent is some(parent) {
-      within_is_transitive(nodes.key_at(last - 1), parent, nodes.key_at(first))
-      run_ends_at(stage, first, last - 1)
-    }
-  }
 }

@@ -1,4 +1,5 @@
-// Lemmas that take the stage from one step of a scene to the next.
+// Lemmas about a scene's steps: how the stage keeps up with each one, and what follows from them
+// all.
 part of meaning
 
 // A target stands for one property or variant of one object, and no other target does.
@@ -174,6 +175,13 @@ proof fn outermost_wins(
   prove picks_in(scopes, declaration.path, target.name)
     == picks_in(scopes[..scopes.size - 1], declaration.path, target.name)
       + scope.picks(declaration.path, target.name)
+}
+
+// Both have this object or neither does, and they give its property the same history.
+pub spec fn agree_on(a: [Step], b: [Step], object: Text, name: Text) -> Bool {
+  paths_in(a).has(object) == paths_in(b).has(object)
+    and is_removed_in(a, object) == is_removed_in(b, object)
+    and identical(writes_in(a, object, name), writes_in(b, object, name))
 }
 
 pub proof fn scenes_agree(
