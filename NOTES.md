@@ -18,6 +18,8 @@ SPEC.md is a short brief, so these were decided without its owner.
 5. Changing one copy of a template changes no other copy.
 6. A property's history is complete and in order, and ends with the value that the simulator gets.
 7. An object moves and turns with everything that it's inside.
+8. The outermost selection of a variant wins, and its history is complete and in order.
+9. A removal takes all that's inside its object, and nothing else.
 
 ## Other rules that a user would notice
 - One block can't set the same property, or select the same variant, twice.

@@ -85,21 +85,46 @@ and a parent comes before its children.
 
 ## What's proved, and what's tested
 
-Proved, for every input:
-- Once a block has been applied, each of its overrides is the winning value of its target, whatever
-  the templates and variants inside it had set. The overrides directly in a scene's block are final.
-- Applying a block's overrides fails exactly when one is aimed at a missing or removed object.
-  A removal or a selection that's aimed at one can't succeed either.
-- No object or joint ever takes another's path. The flat scene has each one that wasn't removed,
-  once, and nothing else.
-- Both ends of every joint are objects of the flat scene, and are the joint's parent or inside it.
-- Setting a property adds to the end of its history, loses none of it, and changes no other property
-  or object. A removal changes nothing outside the removed object.
+The proofs start from the parsed definitions, and stop at the flat scene that's handed to the JSON
+writer. They're about scenes that compile. src/meaning.stet spells out "What wins" as a list of
+steps, which the compiler is proved to follow, and src/rules.stet has rules about the whole result.
+
+Proved, at any depth unless it says otherwise:
+- **Objects.** The flat scene has each object and joint that the scene, its templates and their
+  chosen variants declare, once and under the right parent, unless it's removed. It has nothing
+  else, and no two declarations share a path.
+- **Overrides.** A property's history has every value that was aimed at it and no other, from the
+  weakest to the strongest, each with its statement's location and its layer. The flat scene has the
+  last. So an inner value survives until something further out overrides it, and the overrides
+  directly in a scene's block are final.
+- **Variants.** A variant's history has its default and then every selection, going outward, and the
+  copy gets the last one's block. The selections directly in a scene's block are final.
+- **Removals.** A removal takes its object and all that's inside it, and nothing else.
+- **Missing objects.** A scene doesn't compile if a block that it uses aims an override, a removal
+  or a selection at a missing or removed object. Applying a block's overrides fails for no other
+  reason.
+- **Joints.** A joint's parent is the object or the copy whose block declares it. Its ends are the
+  two that it names, in that order, looked up from that parent. They're different objects, and both
+  are in the flat scene.
+- **Copies.** Expanding a copy, or applying any block, changes nothing outside its object and loses
+  no history. If you rewrite one child of the scene itself and keep its name, everything outside it
+  is still there, with the same history of each property.
+- **Poses.** An entry's pose in the world is its parent's, combined with its own.
+- **Output.** `build` doesn't start to write until the whole scene has compiled.
 
 Only tested, by examples and by comparing random scenes with a separate, plain model:
-- That each copy gets the right children, choices and removals, and its joints the right parent.
-- That an inner value survives if nothing further out overrides it, and that a removal takes all
-  that's inside the object.
-- Parsing, the arithmetic of poses, and the text that `build` and `explain` print.
+- That a valid scene is accepted, and the words of each error. A compiler that refused more scenes
+  could pass the proofs.
+- Parsing, which includes each statement's line number, and joining the files and choosing the scene.
+- Turning `position` and `rotation` into an object's own pose, the arithmetic of combining two poses,
+  and rounding. These are also compared with textbook rotations at random angles.
+- The text that `build` and `explain` print, with every value, source and layer in it, and which
+  statement `explain` blames for a removal.
+- That `--out` can't name an input, and replaces its file whole or not at all.
+
+Checked on every run, and not proved: the limit on nesting, which is an ordinary error, and a few
+things that an earlier stage has ensured, where a bug would cause a panic. Those include that a name
+has no slash, that a joint's ends differ, that a used template exists, and that a parent is placed
+before its children.
 
 The whole scene is held in memory. A million objects and joints take about 4 seconds and 1 GB.
