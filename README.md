@@ -101,8 +101,8 @@ Proved, at any depth unless it says otherwise:
   copy gets the last one's block. The selections directly in a scene's block are final.
 - **Removals.** A removal takes its object and all that's inside it, and nothing else.
 - **Missing objects.** A scene doesn't compile if a block that it uses aims an override, a removal
-  or a selection at a missing or removed object. Applying a block's overrides fails for no other
-  reason.
+  or a selection at an object that's missing, or that a weaker block has removed. Applying a
+  block's overrides fails only if one's object is missing or removed.
 - **Joints.** A joint's parent is the object or the copy whose block declares it. Its ends are the
   two that it names, in that order, looked up from that parent. They're different objects, and both
   are in the flat scene.
@@ -115,16 +115,16 @@ Proved, at any depth unless it says otherwise:
 Only tested, by examples and by comparing random scenes with a separate, plain model:
 - That a valid scene is accepted, and the words of each error. A compiler that refused more scenes
   could pass the proofs.
-- Parsing, which includes each statement's line number, and joining the files and choosing the scene.
-- Turning `position` and `rotation` into an object's own pose, the arithmetic of combining two poses,
-  and rounding. These are also compared with textbook rotations at random angles.
+- Parsing, which includes each statement's line number, joining the files, and choosing the scene.
+- Turning `position` and `rotation` into an object's own pose, the arithmetic of combining two
+  poses, and rounding. These are also compared with textbook rotations at random angles.
 - The text that `build` and `explain` print, with every value, source and layer in it, and which
   statement `explain` blames for a removal.
 - That `--out` can't name an input, and replaces its file whole or not at all.
 
 Checked on every run, and not proved: the limit on nesting, which is an ordinary error, and a few
 things that an earlier stage has ensured, where a bug would cause a panic. Those include that a name
-has no slash, that a joint's ends differ, that a used template exists, and that a parent is placed
-before its children.
+has no slash, that no block removes its own object, that a used template and a default choice exist,
+and that a parent is placed before its children.
 
 The whole scene is held in memory. A million objects and joints take about 4 seconds and 1 GB.
