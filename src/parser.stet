@@ -273,22 +273,24 @@ fn Parser.selection(edit self, edit block: Block, location: Location) {
 }
 
 fn Parser.value(edit self) -> Value {
-  max_depth max_nesting
-
   if @keyword("true") { return :flag(true) }
   if @keyword("false") { return :flag(false) }
   if @input.skip_to_token() == '"' { return :text(@string()) }
-  if not @input.eat_token("[") {
-    return @word("a number, a quoted string, true, false or a list", value.number)
-  }
+  if @input.skip_to_token() == '[' { return :list(@list()) }
+  @word("a number, a quoted string, true, false or a list", value.number)
+}
 
+fn Parser.list(edit self) -> List<Value> {
+  max_depth max_nesting
+
+  @symbol("[")
   var items = List<Value>()
   while not @input.eat_token("]") {
     items.push(@value())
     if not @input.eat_token(",") and @input.skip_to_token() != ']' { fail @expected("`,` or `]`") }
   }
 
-  :list(items)
+  items
 }
 
 fn Parser.string(edit self) -> Text {
