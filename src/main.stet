@@ -64,6 +64,10 @@ fn build(files: Files, scene_name: Text?, out: Path?) {
     last flat.flatten returned written and identical(written, given)
   }
 
+  // There's no other way to write.
+  claim never uses files except [files.read, io.save_or_print]
+  claim never uses Stdout except [io.save_or_print]
+
   if out is some(path) and files.any(file => io.is_same_file(file.path(), path)) {
     fail Refusal { message: "--out names one of the input files" }
   }
