@@ -107,8 +107,8 @@ Proved, at any depth unless it says otherwise:
   two that it names, in that order, looked up from that parent. They're different objects, and both
   are in the flat scene.
 - **Copies.** Expanding a copy, or applying any block, changes nothing outside its object and loses
-  no history. If you rewrite one child of the scene itself and keep its name, everything outside it
-  is still there, with the same history of each property.
+  no history. If you rewrite one child of the scene itself, keep its name and move nothing else to
+  another line, everything outside it is still there, with the same history of each property.
 - **Poses.** An entry's pose in the world is its parent's, combined with its own.
 - **Output.** `build` doesn't start to write until the whole scene has compiled.
 
