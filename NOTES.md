@@ -8,7 +8,14 @@ SPEC.md is a short brief, so these were decided without its owner.
 - **What happens to a joint when one of its parts is removed?** It's an error until the joint is
   removed too. Dropping it silently could leave a part loose in the simulation.
 - **May an override name a property that its object doesn't have yet?** Yes, it adds the property,
-  so a misspelled property isn't caught. A misspelled object is.
+  so a misspelled property isn't caught. A misspelled object is. `postion = [1, 2, 3]` moves nothing,
+  `size = "large"` without `select` chooses nothing, and `hinge.to = "door"` reconnects nothing, all
+  without a warning. The alternative is to mark new properties, and refuse any other unknown name.
+- **Should a missing object be an error in a choice, template or scene that isn't used?** It's only
+  found in what the scene uses, so a typo in a choice waits until someone selects it. Trying every
+  choice would find it sooner, but a choice may rely on what another variant's choice adds.
+- **Should a scene's size have a limit?** It has none but memory. Twenty templates that each use the
+  next one twice make two million objects and take 1.3 GB, and each further one doubles that.
 
 ## Rules that must always hold
 1. An outer override always beats the template value that it targets.
@@ -32,11 +39,15 @@ SPEC.md is a short brief, so these were decided without its owner.
 - A template can't select its own variants, and a scene has none.
 - A selection of a choice that doesn't exist is an error, even if a stronger selection beats it.
 - Syntax errors, unknown templates and templates that contain themselves are reported in all of the
-  files. Missing objects are only found in the templates and choices that the scene uses.
+  files.
+- Directly inside a variant's braces every word names a choice, so a misplaced `object lid` there
+  makes two choices and no object.
+- A line ends with LF or CR LF. A CR alone doesn't end a line or a comment.
 - Only the first mistake is reported, and nothing is written then. `explain` needs a valid scene too,
   though it can tell of a removed object.
 - `--out` can't name an input file, and replaces a regular file whole or not at all.
 - A property's number is passed on as it was written, and has to fit in a 64-bit float. World
   positions are rounded to 9 decimal places, and orientations to 12.
-- Objects and lists can nest 1,000 deep, counting the scene. SPEC.md gives no limit: this one turns
-  a stack overflow into an ordinary error.
+- In a string, half of a surrogate pair, such as `\ud800`, becomes U+FFFD.
+- Objects can nest 1,000 deep, counting the scene, and so can the lists in any one value. SPEC.md
+  gives no limit: this one turns a stack overflow into an ordinary error.
