@@ -95,3 +95,20 @@ test "a selection is made once in a block, and from outside its template" {
   )
   expect mistake_in(own) == "in:1: `v` can only be selected where its template is used"
 }
+
+const misplaced = "a statement belongs inside a choice or outside the variant"
+
+test "a statement that's one line too high doesn't vanish among the choices" {
+  (word, rest) = each(("object", `handle { mass = 0.1 }`), ("remove", "lid"))
+  expect mistake_in("""
+    template bin \{
+      variant size default small \{
+        small \{ mass = 0.4 }
+        large \{ mass = 0.9 }
+        {word} {rest}
+      }
+    }
+    scene room \{ use bin as b }
+    """)
+    == "in:5: `{word}` is among the choices of `size`, but {misplaced}"
+}
