@@ -112,3 +112,44 @@ test "a statement that's one line too high doesn't vanish among the choices" {
     """)
     == "in:5: `{word}` is among the choices of `size`, but {misplaced}"
 }
+
+// No word is reserved, so each of these is a name too.
+const words: List<Text> = [
+  "object", "use", "joint", "remove", "select", "variant", "default", "as", "from", "to", "lid",
+]
+
+// Every form of statement.
+fn statements_about(name: Str) -> List<Text> {
+  children: List<Text> = ["object {name}", "use {name} as b", "joint {name} from a to b"]
+  children + children.map(child => "{child} \{ mass = 1 }") + [
+    "remove {name}",
+    "remove {name}/a",
+    "variant {name} default a \{ a; b }",
+    "select {name}.size = a",
+    "select {name} = a",
+    "{name} = 1",
+    "{name}.mass = true",
+  ]
+}
+
+fn variant_with(choices: Str) -> Text { "template t \{ variant v default c \{{choices}} }" }
+
+test "no statement is taken for choices, whatever it names and whatever is around it" {
+  (before, after) = each(("", " c"), ("c", ""), ("c;", ";"), ("c \{}", "\nd \{}"), ("use;", "; c"))
+  for statement in words.flat_map(word => statements_about(word)) {
+    expect mistake_in(variant_with("{before}\n{statement}{after}")).starts_with("in:2: ")
+    spread = statement.replace(" ", " # A comment.\n")
+    expect mistake_in(variant_with("{before}\n{spread}{after}")) != "no mistake"
+  }
+}
+
+test "any word can name a choice, though one that starts a statement needs a brace or a semicolon" {
+  (word, gap) = (each(words), each(" ", "\n", " # \{\n"))
+  (next, more) = each(("", 0), (";", 0), ("\{ mass = 1 }", 0), ("; d", 1), ("d", 1), ("d \{}", 1))
+  text = variant_with("c\n{word}{gap}{next}")
+  if word is "object" | "use" | "joint" | "remove" | "variant" and next.starts_with("d") {
+    expect mistake_in(text) == "in:2: `{word}` is among the choices of `v`, but {misplaced}"
+  } else {
+    expect parse_text(text)[0].variants["v"].choices.keys() == ["c", word, "d"][..2 + more]
+  }
+}
