@@ -27,6 +27,7 @@ SPEC.md is a short brief, so these were decided without its owner.
 7. An object moves and turns with everything that it's inside.
 8. The outermost selection of a variant wins, and its history is complete and in order.
 9. A removal takes all that's inside its object, and nothing else.
+10. A statement is never mistaken for a variant's choices.
 
 ## Other rules that a user would notice
 - One block can't set the same property, or select the same variant, twice.
@@ -40,8 +41,6 @@ SPEC.md is a short brief, so these were decided without its owner.
 - A selection of a choice that doesn't exist is an error, even if a stronger selection beats it.
 - Syntax errors, unknown templates and templates that contain themselves are reported in all of the
   files.
-- Directly inside a variant's braces every word names a choice, so a misplaced `object lid` there
-  makes two choices and no object.
 - A line ends with LF or CR LF. A CR alone doesn't end a line or a comment.
 - Only the first mistake is reported, and nothing is written then. `explain` needs a valid scene too,
   though it can tell of a removed object.

@@ -59,7 +59,9 @@ Each block is about one object, and its paths, such as `shelf/bin/lid`, lead dow
 | `variant NAME default CHOICE { CHOICE { … } … }` | Declares alternatives. It goes directly in a template. |
 
 Names are made of ASCII letters, digits, `_` and `-`. Semicolons and a child's or a choice's empty
-block are optional, and `#` starts a comment.
+block are optional, and `#` starts a comment. No word is reserved. But directly inside a variant's
+braces, `object`, `use`, `joint`, `remove` and `variant` name a choice only if `{`, `;` or `}` comes
+next. Otherwise they start a misplaced statement, which is an error.
 
 **What wins.** From the weakest to the strongest: the template, its chosen variants in the order that
 they're declared, the block of the `use`, and then each block further out. That goes for selections

@@ -130,6 +130,12 @@ fn Parser.variant(edit self, edit variants: Map<Text, Variant>) {
   while @has_more(opening) {
     choice_location = @location()
     choice = @name()
+    if @starts_statement(choice) {
+      message = "`{choice}` is among the choices of `{name}`, "
+        + "but a statement belongs inside a choice or outside the variant"
+      fail Mistake { location: choice_location, message }
+    }
+
     if choices.has(choice) {
       fail Mistake {
         location: choice_location,
@@ -146,6 +152,13 @@ fn Parser.variant(edit self, edit variants: Map<Text, Variant>) {
   }
 
   variants[name] = Variant { default, choices, location }
+}
+
+// Whether the word that was just read among a variant's choices starts a statement. Settings and
+// selections needn't be looked for, since their `=` can't be read as a choice.
+fn Parser.starts_statement(edit self, word: Str) -> Bool {
+  word is "object" | "use" | "joint" | "remove" | "variant"
+    and @input.skip_to_token() is not some('{' | ';' | '}')
 }
 
 // A copy's choices are settled before any of its template's statements take effect.
