@@ -1,21 +1,7 @@
 # Notes
 
 ## Open questions
-SPEC.md is a short brief, so these were decided without its owner.
-
-- **Which format does the simulator read?** None is named, so the flat scene is JSON, and scenes are
-  written in a small language of their own.
-- **What happens to a joint when one of its parts is removed?** It's an error until the joint is
-  removed too. Dropping it silently could leave a part loose in the simulation.
-- **May an override name a property that its object doesn't have yet?** Yes, it adds the property,
-  so a misspelled property isn't caught. A misspelled object is. `postion = [1, 2, 3]` moves nothing,
-  `size = "large"` without `select` chooses nothing, and `hinge.to = "door"` reconnects nothing, all
-  without a warning. The alternative is to mark new properties, and refuse any other unknown name.
-- **Should a missing object be an error in a choice, template or scene that isn't used?** It's only
-  found in what the scene uses, so a typo in a choice waits until someone selects it. Trying every
-  choice would find it sooner, but a choice may rely on what another variant's choice adds.
-- **Should a scene's size have a limit?** It has none but memory. Twenty templates that each use the
-  next one twice make two million objects and take 1.3 GB, and each further one doubles that.
+None.
 
 ## Rules that must always hold
 1. An outer override always beats the template value that it targets.
@@ -28,9 +14,17 @@ SPEC.md is a short brief, so these were decided without its owner.
 8. The outermost selection of a variant wins, and its history is complete and in order.
 9. A removal takes all that's inside its object, and nothing else.
 10. A statement is never mistaken for a variant's choices.
+11. An override never creates a property, other than a position or a rotation, unless it says `add`.
 
 ## Other rules that a user would notice
-- One block can't set the same property, or select the same variant, twice.
+- One block can't set the same property, or select the same variant, twice. An `add` is a setting.
+- An override of a property that isn't there is an error, even if a stronger block overrides the
+  value or removes the object. A choice that wasn't chosen gives no property.
+- That error lists the properties that the object has by then, always with `position` and
+  `rotation`, and mentions `add`. For one of the object's variants it also says to use `select`, and
+  for a joint's `from` or `to`, to `remove` the joint and declare another.
+- A missing object or property is found only in the templates and choices that the scene uses.
+- Removing a joint's part without the joint is an error.
 - A removed object is missing for the block that removed it, and for every stronger one. Its name
   can't be used again, so to swap a part, use a variant.
 - A block can only aim at what it or a weaker block has added. But joints are connected last, so a
@@ -48,5 +42,6 @@ SPEC.md is a short brief, so these were decided without its owner.
 - A property's number is passed on as it was written, and has to fit in a 64-bit float. World
   positions are rounded to 9 decimal places, and orientations to 12.
 - In a string, half of a surrogate pair, such as `\ud800`, becomes U+FFFD.
+- Only memory limits a scene's size.
 - Objects can nest 1,000 deep, counting the scene, and so can the lists in any one value. SPEC.md
   gives no limit: this one turns a stack overflow into an ordinary error.
