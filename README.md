@@ -51,6 +51,7 @@ Each block is about one object, and its paths, such as `shelf/bin/lid`, lead dow
 | Statement | Meaning |
 |-|-|
 | `NAME = VALUE`, `PATH.NAME = VALUE` | Sets a property, here or deep inside. A value is a JSON number or string, `true`, `false` or a list. |
+| `add NAME = VALUE`, `add PATH.NAME = VALUE` | Sets a property, whether or not it's there. In every other way it's a setting. |
 | `object NAME { … }` | Adds a child. |
 | `use TEMPLATE as NAME { … }` | Adds a copy of a template. The block overrides it, and can add children. |
 | `joint NAME from PATH to PATH { … }` | Connects two objects. `.` is the block's own object. |

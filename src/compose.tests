@@ -42,6 +42,28 @@ test "an override aimed at a missing object is an error" {
     == "in:3: can't set `mass`: there's no /s/x/a/b\n  in template t as /s/x, used at in:3"
 }
 
+test "`add` sets a property whether or not it's there, but needs its object" {
+  name = each("color", "label")
+  text = scene(each("use bin as x \{ add lid.{name} = 3 }", "use bin as x; add x/lid.{name} = 3"))
+  expect field_in(text, "/s/x/lid", ["properties", name])
+    == `{"value":3,"source":"in:3","layer":"scene s"}`
+  expect mistake_in(scene("use bin as x \{ add lit.{name} = 3 }"))
+    == "in:3: can't set `{name}`: there's no /s/x/lit"
+}
+
+test "`add` can name anything" {
+  text = `
+    template add { variant add default add { add { object add { add = 1 } } } }
+    scene add {
+      use add as add { select add = add; add.add = 2; add add = 3 }
+      object o { object add; joint j from . to add { add add = 4 } }
+      object p { joint add from . to a; object a; remove add }
+    }
+    `
+  expect ["add/add", "add", "o/j"].map(path => value_in(text, "/add/{path}", "add"))
+    == ["2", "3", "4"]
+}
+
 test "a template can't override what only its user adds" {
   expect mistake_in(`template t { tag.x = 1 } scene s { use t as a { object tag } }`)
     .starts_with("in:1: can't set `x`: there's no /s/a/tag")

@@ -67,6 +67,70 @@ test "a removed object keeps its history, and has no pose" {
   expect text.contains(`1. "gray" from in:2`) and not text.contains("world")
 }
 
+test "an `add` has a setting's strength, and looks like one" {
+  stage = stage_of(`
+    template bin {
+      object lid { color = "gray" }
+      variant size default small { small; large { add lid.vents = 4 } }
+    }
+    scene room {
+      use bin as b {
+        select size = large
+        add lid.label = "A1"
+        add lid.color = "red"
+        lid.vents = 6
+      }
+      b/lid.label = "B2"
+    }
+    `)
+  expect explain(stage, flat.flatten(stage), "/room/b/lid") == `
+    /room/b/lid
+      declared at in:2
+      in template bin as /room/b, used at in:6
+
+    color = "red"
+      1. "gray" from in:2, in template bin as /room/b
+      2. "red" from in:9, in scene room
+
+    vents = 6
+      1. 4 from in:3, in template bin (size = large) as /room/b, chosen at in:7
+      2. 6 from in:10, in scene room
+
+    label = "B2"
+      1. "A1" from in:8, in scene room
+      2. "B2" from in:12, in scene room
+
+    world position [0, 0, 0], orientation [0, 0, 0, 1]
+
+    `
+}
+
+test "keywords that name choices and properties are explained like any name" {
+  stage = stage_of(`
+    template arm {
+      variant mount default use {
+        use;
+        joint { add = 1 }
+        remove
+      }
+    }
+    scene room {
+      use arm as a { select mount = joint; add = 2 }
+      add a.add = 3
+    }
+    `)
+  expect explain(stage, flat.flatten(stage), "/room/a.add") == `
+    /room/a
+      declared at in:9
+
+    add = 3
+      1. 1 from in:4, in template arm (mount = joint) as /room/a, chosen at in:9
+      2. 2 from in:9, in scene room
+      3. 3 from in:10, in scene room
+
+    `
+}
+
 test "a question about something that isn't there is refused" {
   expect answer("x/a.size") fails NotFound { message: "there's no x/a; every path starts with /s" }
   expect answer("/s/x/a.mass") fails NotFound {

@@ -10,7 +10,7 @@ pub type Kind = object | use(Int) | joint(Names, Names)
 pub data Part { id: Int, name: Text, kind: Kind, body: Body }
 pub data Remove { id: Int, path: Names }
 pub data Select { id: Int, path: Names, variant: Int, choice: Int }
-pub data Assign { id: Int, path: Names, property: Text, numbers: [Int; 3] }
+pub data Assign { id: Int, path: Names, property: Text, numbers: [Int; 3], says_add: Bool }
 
 pub data Body {
   parts: List<Part> = [],

@@ -216,6 +216,8 @@ fn Parser.statement(edit self, edit block: Block) {
   location = @location()
   if @is_at_assignment() {
     @assignment(edit block, location)
+  } else if @keyword("add") {
+    @assignment(edit block, location)
   } else if @keyword("object") {
     name = @name()
     block.children.push(Child { kind: :object, name, body: @optional_block(), location })
@@ -235,7 +237,7 @@ fn Parser.statement(edit self, edit block: Block) {
   } else if @keyword("variant") {
     fail Mistake { location, message: "a variant has to be directly inside a template" }
   } else {
-    fail @expected("`object`, `use`, `joint`, `remove`, `select`, or a property and `=`")
+    fail @expected("`object`, `use`, `joint`, `remove`, `select`, `add`, or a property and `=`")
   }
 }
 

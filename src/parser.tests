@@ -47,7 +47,7 @@ test "a syntax error says where it is and what was expected" {
   expect mistake_in("scene s (") == "in:1: expected `\{`, but found `(`"
   expect mistake_in(`scene s { use t x }`) == "in:1: expected `as`, but found `x`"
   expect mistake_in(`scene s { mass 1 }`)
-    == "in:1: expected `object`, `use`, `joint`, `remove`, `select`, or a property and `=`, but found `mass`"
+    == "in:1: expected `object`, `use`, `joint`, `remove`, `select`, `add`, or a property and `=`, but found `mass`"
   expect mistake_in("scene s \{ x = [1 2] }") == "in:1: expected `,` or `]`, but found `2`"
   expect mistake_in("scene s \{ x = \"a\n\" }") == "in:1: this string isn't closed"
   expect mistake_in(`scene s { x = "\q" }`)
@@ -67,6 +67,17 @@ test "nesting that would overflow the stack is refused" {
 }
 
 expect mistake_in("scene s \{ x = 1\nx = 2 }") == "in:2: this block already sets that at in:1"
+
+test "`add` is checked like any setting" {
+  (first, second) = (each("", "add "), each("", "add "))
+  expect mistake_in("scene s \{ {first}a.x = 1\n{second}a.x = 2 }")
+    == "in:2: this block already sets that at in:1"
+  expect mistake_in(`scene s { add position = 1 }`)
+    == "in:1: `position` has to be a list of three numbers"
+  expect mistake_in(`scene s { add x 1 }`) == "in:1: expected `=`, but found `1`"
+  expect mistake_in(`scene s { add }`)
+    == "in:1: expected a property, such as `mass` or `bin/lid.mass`, but found `}`"
+}
 
 expect read_target("bin/lid.color") == Target { object: "/bin/lid", name: "color" }
 
@@ -115,7 +126,8 @@ test "a statement that's one line too high doesn't vanish among the choices" {
 
 // No word is reserved, so each of these is a name too.
 const words: List<Text> = [
-  "object", "use", "joint", "remove", "select", "variant", "default", "as", "from", "to", "lid",
+  "object", "use", "joint", "remove", "select", "variant", "add", "default", "as", "from", "to",
+  "lid",
 ]
 
 // Every form of statement.
@@ -129,6 +141,8 @@ fn statements_about(name: Str) -> List<Text> {
     "select {name} = a",
     "{name} = 1",
     "{name}.mass = true",
+    "add {name} = 1",
+    "add {name}.mass = true",
   ]
 }
 

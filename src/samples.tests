@@ -128,7 +128,7 @@ fn Maker.assign(edit self, path: Names) -> Assign {
   }
 
   numbers = [step * @rng.below(count), step * @rng.below(count), step * @rng.below(count)]
-  Assign { id: @id(), path, property, numbers }
+  Assign { id: @id(), path, property, numbers, says_add: @rng.below(4) == 0 }
 }
 
 // The line of each statement ends with a comment that has its id. The scene's own is 0.
@@ -160,14 +160,17 @@ pub fn line_numbers(written: Str) -> Map<Int, Int> {
 
 // The children come last, to show that a statement's place in its block doesn't matter.
 fn statements(body: Body) -> List<Text> {
-  body.assigns.map(
-    assign => "{target(assign.path, assign.property)} = {assign.numbers} #{assign.id}"
-  )
+  body.assigns.map(assign => "{setting(assign)} #{assign.id}")
     + body.selects.map(
       select => "select {target(select.path, "v{select.variant}")} = c{select.choice} #{select.id}"
     )
     + body.removes.map(remove => "remove {remove.path.join("/")} #{remove.id}")
     + body.parts.map(part => "{heading(part)} {braced(part.id, statements(part.body))}")
+}
+
+fn setting(assign: Assign) -> Text {
+  keyword = if assign.says_add { "add " } else { "" }
+  "{keyword}{target(assign.path, assign.property)} = {assign.numbers}"
 }
 
 fn heading(part: Part) -> Text {
