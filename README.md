@@ -50,7 +50,7 @@ Each block is about one object, and its paths, such as `shelf/bin/lid`, lead dow
 
 | Statement | Meaning |
 |-|-|
-| `NAME = VALUE`, `PATH.NAME = VALUE` | Sets a property, here or deep inside. A value is a JSON number or string, `true`, `false` or a list. |
+| `NAME = VALUE`, `PATH.NAME = VALUE` | Declares or overrides a property, here or deep inside. A value is a JSON number or string, `true`, `false` or a list. |
 | `add NAME = VALUE`, `add PATH.NAME = VALUE` | Sets a property, whether or not it's there. In every other way it's a setting. |
 | `object NAME { … }` | Adds a child. |
 | `use TEMPLATE as NAME { … }` | Adds a copy of a template. The block overrides it, and can add children. |
@@ -67,6 +67,12 @@ next. Otherwise they start a misplaced statement, which is an error.
 **What wins.** From the weakest to the strongest: the template, its chosen variants in the order that
 they're declared, the block of the `use`, and then each block further out. That goes for selections
 as well as properties. Otherwise, a statement's place in its block doesn't matter.
+
+**Overrides.** A setting is an override if it has a path, or is directly in the block of a `use`. It
+needs a property that a weaker statement has given a value in that copy, or else `position` or
+`rotation`. So `lid.colour = "red"` is an error, and a new property takes `add`. The other settings
+declare their properties freely, so a misspelling in one can't be known, any more than in an `add`:
+`object lid { postion = [0, 0, 1] }` builds, and moves nothing.
 
 **Positions.** `position = [x, y, z]` and `rotation = [roll, pitch, yaw]` are relative to the parent,
 and zero if they aren't set. Angles are in degrees, about the parent's x, y and z axes in that order.

@@ -12,6 +12,7 @@ import ./meaning {
   Declaration, Scope, Step, after_applying, after_declaring, aims_at_one, block_steps, child_steps,
   children_steps, copied_steps, is_result_of, picks_in, scene_selections, scene_steps,
 }
+import ./pose
 import ./selections { Requests }
 import ./source { Mistake, max_nesting }
 import ./stage { Node, Stage, Write }
@@ -39,6 +40,14 @@ spec fn can_select(stage: Stage, path: Text, block: Block) -> Bool {
   every target, _ in block.selections {
     stage.has_object(path + target.object)
       and stage.nodes[path + target.object].variants.has(target.name)
+  }
+}
+
+// Each of the block's settings is aimed at an object that's there, and invents no property.
+spec fn can_assign(stage: Stage, path: Text, block: Block) -> Bool {
+  every target, assignment in block.assignments {
+    stage.has_object(path + target.object)
+      and stage.admits(path + target.object, target.name, assignment)
   }
 }
 
@@ -378,13 +387,16 @@ fn apply_assignments(edit stage: Stage, path: Text, block: Block, layer: Frozen<
 
   claim stage.keeps_nodes(old stage)
   claim every object: Text { stage.has_object(object) == (old stage).has_object(object) }
-  claim succeeds
-    == every target, _ in block.assignments { (old stage).has_object(path + target.object) }
+  claim succeeds == can_assign(old stage, path, block)
 
   for target, assignment in block.assignments {
     invariant every other: Text { stage.has_object(other) == (old stage).has_object(other) }
     invariant every done, written in block.assignments {
       _rest.has(done) or stage.obeys(path + done.object, done.name, written)
+    }
+
+    invariant every done, written in block.assignments {
+      _rest.has(done) or (old stage).admits(path + done.object, done.name, written)
     }
 
     invariant every object: Text {
@@ -402,9 +414,35 @@ fn apply_assignments(edit stage: Stage, path: Text, block: Block, layer: Frozen<
 
     proof aims_at_one(scope, target)
     object = path + target.object
+    prove identical(stage.history(object, target.name), (old stage).history(object, target.name))
+    if not assignment.may_create
+        and stage.nodes.get(object) is some(node)
+        and node.removal is none
+        and not node.has_property(target.name) {
+      origin = Origin { location: assignment.location, layer }
+      fail origin.mistake(why_not_overridden(object, node, target.name))
+    }
+
     if not stage.set(object, target.name, Write { assignment, layer }) {
       origin = Origin { location: assignment.location, layer }
       fail origin.mistake("can't set `{target.name}`: {stage.why_missing(object)}")
     }
   }
+}
+
+// Says that the object has no such property, and what its author may have meant.
+fn why_not_overridden(path: Str, node: Node, name: Str) -> Text {
+  var names = node.properties.keys()
+  names.push_unique(pose.position_property)
+  names.push_unique(pose.rotation_property)
+  advice = if node.variants.has(name) {
+    "to choose a variant, use `select` instead; "
+  } else if node.kind is :joint(_) and name is "from" | "to" {
+    "to change a joint's ends, `remove` the joint and declare another; "
+  } else {
+    ""
+  }
+
+  "can't override `{name}`: {path} has no such property, only: {names.join(", ")}; "
+    + "{advice}to make a new property, use `add`"
 }

@@ -51,6 +51,88 @@ test "`add` sets a property whether or not it's there, but needs its object" {
     == "in:3: can't set `{name}`: there's no /s/x/lit"
 }
 
+// Lines 1 to 7. A test's own scene is on line 8.
+const hinged_bin = `
+  template bin {
+    object lid { color = "gray" }
+    joint hinge from . to lid { type = "revolute" }
+    variant size default small {
+      small { mass = 0.4 }
+      large { mass = 0.9; add lid.vents = 4 } }
+  }
+  `
+
+fn mistake_with_bin(body: Str) -> Text { mistake_in("{hinged_bin}\nscene room \{ {body} }") }
+
+test "a misspelled override is refused, with the properties that its object has" {
+  expect mistake_with_bin(`use bin as b { postion = [1, 0, 0] }`)
+    == "in:8: can't override `postion`: /room/b has no such property, "
+      + "only: mass, position, rotation; to make a new property, use `add`"
+  expect mistake_with_bin(`use bin as b { lid.position = [0, 0, 1] }; b/lid.colour = "red"`)
+    == "in:8: can't override `colour`: /room/b/lid has no such property, "
+      + "only: color, position, rotation; to make a new property, use `add`"
+  expect mistake_in("template t \{ object o\no.x = 1 }\nscene s \{ use t as a }")
+    == "in:2: can't override `x`: /s/a/o has no such property, only: position, rotation; "
+      + "to make a new property, use `add`\n  in template t as /s/a, used at in:3"
+}
+
+test "an override of a variant or of a joint's end says what to write" {
+  expect mistake_with_bin(each(`use bin as b { size = "large" }`, `use bin as b; b.size = "large"`))
+    == "in:8: can't override `size`: /room/b has no such property, only: mass, position, rotation; "
+      + "to choose a variant, use `select` instead; to make a new property, use `add`"
+  end = each("from", "to")
+  expect mistake_with_bin("use bin as b \{ hinge.{end} = \"door\" }")
+    == "in:8: can't override `{end}`: /room/b/hinge has no such property, "
+      + "only: type, position, rotation; "
+      + "to change a joint's ends, `remove` the joint and declare another; "
+      + "to make a new property, use `add`"
+}
+
+test "that advice is only for the object's own variants, and for a joint's ends" {
+  expect mistake_with_bin("use bin as b \{ {each("lid.size", "lid.to", "from", "hinge.top")} = 1 }")
+    .ends_with("rotation; to make a new property, use `add`")
+}
+
+test "a property can be overridden even if it has the name of a variant or of a joint's end" {
+  text = `use bin as b { add size = 1; add hinge.to = 1 }; b.size = 2; b/hinge.to = 2`
+  expect mistake_with_bin(text) == "no mistake"
+}
+
+test "only a weaker statement, in that copy as it's built, gives an override its property" {
+  other_copy = `use bin as big { select size = large; lid.vents = 6 }`
+  expect mistake_with_bin(other_copy) == "no mistake"
+  expect mistake_with_bin(`use bin as b { lid.vents = 2 }; select b.size = large`) == "no mistake"
+  stronger = each("", "add b/lid.vents = 3", "b/lid.vents = 3", "remove b")
+  expect mistake_with_bin("{other_copy}\nuse bin as b \{ lid.vents = 2 }\n{stronger}")
+    .starts_with("in:9: can't override `vents`: /room/b/lid has no such property")
+}
+
+test "a choice can override what an earlier variant adds, but not a later one" {
+  adds = `variant v default a { a { add o.x = 1 } }`
+  overrides = `variant w default a { a { o.x = 2 } }`
+  user = `scene s { use t as a }`
+  expect value_in("template t \{ {adds} {overrides} object o } {user}", "/s/a/o", "x") == "2"
+  expect mistake_in("template t \{ {each(overrides, "o.x = 2")} {adds} object o } {user}")
+    .starts_with("in:1: can't override `x`: /s/a/o has no such property")
+}
+
+test "a setting with no path declares its property, unless it's directly in a use" {
+  text = `
+    template t { a = 1; variant v default c { c { b = 1 } } }
+    scene s { c = 1; use t as x { object o { d = 1 }; joint j from . to o { e = 1 } } }
+    `
+  declared = [("/s/x", "a"), ("/s/x", "b"), ("/s", "c"), ("/s/x/o", "d"), ("/s/x/j", "e")]
+  for (path, name) in declared { expect value_in(text, path, name) == "1" }
+}
+
+test "a position and a rotation are always there to be overridden" {
+  name = each("position", "rotation")
+  text = "template post \{ object cap } scene s \{ use post as p \{ "
+    + "{name} = [1, 0, 0]; cap.{name} = [0, 0, 2]; add label = \"P\" } }"
+  expect value_in(text, "/s/p", name) == "[1,0,0]" and value_in(text, "/s/p/cap", name) == "[0,0,2]"
+  expect value_in(text, "/s/p", "label") == `"P"`
+}
+
 test "`add` can name anything" {
   text = `
     template add { variant add default add { add { object add { add = 1 } } } }

@@ -32,10 +32,7 @@ pub fn explain(stage: Stage, scene: Flat, question: Str) -> Text fails NotFound 
   lines.join("\n") + "\n"
 }
 
-// Every object has a position and a rotation, even if nothing sets them.
-fn knows(node: Node, name: Str) -> Bool {
-  node.properties.has(name) or node.variants.has(name) or pose.is_pose_property(name)
-}
+fn knows(node: Node, name: Str) -> Bool { node.has_property(name) or node.variants.has(name) }
 
 fn introduction(stage: Stage, scene: Flat, path: Str) -> List<Text> {
   node = stage.nodes[path]

@@ -76,6 +76,7 @@ fn apply(
   here: Str,
   wishes: [Wish],
   edit things: List<Thing>,
+  is_of_use: Bool = false,
 ) {
   for part in body.parts {
     if things.any(thing => thing.path == [part.name]) { fail Invalid {} }
@@ -114,9 +115,17 @@ fn apply(
 
   for assign in body.assigns {
     at = find(things, assign.path)
+    if needs_add(things[at], assign, is_of_use) and not assign.says_add { fail Invalid {} }
     setting = Setting { numbers: assign.numbers, source: Source { id: assign.id, layer } }
     things[at].histories.get_or_insert(assign.property, []).push(setting)
   }
+}
+
+// The setting is an override, and nothing weaker has given the thing that property.
+pub fn needs_add(thing: Thing, assign: Assign, is_of_use: Bool) -> Bool {
+  (is_of_use or not assign.path.is_empty())
+    and assign.property is not "position" | "rotation"
+    and not thing.histories.has(assign.property)
 }
 
 fn expand_part(
@@ -148,7 +157,7 @@ fn expand_part(
     for (body, from) in bodies { apply(templates, body, from, here, all_wishes, edit things) }
   }
 
-  apply(templates, part.body, layer, here, wishes, edit things)
+  apply(templates, part.body, layer, here, wishes, edit things, is_of_use: part.kind is :use(_))
   things
 }
 

@@ -190,6 +190,7 @@ test "the random scenes make each mistake that expanding one can find" {
   reports = List.filled_by(300, seed => mistake_in(samples.sample(u64(seed)).written()))
   mistakes: List<Text> = [
     "can't set",
+    "can't override",
     "nothing to remove",
     "can't select",
     "has no variant",

@@ -108,7 +108,7 @@ fn Parser.definition(edit self) -> Definition {
     if kind is :template and not @is_at_assignment() and @keyword("variant") {
       @variant(edit variants)
     } else {
-      @statement(edit body)
+      @statement(edit body, is_in_use: false)
     }
   }
 
@@ -188,12 +188,12 @@ fn Parser.has_more(edit self, opening: Location) -> Bool {
   not @input.eat_token("}")
 }
 
-fn Parser.block(edit self) -> Block {
+fn Parser.block(edit self, is_in_use: Bool) -> Block {
   max_depth max_nesting
 
   var block = Block {}
   opening = @open()
-  while @has_more(opening) { @statement(edit block) }
+  while @has_more(opening) { @statement(edit block, is_in_use) }
   finished(block)
 }
 
@@ -202,8 +202,9 @@ fn finished(take block: Block) -> Block {
   block
 }
 
-fn Parser.optional_block(edit self) -> Block {
-  if @input.skip_to_token() == '{' { @block() } else { Block {} }
+// `is_in_use` is true just for the block of a `use` itself, where every setting is an override.
+fn Parser.optional_block(edit self, is_in_use: Bool = false) -> Block {
+  if @input.skip_to_token() == '{' { @block(is_in_use) } else { Block {} }
 }
 
 // No word is reserved: whatever comes before an `=` is a property.
@@ -212,12 +213,12 @@ fn Parser.is_at_assignment(self) -> Bool {
   not ahead.eat_word(word_bytes).is_empty() and ahead.eat_token("=")
 }
 
-fn Parser.statement(edit self, edit block: Block) {
+fn Parser.statement(edit self, edit block: Block, is_in_use: Bool) {
   location = @location()
   if @is_at_assignment() {
-    @assignment(edit block, location)
+    @assignment(edit block, location, is_in_use, says_add: false)
   } else if @keyword("add") {
-    @assignment(edit block, location)
+    @assignment(edit block, location, is_in_use, says_add: true)
   } else if @keyword("object") {
     name = @name()
     block.children.push(Child { kind: :object, name, body: @optional_block(), location })
@@ -225,7 +226,8 @@ fn Parser.statement(edit self, edit block: Block) {
     template = @name()
     @expect_keyword("as")
     name = @name()
-    block.children.push(Child { kind: :use(template), name, body: @optional_block(), location })
+    body = @optional_block(is_in_use: true)
+    block.children.push(Child { kind: :use(template), name, body, location })
   } else if @keyword("joint") {
     block.children.push(@joint(location))
   } else if @keyword("remove") {
@@ -241,7 +243,13 @@ fn Parser.statement(edit self, edit block: Block) {
   }
 }
 
-fn Parser.assignment(edit self, edit block: Block, location: Location) {
+fn Parser.assignment(
+  edit self,
+  edit block: Block,
+  location: Location,
+  is_in_use: Bool,
+  says_add: Bool,
+) {
   target = @word("a property, such as `mass` or `bin/lid.mass`", read_target)
   if block.assignments.get(target) is some(first) {
     fail Mistake { location, message: "this block already sets that at {first.location}" }
@@ -253,7 +261,9 @@ fn Parser.assignment(edit self, edit block: Block, location: Location) {
     fail Mistake { location, message: "`{target.name}` has to be a list of three numbers" }
   }
 
-  block.assignments[target] = Frozen.of(Assignment { new_value, location })
+  is_override = is_in_use or not target.object.is_empty()
+  may_create = says_add or not is_override
+  block.assignments[target] = Frozen.of(Assignment { new_value, may_create, location })
 }
 
 fn Parser.joint(edit self, location: Location) -> Child {

@@ -17,7 +17,9 @@ pub fn sample(seed: u64) -> Sample {
     maker.templates.push(template)
   }
 
-  scene = maker.body([Thing {}], 2)
+  // Most first tries are invalid, and a valid scene tests more, so an invalid one gets a second.
+  var scene = maker.body([Thing {}], 2)
+  _ = model.expand_scene(maker.templates, scene) catch _ { scene = maker.body([Thing {}], 2) }
   Sample { templates: maker.templates, scene }
 }
 
@@ -52,7 +54,7 @@ fn Maker.after(self, body: Body, before: [Thing]) -> List<Thing> {
   things
 }
 
-fn Maker.body(edit self, before: [Thing], depth: Int) -> Body {
+fn Maker.body(edit self, before: [Thing], depth: Int, is_of_use: Bool = false) -> Body {
   var body = Body {}
   for _ in 0..@rng.below(2) + depth {
     part = @part(@after(body, before), depth)
@@ -82,7 +84,13 @@ fn Maker.body(edit self, before: [Thing], depth: Int) -> Body {
   }
 
   for _ in 0..@rng.below(4) {
-    assign = @assign(@path(@after(body, before)))
+    present = @after(body, before)
+    var assign = @assign(@path(present))
+    if present.first_where(thing => thing.path == assign.path) is some(thing)
+        and model.needs_add(thing, assign, is_of_use) {
+      assign.says_add = @rng.below(30) > 0  // Now and then it's forgotten.
+    }
+
     if body.assigns.all(other => (other.path, other.property) != (assign.path, assign.property)) {
       body.assigns.push(assign)
     }
@@ -92,7 +100,7 @@ fn Maker.body(edit self, before: [Thing], depth: Int) -> Body {
 }
 
 fn Maker.part(edit self, siblings: [Thing], depth: Int) -> Part {
-  is_careless = @rng.below(30) == 0  // It may then reuse a name, or connect a joint.
+  is_careless = @rng.below(15) == 0  // It may then reuse a name, or connect a joint.
   free = names.filter(name => is_careless or siblings.all(thing => thing.path != [name]))
   name = copy (@rng.choice(free) else names[0])
   objects = siblings.filter(thing => is_careless or thing.ends.is_empty())
@@ -109,7 +117,10 @@ fn Maker.part(edit self, siblings: [Thing], depth: Int) -> Part {
   if depth == 0 { return bare }
   inside = @after(Body { parts: [bare] }, [Thing {}])[1..]
     .map(thing => Thing { ..thing, path: copy thing.path[1..] })
-  Part { ..bare, body: @body(if inside.is_empty() { [Thing {}] } else { inside }, depth - 1) }
+  Part {
+    ..bare,
+    body: @body(if inside.is_empty() { [Thing {}] } else { inside }, depth - 1, is_use),
+  }
 }
 
 // Now and then this is a path that's missing or removed.

@@ -2,6 +2,7 @@
 part proofs/stage
 
 import ./layer { Layer, Origin }
+import ./pose
 import ./syntax { Assignment, ChildKind }
 import ./tree { ancestors_of_child, is_child, is_inside, is_within, within_is_transitive }
 
@@ -34,6 +35,11 @@ pub data Node {
 pub spec fn Node.history(self, name: Text) -> [Write] {
   property = @properties.get(name) else return []
   property.beaten + [property.winner]
+}
+
+// Every object has a position and a rotation, even if nothing sets them.
+pub fn Node.has_property(self, name: Str) -> Bool {
+  @properties.has(name) or pose.is_pose_property(name)
 }
 
 // The nodes are in the order that they were added. A removed node stays, so that its path isn't
@@ -86,6 +92,11 @@ pub fn Stage.is_present(self, path: Text) -> Bool {
 pub spec fn Stage.history(self, path: Text, name: Text) -> [Write] {
   node = @nodes.get(path) else return []
   node.history(name)
+}
+
+// The property has a value already, or this assignment may give it its first.
+pub spec fn Stage.admits(self, path: Text, name: Text, assignment: Frozen<Assignment>) -> Bool {
+  not @history(path, name).is_empty() or assignment.may_be_first(name)
 }
 
 // The object is in the scene, and this assignment gives the property its value.

@@ -39,7 +39,13 @@ pub type Subpath = Text where it.is_empty() or it.starts_with("/")
 
 pub data Target { object: Subpath, name: Text }
 
-pub data Assignment { new_value: Value, location: Location }
+// A declaration or an `add` may create its property. Any other setting is an override, and can't.
+pub data Assignment { new_value: Value, may_create: Bool, location: Location }
+
+// This can be the first value of the property `name`.
+pub spec fn Assignment.may_be_first(self, name: Text) -> Bool {
+  @may_create or name == "position" or name == "rotation"
+}
 
 // A block can't remove its own object, to which a stronger block may yet add children.
 pub data Removal { object: Subpath, location: Location } where not object.is_empty()
