@@ -110,8 +110,11 @@ Proved, at any depth unless it says otherwise:
   copy gets the last one's block. The selections directly in a scene's block are final.
 - **Removals.** A removal takes its object and all that's inside it, and nothing else.
 - **Missing objects.** A scene doesn't compile if a block that it uses aims an override, a removal
-  or a selection at an object that's missing, or that a weaker block has removed. Applying a
-  block's overrides fails only if one's object is missing or removed.
+  or a selection at an object that's missing, or that a weaker block has removed.
+- **Missing properties.** A property's first value, even on a removed object, is from a declaration
+  or an `add`, unless it's a position or a rotation. Applying a block's settings fails only if one's
+  object is missing or removed, or if one would break that rule. Telling which settings are
+  overrides is part of parsing, so it's only tested.
 - **Joints.** A joint's parent is the object or the copy whose block declares it. Its ends are the
   two that it names, in that order, looked up from that parent. They're different objects, and both
   are in the flat scene.
@@ -125,6 +128,7 @@ Only tested, by examples and by comparing random scenes with a separate, plain m
 - That a valid scene is accepted, and the words of each error. A compiler that refused more scenes
   could pass the proofs.
 - Parsing, which includes each statement's line number, joining the files, and choosing the scene.
+  Every form of statement is also tried among a variant's choices, where it has to be refused.
 - Turning `position` and `rotation` into an object's own pose, the arithmetic of combining two
   poses, and rounding. These are also compared with textbook rotations at random angles.
 - The text that `build` and `explain` print, with every value, source and layer in it, and which

@@ -46,6 +46,21 @@ pub proof fn histories_are_complete(
   }
 }
 
+// The weakest value that's aimed at a property is from a declaration or an `add`, unless it's a
+// position or a rotation. That holds even if a stronger block overrides it, or removes its object.
+pub proof fn overrides_invent_nothing(
+  definitions: Library,
+  scene: Definition,
+  path: Text,
+  name: Text,
+) {
+  spec steps = scene_steps(definitions.templates, scene)
+  claim if compose(definitions, scene) returns _
+      and writes_in(steps, path, name).first() is some(weakest) {
+    weakest.assignment.may_create or name == "position" or name == "rotation"
+  }
+}
+
 // A joint's parent is the object whose block declares it, and its ends are the ones that it names,
 // looked up from there.
 pub proof fn joints_connect_their_own_parts(definitions: Library, scene: Definition, path: Text) {

@@ -47,6 +47,14 @@ pub fn Node.has_property(self, name: Str) -> Bool {
 pub type Stage { pub readonly nodes: Map<Text, Node> }
   // Each node is directly followed by all that's inside it, which `remove` relies on.
   claim every at in 0..@nodes.size { is_in_place(@nodes, at) }
+  // No override has created a property.
+  claim every _, node in @nodes { node.has_nothing_invented() }
+
+spec fn Node.has_nothing_invented(self) -> Bool {
+  every name, property in @properties {
+    (property.beaten.first() else property.winner).assignment.may_be_first(name)
+  }
+}
 
 // The scene comes first. Any other node comes right after its parent, or after something in that.
 spec fn is_in_place(nodes: Map<Text, Node>, at: Int) -> Bool {
@@ -145,12 +153,14 @@ pub fn Stage.why_missing(self, path: Text) -> Text {
 pub fn Stage.add(edit self, path: Text, take node: Node) {
   proved require not @nodes.has(path)  // No object ever replaces another.
   proved require @has_room_for(path, node.parent)
+  proved require node.properties.is_empty()
 
   @nodes[path] = node
 }
 
 // Returns false if there's no such object.
 pub fn Stage.set(edit self, path: Text, name: Text, take write: Write) -> Bool {
+  proved require not @has_object(path) or @admits(path, name, write.assignment)
   claim result == (old self).has_object(path)
 
   // The write wins, and goes at the end of the history, which loses nothing.
