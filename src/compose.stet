@@ -127,9 +127,9 @@ fn Composer.apply_block(
   }
 
   for at, child in block.children {
-    // The first `at` children are done, and the next one can follow them.
+    // The first `at` children are done.
     invariant identical(@steps, old @steps + children_steps(@templates, scope, around, at))
-    invariant @is_ready(path, around)
+    invariant @is_ready(path, around)  // The next one can follow them.
     invariant @only_adds_within(old self, path)
 
     @add_child(path, child, layer, around)

@@ -33,27 +33,17 @@ pub proof fn after_declaring(
   claim is_result_of(after, templates, steps + [:declare(declaration)])
 
   more = steps + [Step.declare(declaration)]
-  prove has_nodes_of(after, templates, more) by {
-    unfold has_nodes_of(before, templates, steps)
-    unfold has_nodes_of(after, templates, more)
-  }
+  prove has_nodes_of(after, templates, more)
 
   prove has_histories_of(after, more) by {
     unfold has_histories_of(before, steps)
     unfold has_histories_of(after, more)
   }
 
-  prove has_targets_of(after, more) by {
-    unfold has_targets_of(before, steps)
-    unfold has_targets_of(after, more)
-  }
+  prove has_targets_of(after, more) by { unfold has_targets_of(before, steps) }
 
   starts_present(before, steps, path, declaration.parent)
-  prove every object: Text { is_removed_in(more, object) == is_removed_in(steps, object) }
-  prove has_removals_of(after, more) by {
-    unfold has_removals_of(before, steps)
-    unfold has_removals_of(after, more)
-  }
+  prove has_removals_of(after, more) by { unfold has_removals_of(before, steps) }
 }
 
 // An earlier removal can't cover a new child, since it would have taken the parent too.
@@ -109,9 +99,6 @@ pub proof fn is_present_if_declared(stage: Stage, templates: Templates, steps: [
       and not is_removed_in(steps, path))
 
   unfold has_nodes_of(stage, templates, steps)
-  unfold has_removals_of(stage, steps)
-  prove stage.paths() == [stage.nodes.key_at(0)] + paths_in(steps)
-  prove stage.nodes.has(path) == stage.paths().has(path)
 }
 
 // Every node but the scene's own is made by one of the steps.

@@ -10,6 +10,7 @@ proof fn contents_follow(stage: Stage, first: Int) {
         and every at in first..last { is_within(stage.nodes.key_at(at), stage.nodes.key_at(first)) }
     }
   } by {
+    // The node before any that's inside is inside too, and so on back to the first.
     run_ends_at(stage, first, last)
   }
 }
