@@ -15,15 +15,29 @@ None.
 9. A removal takes all that's inside its object, and nothing else.
 10. A statement is never mistaken for a variant's choices.
 11. An override never creates a property, other than a position or a rotation, unless it says `add`.
+12. A pattern acts on every one of its targets and on nothing else, and one with no target is never
+    ignored.
+13. A row gives the same objects, joints and values as its uses written out.
+14. A scene with no rows or patterns builds and is explained just as it was before there were any.
 
 ## Other rules that a user would notice
-- One block can't set the same property, or select the same variant, twice. An `add` is a setting.
+- One block can't set the same property, or select the same variant, twice, unless once is by a
+  pattern and once by a plain statement. An `add` is a setting.
+- A plain override may rely on a property that a pattern's `add` in the same block gives, since the
+  pattern is weaker. A pattern's override can't rely on any `add` in its own block.
+- A `select` pattern skips a copy that its own block or a weaker one removes. That copy needn't have
+  the choice, and `explain` doesn't list the pattern for it.
+- If several of a block's `remove` patterns take an object, `explain` blames the one that's written
+  first.
+- A row's count may have leading zeros. `count =` after a `use` starts a setting, and not a row.
+- A row whose positions don't fit in a 64-bit float is a syntax error.
 - An override of a property that isn't there is an error, even if a stronger block overrides the
   value or removes the object. A choice that wasn't chosen gives no property.
 - That error lists the properties that the object has by then, always with `position` and
   `rotation`, and mentions `add`. For one of the object's variants it also says to use `select`, and
   for a joint's `from` or `to`, to `remove` the joint and declare another.
-- A missing object or property is found only in the templates and choices that the scene uses.
+- A missing object or property, a pattern with no target and two patterns that clash are found only
+  in the templates and choices that the scene uses. A template's pattern needs a target in each copy.
 - Removing a joint's part without the joint is an error.
 - A removed object is missing for the block that removed it, and for every stronger one. Its name
   can't be used again, so to swap a part, use a variant.
@@ -40,7 +54,7 @@ None.
   though it can tell of a removed object.
 - `--out` can't name an input file, and replaces a regular file whole or not at all.
 - A property's number is passed on as it was written, and has to fit in a 64-bit float. World
-  positions are rounded to 9 decimal places, and orientations to 12.
+  positions and a row's are rounded to 9 decimal places, and orientations to 12.
 - In a string, half of a surrogate pair, such as `\ud800`, becomes U+FFFD.
 - Only memory limits a scene's size.
 - Objects can nest 1,000 deep, counting the scene, and so can the lists in any one value. SPEC.md
