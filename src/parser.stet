@@ -2,6 +2,7 @@
 import json
 import scan
 import ./pose
+import ./row { Count, Row, max_count }
 import ./source { Location, Mistake, Source, max_nesting }
 import ./syntax {
   Assignment, Block, Child, Definition, DefinitionKind, Ends, Name, Removal, Selection, Subpath,
@@ -221,15 +222,11 @@ fn Parser.statement(edit self, edit block: Block, is_in_use: Bool) {
     @assignment(edit block, location, is_in_use, says_add: true)
   } else if @keyword("object") {
     name = @name()
-    block.children.push(Child { kind: :object, name, body: @optional_block(), location })
+    add_child(edit block, Child { kind: :object, name, body: @optional_block(), location })
   } else if @keyword("use") {
-    template = @name()
-    @expect_keyword("as")
-    name = @name()
-    body = @optional_block(is_in_use: true)
-    block.children.push(Child { kind: :use(template), name, body, location })
+    @use(edit block, location)
   } else if @keyword("joint") {
-    block.children.push(@joint(location))
+    add_child(edit block, @joint(location))
   } else if @keyword("remove") {
     object =
       @word("the path of a child", word => if word == "." { none } else { read_subpath(word) })
@@ -241,6 +238,34 @@ fn Parser.statement(edit self, edit block: Block, is_in_use: Bool) {
   } else {
     fail @expected("`object`, `use`, `joint`, `remove`, `select`, `add`, or a property and `=`")
   }
+}
+
+fn add_child(edit block: Block, take child: Child) {
+  block.children.edit_value(children => children.push(child))
+}
+
+fn Parser.use(edit self, edit block: Block, location: Location) {
+  template = @name()
+  @expect_keyword("as")
+  name = @name()
+  row = @optional_row()
+  use = Child { kind: :use(template), name, body: @optional_block(is_in_use: true), location }
+  if row is some(layout) {
+    for child in take layout.written_out(use) { add_child(edit block, child) }
+  } else {
+    add_child(edit block, use)
+  }
+}
+
+// A `count` that's followed by `=` starts the next statement.
+fn Parser.optional_row(edit self) -> Row? {
+  if @is_at_assignment() or not @keyword("count") { return none }
+  count = @word("a count from 1 to {max_count}", word => Count.of(try word.parse_digits(10)))
+  @expect_keyword("step")
+  location = @location()
+  step = pose.as_vector(@value())
+    else fail Mistake { location, message: "`step` has to be a list of three numbers" }
+  Row { count, step }
 }
 
 fn Parser.assignment(

@@ -18,6 +18,12 @@ pub fn as_vector(written: Value) -> Vec3<F64>? {
   vec3(try x.to_float(), try y.to_float(), try z.to_float())
 }
 
+// Rounds as `position_json` does. Returns none if the position doesn't fit in a float.
+pub fn as_position(at: Vec3<F64>) -> Value? {
+  if not is_finite(at) { return none }
+  :list(position_digits(at).map(digits => Value.number(digits)))
+}
+
 // `degrees` are roll, pitch and yaw, about the parent's x, y and z axes in that order, as in URDF.
 pub fn local(position: Vec3<F64>, degrees: Vec3<F64>) -> Pose {
   // Whole turns are dropped first, which is exact, so that a large angle loses no precision.
@@ -30,12 +36,14 @@ pub fn local(position: Vec3<F64>, degrees: Vec3<F64>) -> Pose {
 // Returns none if the position doesn't fit in a float.
 pub fn combine(parent: Pose, child: Pose) -> Pose? {
   world = parent.times(child)
-  if [world.at.x, world.at.y, world.at.z].all(part => part.is_finite()) { world } else { none }
+  if is_finite(world.at) { world } else { none }
 }
 
-pub fn position_json(pose: Pose) -> Text {
-  numbers_json([pose.at.x, pose.at.y, pose.at.z].map(part => rounded(part, 9)))
-}
+fn is_finite(at: Vec3<F64>) -> Bool { [at.x, at.y, at.z].all(part => part.is_finite()) }
+
+pub fn position_json(pose: Pose) -> Text { numbers_json(position_digits(pose.at)) }
+
+fn position_digits(at: Vec3<F64>) -> List<Text> { [at.x, at.y, at.z].map(part => rounded(part, 9)) }
 
 // Writes a quaternion as x, y, z and w. A quaternion and its negation are the same rotation, so
 // this picks the one whose last nonzero part is positive, and equal rotations look equal.

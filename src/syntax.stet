@@ -20,7 +20,7 @@ pub data Variant { default: Text, choices: Map<Text, Block>, location: Location 
 
 // The statements between a pair of braces. They're about one object and what's inside it.
 pub data Block {
-  children: List<Child> = [],
+  children: Frozen<List<Child>> = Frozen.of([]),  // The copies in a row share these.
   removals: List<Removal> = [],  // These are sorted, so a parent comes before its children.
   selections: Map<Target, Selection> = Map(),
   assignments: Map<Target, Frozen<Assignment>> = Map(),
@@ -31,7 +31,13 @@ pub type ChildKind = object | use(template: Text) | joint(Ends)
 // The two parts that a joint connects, from the block that declares it.
 pub data Ends { from: Subpath, to: Subpath } where from != to
 
-pub data Child { kind: ChildKind, name: Name, body: Block, location: Location }
+pub data Child {
+  kind: ChildKind,
+  name: Name,
+  body: Block,
+  location: Location,
+  is_repeat: Bool = false,  // It's a copy in a row, and not the first.
+}
 
 // What to append to a block's own path to reach an object: "/bin/lid", or "" for the block's own
 // object. There's no way to write a path that leads out of the block.

@@ -1,0 +1,113 @@
+import ./helpers { field_in, flat_text, mistake_in, paths_in, value_in }
+
+// Lines 1 to 3. A test's own scene is on line 4.
+const bin = `
+  template bin { position = [9, 9, 9]; object lid { color = "gray" }
+    joint hinge from . to lid
+    variant size default small { small { mass = 1 } large { mass = 2 } } }
+  `
+
+fn scene(body: Str) -> Text { "{bin}\nscene s \{ {body} }" }
+
+fn positions_in(text: Str, count: Int) -> List<Text> {
+  List.filled_by(count, index => value_in(text, "/s/b-{index + 1}", "position"))
+}
+
+test "a row is its uses written out" {
+  block = `rotation = [0, 0, 90]; select size = large; lid.color = 1; object tag { x = 1 }`
+  row = "use bin as b count 2 step [0.4, 0, -1] \{ position = [1, 2, 3]; {block} }"
+  uses = "use bin as b-1 \{ position = [1, 2, 3]; {block} }"
+    + "use bin as b-2 \{ position = [1.4, 2, 2]; {block} }"
+  around = `object last; joint tie from b-1/tag to b-2/lid; b-2.mass = 5`
+  expect flat_text(scene("object first; {row}; {around}"))
+    == flat_text(scene("object first; {uses}; {around}"))
+}
+
+test "a row starts at zero unless its block has a position, and never at its template's" {
+  expect positions_in(scene(`use bin as b count 2 step [1, 0, 0]`), 2) == ["[0,0,0]", "[1,0,0]"]
+  expect positions_in(scene(`use bin as b count 2 step [1, 0, 0] { add position = [0, 5, 0] }`), 2)
+    == ["[0,5,0]", "[1,5,0]"]
+}
+
+test "a row's positions are rounded and printed as world positions are" {
+  text = scene(`use bin as b count 3 step [0.1, -4e-10, 1e2] { position = [0.1, -0.0, 1.50] }`)
+  expect positions_in(text, 3) == ["[0.1,0,1.5]", "[0.2,0,101.5]", "[0.3,-0.000000001,201.5]"]
+}
+
+test "a row steps along its parent's axes, and not along its own" {
+  text = scene(
+    `object o { rotation = [0, 0, 90]; use bin as b count 2 step [1, 0, 0] { rotation = [0, 0, 90] } }`
+  )
+  expect field_in(text, "/s/o/b-2", ["world", "position"]) == "[0,1,0]"
+}
+
+test "a row's position has the line of the use, and a stronger block replaces it" {
+  text = scene(
+    "use bin as b\ncount 2 step [1, 0, 0] \{\nposition = [0, 0, 1] }\nb-2.position = [5, 0, 0]"
+  )
+  expect field_in(text, "/s/b-1", ["properties", "position"])
+    == `{"value":[0,0,1],"source":"in:4","layer":"scene s"}`
+  stage = helpers.stage_of(text)
+  history = stage.nodes["/s/b-2"].properties["position"]
+  expect (history.beaten + [history.winner]).map(
+    write => "{write.json()} {write.origin().location}"
+  ) == ["[9, 9, 9] in:1", "[1, 0, 1] in:4", "[5, 0, 0] in:7"]
+}
+
+test "a row's names clash as any do, and its own name is free" {
+  row = `use bin as b count 3 step [1, 0, 0]`
+  expect mistake_in(scene("object b-2\n{row}")) == "in:5: /s/b-2 is already declared at in:4"
+  expect mistake_in(scene("{row}; b.mass = 1")) == "in:4: can't set `mass`: there's no /s/b"
+  expect mistake_in(scene("{row}; object b; object b-0; object b-4")) == "no mistake"
+}
+
+test "a count is digits, from 1 to 10000" {
+  count = each("0", "10001", "-1", "+1", "1.0", "1e1", "1_0", "many", "99999999999999999999")
+  expect mistake_in(scene("use bin as b count {count} step [1, 0, 0]"))
+    == "in:4: expected a count from 1 to 10000, but found `{count}`"
+}
+
+test "a row can have one copy, or 10000" {
+  (written, count) = each(("1", 1), ("007", 7), ("10000", 10000))
+  paths = paths_in("template t \{} scene s \{ use t as b count {written} step [1, 0, 0] }")
+  expect paths[1..] == List.filled_by(count, index => "/s/b-{index + 1}")
+}
+
+test "a count needs a step of three numbers" {
+  step = each("1", "[1, 0]", "[1, 0, 0, 0]", `[1, 0, "0"]`, "[[1, 0, 0]]")
+  expect mistake_in(scene("use bin as b count 2 step {step}"))
+    == "in:4: `step` has to be a list of three numbers"
+  expect mistake_in(scene("use bin as b count 2")) == "in:4: expected `step`, but found `}`"
+  misplaced = each(
+    "use bin as b step [1, 0, 0]",
+    "use bin as b step [1, 0, 0] count 2",
+    "use bin as b \{} count 2 step [1, 0, 0]",
+    "object b count 2 step [1, 0, 0]",
+  )
+  expect mistake_in(scene(misplaced)).starts_with("in:4: expected `object`, `use`, ")
+}
+
+test "a row that leaves the range of a float is refused" {
+  expect mistake_in(scene("use bin as b count 3 step [0, 1e308, 0]"))
+    == "in:4: `b-3` is too far away for a 64-bit float"
+}
+
+test "`count` and `step` are still names" {
+  text = `
+    template count { step = 1 }
+    scene s {
+      use count as a count = 2 step = [3]
+      use count as count count.step = 4
+      use count as step count 1 step [0, 0, 0] step-1.step = 5
+    }
+    `
+  expect value_in(text, "/s", "count") == "2" and value_in(text, "/s", "step") == "[3]"
+  expect value_in(text, "/s/count", "step") == "4" and value_in(text, "/s/step-1", "step") == "5"
+}
+
+test "rows within rows aren't multiplied out unless the scene uses them" {
+  row = "use t as b count 10000 step [1, 0, 0]"
+  unused = "template t \{} template huge \{ {row} \{ {row} \{ {row} \{ INNER } } } } scene s \{}"
+  expect paths_in(unused.replace("INNER", "")) == ["/s"]
+  expect mistake_in(unused.replace("INNER", "use u as x")) == "in:1: there's no template `u`"
+}
