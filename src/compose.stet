@@ -2,50 +2,50 @@
 //
 // A block's children are expanded in full before any of its own statements take effect. So writes
 // reach the stage from the innermost layer to the outermost, and the last one wins. Selections go
-// the other way: a block's are noted before its children are expanded, since they decide what those
-// are.
+// the other way: they decide what a copy's children are, so a copy looks them up in the blocks that
+// are still waiting to be applied.
 //
-// The parameters named `around` and the other proof-only values are explained in meaning.stet.
+// The parameters named `around` and the proof-only values are explained in meaning.stet.
 import ./layer { Instance, Layer, Origin }
 import ./library { Library }
 import ./meaning {
-  Declaration, Scope, Step, after_applying, after_declaring, aims_at_one, block_steps, child_steps,
-  children_steps, copied_steps, is_result_of, picks_in, scene_selections, scene_steps,
+  Declaration, Step, after_applying, after_declaring, aims_at_one, block_steps, child_steps,
+  children_steps, copied_steps, is_result_of, scene_steps,
 }
 import ./pose
-import ./selections { Requests }
+import ./scope { Scope }
+import ./selections
 import ./source { Mistake, max_nesting }
 import ./stage { Node, Stage, Write }
-import ./syntax { Block, Child, Definition }
+import ./syntax { Block, Child, Definition, Edits }
 import ./tree { is_child }
 
 type Composer {
   templates: read Map<Text, Definition>,
   stage: Stage,
-  requests: Requests,
   steps: ProofOnly<[Step]>,  // The steps of the scene that have been taken so far.
 }
 
 data LayerBlock { layer: Frozen<Layer>, block: read Block }
 
 // Each of the block's overrides is aimed at an object that's there, and gives it its value.
-spec fn has_the_last_word(stage: Stage, path: Text, block: Block) -> Bool {
-  every target, assignment in block.assignments {
+spec fn has_the_last_word(stage: Stage, path: Text, edits: Edits) -> Bool {
+  every target, assignment in edits.assignments {
     stage.obeys(path + target.object, target.name, assignment)
   }
 }
 
 // Each of the block's selections is aimed at an object that's there, and has that variant.
-spec fn can_select(stage: Stage, path: Text, block: Block) -> Bool {
-  every target, _ in block.selections {
+spec fn can_select(stage: Stage, path: Text, edits: Edits) -> Bool {
+  every target, _ in edits.selections {
     stage.has_object(path + target.object)
       and stage.nodes[path + target.object].variants.has(target.name)
   }
 }
 
 // Each of the block's settings is aimed at an object that's there, and invents no property.
-spec fn can_assign(stage: Stage, path: Text, block: Block) -> Bool {
-  every target, assignment in block.assignments {
+spec fn can_assign(stage: Stage, path: Text, edits: Edits) -> Bool {
+  every target, assignment in edits.assignments {
     stage.has_object(path + target.object)
       and stage.admits(path + target.object, target.name, assignment)
   }
@@ -53,11 +53,9 @@ spec fn can_assign(stage: Stage, path: Text, block: Block) -> Bool {
 
 spec fn Composer.is_in_step(self) -> Bool { is_result_of(@stage, @templates, @steps) }
 
-// The object can be given children, and the selections that wait for those come from `around`.
-spec fn Composer.is_ready(self, path: Text, around: [Scope]) -> Bool {
-  @is_in_step() and @stage.is_open(path) and @stage.has_object(path) and every child: Text {
-    if is_child(child, path) and not @stage.nodes.has(child) { @requests.come_from(around, child) }
-  }
+// The object can be given children.
+spec fn Composer.is_ready(self, path: Text) -> Bool {
+  @is_in_step() and @stage.is_open(path) and @stage.has_object(path)
 }
 
 // All that has happened since `before` is within `path`, and has lost nothing.
@@ -65,13 +63,12 @@ spec fn Composer.only_adds_within(self, before: Composer, path: Text) -> Bool {
   @stage.differs_only_within(before.stage, path)
     and @stage.keeps_nodes(before.stage)
     and @stage.keeps_histories(before.stage)
-    and @requests.differ_only_within(before.requests, path)
     and identical(@templates, before.templates)
 }
 
 pub fn compose(definitions: Library, scene: Definition) -> Stage fails Mistake {
-  claim if succeeds { has_the_last_word(result, "/{scene.name}", scene.body) }
-  claim if succeeds { can_select(result, "/{scene.name}", scene.body) }
+  claim if succeeds { has_the_last_word(result, "/{scene.name}", scene.body.edits) }
+  claim if succeeds { can_select(result, "/{scene.name}", scene.body.edits) }
 
   // The stage starts with the scene itself, and holds just what the scene's steps call for.
   claim if succeeds {
@@ -88,59 +85,56 @@ pub fn compose(definitions: Library, scene: Definition) -> Stage fails Mistake {
   var composer = Composer {
     templates: definitions.templates,
     stage: Stage.new(),
-    requests: Requests.new(),
     steps: proof_only([]),
   }
 
   root = "/{scene.name}"
   origin = Origin { location: scene.location, layer: Frozen.of(Layer.scene(scene.name)) }
   composer.stage.add(root, Node { parent: none, kind: :object, origin })
-  composer.requests.add(root, scene.body, origin.layer)
-  spec top = scene_selections(scene)
-  composer.apply_block(root, scene.body, origin.layer, proof_only([top])) catch TooDeep(_) {
+  scope = Scope { path: root, edits: scene.body.edits, layer: origin.layer }
+  composer.apply_block(scene.body.children, [scope]) catch TooDeep(_) {
     fail origin.mistake("this scene's objects are nested more than {max_nesting} deep")
   }
 
   take composer.stage
 }
 
-fn Composer.apply_block(
-  edit self,
-  path: Text,
-  block: Block,
-  layer: Frozen<Layer>,
-  around: ProofOnly<[Scope]>,
-) {
+// `around` starts with the block that has these children.
+fn Composer.apply_block(edit self, children: [Child], around: [Scope]) {
+  require not around.is_empty()
   max_depth max_nesting
-  spec scope = Scope { path, block, layer }
-  proved require @is_ready(path, around)
+  spec path = around[0].path
+  proved require @is_ready(path)
   claim if succeeds {
-    identical(@steps, old @steps + block_steps(@templates, scope, around))
+    identical(@steps, old @steps + block_steps(@templates, children, around[0], around[1..]))
   }
 
-  claim if succeeds { @is_ready(path, around) }
+  claim if succeeds { @is_ready(path) }
   claim if succeeds { @only_adds_within(old self, path) }
 
   // This holds whatever the templates inside the block, and their variants, have set.
   claim if succeeds {
-    has_the_last_word(@stage, path, block) and can_select(@stage, path, block)
+    has_the_last_word(@stage, path, around[0].edits) and can_select(@stage, path, around[0].edits)
   }
 
-  for at, child in block.children {
+  scope = around[0]
+  for at, child in children {
     // The first `at` children are done.
-    invariant identical(@steps, old @steps + children_steps(@templates, scope, around, at))
-    invariant @is_ready(path, around)  // The next one can follow them.
+    invariant identical(
+      @steps,
+      old @steps + children_steps(@templates, children, scope, around[1..], at),
+    )
+    invariant @is_ready(path)  // The next one can follow them.
     invariant @only_adds_within(old self, path)
 
-    @add_child(path, child, layer, around)
+    @add_child(scope.path, child, scope.layer, around)
   }
 
-  @apply_statements(path, block, layer)
+  @apply_edits(scope)
 }
 
-// Applies what a block says about objects that are already there.
-fn Composer.apply_statements(edit self, path: Text, block: Block, layer: Frozen<Layer>) {
-  spec scope = Scope { path, block, layer }
+fn Composer.apply_edits(edit self, scope: Scope) {
+  spec path = scope.path
   proved require @is_in_step()
   claim if succeeds {
     identical(@steps, old @steps + [:apply(scope)]) and @is_in_step()
@@ -148,59 +142,60 @@ fn Composer.apply_statements(edit self, path: Text, block: Block, layer: Frozen<
 
   claim if succeeds { @only_adds_within(old self, path) }
   claim if succeeds {
-    has_the_last_word(@stage, path, block) and can_select(@stage, path, block)
+    has_the_last_word(@stage, path, scope.edits) and can_select(@stage, path, scope.edits)
   }
 
   claim if succeeds { @stage.has_object(path) == (old @stage).has_object(path) }
-  claim identical(@requests, old @requests) and @stage.last_path() == (old @stage).last_path()
+  claim @stage.last_path() == (old @stage).last_path()
 
-  apply_removals(edit @stage, path, block, layer)
-  check_selections(@stage, path, block, layer)
-  apply_assignments(edit @stage, path, block, layer)
+  apply_removals(edit @stage, scope)
+  check_selections(@stage, scope)
+  apply_assignments(edit @stage, scope)
   proof after_applying(old @stage, @stage, @templates, @steps, scope)
   @steps = proof_only(@steps + [:apply(scope)])
 }
 
-fn Composer.add_child(
-  edit self,
-  parent: Text,
-  child: Child,
-  layer: Frozen<Layer>,
-  around: ProofOnly<[Scope]>,
-) {
-  proved require @is_ready(parent, around)
+fn Composer.add_child(edit self, parent: Str, child: Child, layer: Frozen<Layer>, around: [Scope]) {
+  proved require @is_ready(parent)
   claim if succeeds {
     identical(@steps, old @steps + child_steps(@templates, parent, child, layer, around))
   }
 
-  claim if succeeds { @is_ready(parent, around) }
+  claim if succeeds { @is_ready(parent) }
 
   // Nothing that's said about one copy, by its template or by its use, changes anything else.
   claim if succeeds { @only_adds_within(old self, "{parent}/{child.name}") }
 
   // The block of a use beats the template that it copies.
   claim if succeeds {
-    has_the_last_word(@stage, "{parent}/{child.name}", child.body)
+    has_the_last_word(@stage, "{parent}/{child.name}", child.body.edits)
   }
 
   path = "{parent}/{child.name}"
   spec declaration = Declaration { path, parent, child, layer, around }
   origin = Origin { location: child.location, layer }
-  @requests.add(path, child.body, layer)
   prove is_child(path, parent)
-  prove @stage.nodes.has(path) or @requests.come_from([declaration.body()] + around, path)
-  var node = Node { parent, kind: child.kind, origin }
+  var scopes: List<Scope> = [Scope { path, edits: child.body.edits, layer }]
+  scopes.extend(around)
+  node = Node { parent, kind: child.kind, origin }
   match child.kind {
     :object | :joint(_) => @declare(path, node, proof_only(declaration))
     :use(template) =>
-      @add_copy(Instance { template, path, used_at: origin }, node, proof_only(declaration))
+      @add_copy(Instance { template, path, used_at: origin }, node, scopes, proof_only(declaration))
   }
 
-  @apply_block(path, child.body, layer, proof_only(declaration.inside(@templates)))
+  @apply_block(child.body.children, scopes)
 }
 
 // Applies a template's own statements, and then the chosen block of each of its variants.
-fn Composer.add_copy(edit self, instance: Instance, take node: Node, use: ProofOnly<Declaration>) {
+// `stronger` has the block of the `use`, and then those around it.
+fn Composer.add_copy(
+  edit self,
+  instance: Instance,
+  take node: Node,
+  stronger: [Scope],
+  use: ProofOnly<Declaration>,
+) {
   proved require use.child.kind == :use(instance.template) and instance == use.instance()
   proved require identical(node, Node {
     parent: use.parent,
@@ -209,8 +204,7 @@ fn Composer.add_copy(edit self, instance: Instance, take node: Node, use: ProofO
   })
 
   proved require @stage.has_room_for(use.path, use.parent) and @is_in_step()
-  proved require @stage.nodes.has(use.path)
-    or @requests.come_from([use.body()] + use.around, use.path)
+  proved require identical(stronger, [use.body()] + use.around)
   claim if succeeds {
     identical(
       @steps,
@@ -218,7 +212,7 @@ fn Composer.add_copy(edit self, instance: Instance, take node: Node, use: ProofO
     )
   }
 
-  claim if succeeds { @is_ready(use.path, use.inside(@templates)) }
+  claim if succeeds { @is_ready(use.path) }
   claim if succeeds { @only_adds_within(old self, use.path) }
 
   templates = @templates
@@ -228,36 +222,25 @@ fn Composer.add_copy(edit self, instance: Instance, take node: Node, use: ProofO
   ]
 
   spec copied = use.copied(templates)
-  spec asked = @requests
-  spec is_new = not @stage.nodes.has(use.path)  // Otherwise `declare` fails below.
   for name, variant in template.variants {
     invariant layers.size >= 1 and layers.size + _rest.size() == copied.size
     invariant every at in 0..template.variants.size {
       _rest.has(template.variants.key_at(at)) == (at >= layers.size - 1)
     }
 
-    invariant if is_new {
-      every at, entry in layers { entry.is_scope(use.path, copied[at]) }
-    }
-
-    invariant every object: Text {
-      every other: Text {
-        (object == use.path and template.variants.has(other) and not _rest.has(other))
-          or @requests.pending(object, other) == asked.pending(object, other)
-      }
+    invariant every at, entry in layers {
+      identical(entry.block, copied[at].block) and identical(entry.layer, copied[at].layer)
     }
 
     invariant every other: Text {
       node.variants.has(other) == (template.variants.has(other) and not _rest.has(other))
     }
 
-    invariant if is_new {
-      every other, made in node.variants {
-        made.history() == use.picks(other, template.variants[other])
-      }
+    invariant every other, made in node.variants {
+      made.history() == use.picks(other, template.variants[other])
     }
 
-    decision = @requests.decide(instance.path, name, variant, layers[0].layer)
+    decision = selections.decide(stronger, instance.path, name, variant, layers[0].layer)
     choice = decision.winner.choice
     layer = Frozen.of(Layer.choice(instance, name, choice))
     layers.push(LayerBlock { layer, block: variant.choices[choice] })
@@ -265,32 +248,17 @@ fn Composer.add_copy(edit self, instance: Instance, take node: Node, use: ProofO
   }
 
   @declare(instance.path, node, use)
-  spec decided = @requests
-  for at, entry in reverse layers {
-    invariant every object: Text {
-      every name: Text {
-        @requests.pending(object, name)
-          == picks_in(copied[at..], object, name) + decided.pending(object, name)
-      }
-    }
-
-    invariant @requests.differ_only_within(decided, use.path)
-
-    @requests.add(instance.path, entry.block, entry.layer)
-  }
-
+  var scopes =
+    layers.map(entry => Scope { path: instance.path, edits: entry.block.edits, layer: entry.layer })
+  scopes.extend(stronger)
   spec started = self
   for at, entry in layers {
     invariant identical(@steps, started.steps + copied_steps(templates, use, at))
-    invariant @is_ready(use.path, use.inside(templates))
+    invariant @is_ready(use.path)
     invariant @only_adds_within(started, use.path)
 
-    @apply_block(instance.path, entry.block, entry.layer, proof_only(use.inside(templates)))
+    @apply_block(entry.block.children, scopes[at..])
   }
-}
-
-spec fn LayerBlock.is_scope(self, path: Text, scope: Scope) -> Bool {
-  identical(scope, Scope { path, block: @block, layer: @layer })
 }
 
 fn Composer.declare(edit self, path: Text, take node: Node, declaration: ProofOnly<Declaration>) {
@@ -309,8 +277,6 @@ fn Composer.declare(edit self, path: Text, take node: Node, declaration: ProofOn
     @only_adds_within(old self, path) and @stage.last_path() == path and @stage.has_object(path)
   }
 
-  claim identical(@requests, old @requests)
-
   if @stage.nodes.get(path) is some(first) {
     fail node.origin.mistake("{path} is already declared at {first.origin.location}")
   }
@@ -320,17 +286,17 @@ fn Composer.declare(edit self, path: Text, take node: Node, declaration: ProofOn
   @steps = proof_only(@steps + [:declare(declaration)])
 }
 
-fn apply_removals(edit stage: Stage, path: Text, block: Block, layer: Frozen<Layer>) {
+fn apply_removals(edit stage: Stage, scope: Scope) {
+  spec path = scope.path
   claim if succeeds {
-    every removal in block.removals {
+    every removal in scope.edits.removals {
       (old stage).has_object(path + removal.object) and not stage.has_object(path + removal.object)
     }
   }
 
   claim if succeeds {
     every object: Text {
-      stage.has_object(object)
-        == ((old stage).has_object(object) and not Scope { path, block, layer }.removes(object))
+      stage.has_object(object) == ((old stage).has_object(object) and not scope.removes(object))
     }
   }
 
@@ -344,21 +310,22 @@ fn apply_removals(edit stage: Stage, path: Text, block: Block, layer: Frozen<Lay
 
   claim stage.keeps_nodes(old stage)
 
-  for removal in block.removals {
-    object = path + removal.object
-    origin = Origin { location: removal.location, layer }
+  for removal in scope.edits.removals {
+    object = scope.path + removal.object
+    origin = scope.origin(removal.location)
     if not stage.remove(object, origin) {
       fail origin.mistake("nothing to remove: {stage.why_missing(object)}")
     }
   }
 }
 
-fn check_selections(stage: Stage, path: Text, block: Block, layer: Frozen<Layer>) {
-  claim succeeds == can_select(stage, path, block)
+fn check_selections(stage: Stage, scope: Scope) {
+  spec path = scope.path
+  claim succeeds == can_select(stage, path, scope.edits)
 
-  for target, selection in block.selections {
-    object = path + target.object
-    origin = Origin { location: selection.location, layer }
+  for target, selection in scope.edits.selections {
+    object = scope.path + target.object
+    origin = scope.origin(selection.location)
     if not stage.is_present(object) {
       fail origin.mistake("can't select `{target.name}`: {stage.why_missing(object)}")
     }
@@ -369,9 +336,9 @@ fn check_selections(stage: Stage, path: Text, block: Block, layer: Frozen<Layer>
   }
 }
 
-fn apply_assignments(edit stage: Stage, path: Text, block: Block, layer: Frozen<Layer>) {
-  spec scope = Scope { path, block, layer }
-  claim if succeeds { has_the_last_word(stage, path, block) }
+fn apply_assignments(edit stage: Stage, scope: Scope) {
+  spec path = scope.path
+  claim if succeeds { has_the_last_word(stage, path, scope.edits) }
   claim stage.last_path() == (old stage).last_path() and stage.paths() == (old stage).paths()
   claim stage.differs_only_within(old stage, path)
   claim if succeeds {
@@ -387,15 +354,15 @@ fn apply_assignments(edit stage: Stage, path: Text, block: Block, layer: Frozen<
 
   claim stage.keeps_nodes(old stage)
   claim every object: Text { stage.has_object(object) == (old stage).has_object(object) }
-  claim succeeds == can_assign(old stage, path, block)
+  claim succeeds == can_assign(old stage, path, scope.edits)
 
-  for target, assignment in block.assignments {
+  for target, assignment in scope.edits.assignments {
     invariant every other: Text { stage.has_object(other) == (old stage).has_object(other) }
-    invariant every done, written in block.assignments {
+    invariant every done, written in scope.edits.assignments {
       _rest.has(done) or stage.obeys(path + done.object, done.name, written)
     }
 
-    invariant every done, written in block.assignments {
+    invariant every done, written in scope.edits.assignments {
       _rest.has(done) or (old stage).admits(path + done.object, done.name, written)
     }
 
@@ -413,18 +380,18 @@ fn apply_assignments(edit stage: Stage, path: Text, block: Block, layer: Frozen<
     }
 
     proof aims_at_one(scope, target)
-    object = path + target.object
+    object = scope.path + target.object
     prove identical(stage.history(object, target.name), (old stage).history(object, target.name))
     if not assignment.may_create
         and stage.nodes.get(object) is some(node)
         and node.removal is none
         and not node.has_property(target.name) {
-      origin = Origin { location: assignment.location, layer }
+      origin = scope.origin(assignment.location)
       fail origin.mistake(why_not_overridden(object, node, target.name))
     }
 
-    if not stage.set(object, target.name, Write { assignment, layer }) {
-      origin = Origin { location: assignment.location, layer }
+    if not stage.set(object, target.name, Write { assignment, layer: scope.layer }) {
+      origin = scope.origin(assignment.location)
       fail origin.mistake("can't set `{target.name}`: {stage.why_missing(object)}")
     }
   }

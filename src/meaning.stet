@@ -5,57 +5,12 @@
 part proofs/meaning
 
 import ./layer { Instance, Layer, Origin }
+import ./scope { Scope, max_text_size }
 import ./stage { Node, Pick, Stage, Write }
 import ./syntax { Block, Child, Definition, Target, Variant }
 import ./tree { is_child, is_within }
 
 pub type Templates = Map<Text, Definition>
-
-// No text of a running program is longer. This is what ends the expansion of a template that
-// contains itself, which the program refuses.
-const max_text_size = 1 << 48
-
-// A block, as it applies to one object.
-pub spec data Scope { path: Text, block: Block, layer: Frozen<Layer> }
-
-// How the block would have to name a property or a variant of `object`, if that's within its reach.
-pub spec fn Scope.target(self, object: Text, name: Text) -> Target? {
-  if not is_within(object, @path) or max(object.size, name.size) > max_text_size { return none }
-  Target { object: object[@path.size..], name }
-}
-
-// The block's selection of this variant, if it has one.
-pub spec fn Scope.picks(self, object: Text, name: Text) -> [Pick] {
-  target = @target(object, name) else return []
-  selection = @block.selections.get(target) else return []
-  [
-    Pick {
-      choice: selection.choice,
-      origin: Origin { location: selection.location, layer: @layer },
-    },
-  ]
-}
-
-// The block removes this object, or one that it's inside.
-pub spec fn Scope.removes(self, object: Text) -> Bool {
-  any removal in @block.removals { is_within(object, @path + removal.object) }
-}
-
-// Each of the block's overrides, removals and selections names something that was declared.
-pub spec fn Scope.has_its_targets(self, stage: Stage) -> Bool {
-  (every target, _ in @block.assignments { stage.nodes.has(@path + target.object) })
-    and (every removal in @block.removals { stage.nodes.has(@path + removal.object) })
-    and every target, _ in @block.selections {
-      stage.nodes.get(@path + target.object) is some(node) and node.variants.has(target.name)
-    }
-}
-
-// The block's override of this property, if it has one.
-pub spec fn Scope.writes(self, object: Text, name: Text) -> [Write] {
-  target = @target(object, name) else return []
-  assignment = @block.assignments.get(target) else return []
-  [Write { assignment, layer: @layer }]
-}
 
 pub spec fn default_pick(variant: Variant, layer: Frozen<Layer>) -> Pick {
   Pick { choice: variant.default, origin: Origin { location: variant.location, layer } }
@@ -65,8 +20,8 @@ pub spec fn picks_in(scopes: [Scope], object: Text, name: Text) -> [Pick] {
   scopes.flat_map(scope => scope.picks(object, name))
 }
 
-// An `object`, a `use` or a `joint`, as it applies to one parent. `around` has the blocks of that
-// parent and of all that it's inside, from the weakest to the strongest.
+// An `object`, a `use` or a `joint`, as it applies to one parent. `around` has the block that it's
+// in and then each stronger one, which are all that can reach it.
 pub spec data Declaration {
   path: Text,
   parent: Text,
@@ -80,7 +35,7 @@ pub spec fn Declaration.origin(self) -> Origin {
 }
 
 pub spec fn Declaration.body(self) -> Scope {
-  Scope { path: @path, block: @child.body, layer: @layer }
+  Scope { path: @path, edits: @child.body.edits, layer: @layer }
 }
 
 pub spec fn Declaration.instance(self) -> Instance {
@@ -94,28 +49,33 @@ pub spec fn Declaration.picks(self, name: Text, variant: Variant) -> [Pick] {
   [default_pick(variant, layer)] + picks_in([@body()] + @around, @path, name)
 }
 
+// A block that a `use` copies, and the layer that it becomes.
+pub spec data Copied { block: Block, layer: Frozen<Layer> }
+
 // The chosen block of one variant. The outermost selection wins.
-pub spec fn Declaration.chosen(self, entry: MapEntry<Text, Variant>) -> Scope {
+pub spec fn Declaration.chosen(self, entry: MapEntry<Text, Variant>) -> Copied {
   (name, variant) = (entry.key, entry.value)
   choice = picks_in([@body()] + @around, @path, name).last()?.choice else variant.default
-  Scope {
-    path: @path,
+  Copied {
     block: variant.choices.get(choice) else Block {},
     layer: Frozen.of(Layer.choice(@instance(), name, choice)),
   }
 }
 
 // The blocks that a `use` copies: its template's, and then the chosen one of each variant.
-pub spec fn Declaration.copied(self, templates: Templates) -> [Scope] {
+pub spec fn Declaration.copied(self, templates: Templates) -> [Copied] {
   :use(name) = @child.kind else return []
   template = templates.get(name) else return []
-  [Scope { path: @path, block: template.body, layer: Frozen.of(Layer.template(@instance())) }]
+  [Copied { block: template.body, layer: Frozen.of(Layer.template(@instance())) }]
     + template.variants.entry_list().map(entry => @chosen(entry))
 }
 
-// What's around the children of this object.
+// All the blocks that can reach inside this object, from the weakest to the strongest.
 pub spec fn Declaration.inside(self, templates: Templates) -> [Scope] {
-  @copied(templates) + [@body()] + @around
+  @copied(templates)
+      .map(copied => Scope { path: @path, edits: copied.block.edits, layer: copied.layer })
+    + [@body()]
+    + @around
 }
 
 // The node is what this statement makes. A copy has each of its template's variants and no others.
@@ -139,27 +99,33 @@ pub spec fn Declaration.describes(self, templates: Templates, node: Node) -> Boo
 // Expanding a scene declares objects and applies blocks, with the weakest block first.
 pub spec type Step = declare(Declaration) | apply(Scope)
 
-// A block's children come first, and then its own removals and overrides.
-pub spec fn block_steps(templates: Templates, scope: Scope, around: [Scope]) -> [Step] {
+// A block's children come first, and then its own edits. `stronger` has the blocks that follow it.
+pub spec fn block_steps(
+  templates: Templates,
+  children: [Child],
+  scope: Scope,
+  stronger: [Scope],
+) -> [Step] {
   decreases (room_in(scope.path), 2, 0)
-  claim stay_within(result, scope.path, around)
+  claim stay_within(result, scope.path, [scope] + stronger)
 
-  children_steps(templates, scope, around, scope.block.children.size) + [:apply(scope)]
+  children_steps(templates, children, scope, stronger, children.size) + [:apply(scope)]
 }
 
 // The steps of the block's first `count` children.
 pub spec fn children_steps(
   templates: Templates,
+  children: [Child],
   scope: Scope,
-  around: [Scope],
+  stronger: [Scope],
   count: Int,
 ) -> [Step] {
   decreases (room_in(scope.path), 1, count)
-  claim stay_within(result, scope.path, around)
+  claim stay_within(result, scope.path, [scope] + stronger)
 
-  child = scope.block.children.get(count - 1) else return []
-  children_steps(templates, scope, around, count - 1)
-    + child_steps(templates, scope.path, child, scope.layer, around)
+  child = children.get(count - 1) else return []
+  children_steps(templates, children, scope, stronger, count - 1)
+    + child_steps(templates, scope.path, child, scope.layer, [scope] + stronger)
 }
 
 // A child is declared, then gets the blocks that it copies, and then its own.
@@ -178,7 +144,7 @@ pub spec fn child_steps(
   declaration = Declaration { path, parent, child, layer, around }
   [:declare(declaration)]
     + copied_steps(templates, declaration, declaration.copied(templates).size)
-    + block_steps(templates, declaration.body(), declaration.inside(templates))
+    + block_steps(templates, child.body.children, declaration.body(), around)
 }
 
 // The steps of the first `count` blocks that a `use` copies.
@@ -186,8 +152,10 @@ pub spec fn copied_steps(templates: Templates, use: Declaration, count: Int) -> 
   decreases (room_in(use.path), 3, count)
   claim stay_within(result, use.path, use.around)
 
-  scope = use.copied(templates).get(count - 1) else return []
-  copied_steps(templates, use, count - 1) + block_steps(templates, scope, use.inside(templates))
+  copied = use.copied(templates).get(count - 1) else return []
+  scope = Scope { path: use.path, edits: copied.block.edits, layer: copied.layer }
+  copied_steps(templates, use, count - 1)
+    + block_steps(templates, copied.block.children, scope, use.inside(templates)[count..])
 }
 
 // No step reaches outside `path`, and the strongest block in `around` is the strongest for them
@@ -205,16 +173,15 @@ pub spec fn stay_within(steps: [Step], path: Text, around: [Scope]) -> Bool {
 spec fn room_in(path: Text) -> Int { max(max_text_size - path.size, 0) }
 
 pub spec fn scene_scope(scene: Definition) -> Scope {
-  Scope { path: "/{scene.name}", block: scene.body, layer: Frozen.of(Layer.scene(scene.name)) }
+  Scope {
+    path: "/{scene.name}",
+    edits: scene.body.edits,
+    layer: Frozen.of(Layer.scene(scene.name)),
+  }
 }
 
 pub spec fn scene_steps(templates: Templates, scene: Definition) -> [Step] {
-  block_steps(templates, scene_scope(scene), [scene_selections(scene)])
-}
-
-// Only a block's selections bear on how its children are expanded.
-pub spec fn scene_selections(scene: Definition) -> Scope {
-  Scope { ..scene_scope(scene), block: Block { selections: scene.body.selections } }
+  block_steps(templates, scene.body.children, scene_scope(scene), [])
 }
 
 // Every override of one property, from the weakest to the strongest.
@@ -278,6 +245,6 @@ pub spec fn differ_only_in(a: Block, b: Block, changed: Int) -> Bool {
   0 <= changed < a.children.size
     and b.children.size == a.children.size
     and b.children[changed].name == a.children[changed].name
-    and identical(b, Block { ..a, children: b.children })
+    and identical(a.edits, b.edits)
     and every at, child in a.children { at == changed or identical(b.children[at], child) }
 }

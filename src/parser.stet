@@ -5,8 +5,8 @@ import ./pose
 import ./row { Count, Row, max_count }
 import ./source { Location, Mistake, Source, max_nesting }
 import ./syntax {
-  Assignment, Block, Child, Definition, DefinitionKind, Ends, Name, Removal, Selection, Subpath,
-  Target, Variant,
+  Assignment, Block, Child, Definition, DefinitionKind, Edits, Ends, Name, Removal, Selection,
+  Subpath, Target, Variant,
 }
 import ./value { Value }
 
@@ -15,6 +15,9 @@ const word_bytes = ascii_set_where(c => name_bytes.has(c) or c is '.' | '/' | '+
 const string_stops = ascii_set("\"\\\n")
 
 type Parser { file: Str, input: scan.Scanner, lines: scan.LineIndex }
+
+// A block that's still being read.
+data Draft { children: List<Child> = [], removals: List<Removal> = [], edits: Edits = Edits {} }
 
 pub fn parse(file: Source) -> List<Definition> fails Mistake {
   text = file.text.trim_prefix("\u{feff}")
@@ -103,7 +106,7 @@ fn Parser.definition(edit self) -> Definition {
   location = @location()
   kind = @word("`template` or `scene`", word => DefinitionKind.from_name(word))
   name = @name()
-  var body = Block {}, variants = Map<Text, Variant>()
+  var body = Draft {}, variants = Map<Text, Variant>()
   opening = @open()
   while @has_more(opening) {
     if kind is :template and not @is_at_assignment() and @keyword("variant") {
@@ -113,7 +116,7 @@ fn Parser.definition(edit self) -> Definition {
     }
   }
 
-  refuse_own_selection(body)
+  refuse_own_selection(body.edits)
   Definition { kind, name, body: finished(body), variants, location }
 }
 
@@ -145,7 +148,7 @@ fn Parser.variant(edit self, edit variants: Map<Text, Variant>) {
     }
 
     choices[choice] = @optional_block()
-    refuse_own_selection(choices[choice])
+    refuse_own_selection(choices[choice].edits)
   }
 
   if not choices.has(default) {
@@ -163,8 +166,8 @@ fn Parser.starts_statement(edit self, word: Str) -> Bool {
 }
 
 // A copy's choices are settled before any of its template's statements take effect.
-fn refuse_own_selection(block: Block) {
-  for target, selection in block.selections {
+fn refuse_own_selection(edits: Edits) {
+  for target, selection in edits.selections {
     if target.object.is_empty() {
       message = "`{target.name}` can only be selected where its template is used"
       fail Mistake { location: selection.location, message }
@@ -192,15 +195,16 @@ fn Parser.has_more(edit self, opening: Location) -> Bool {
 fn Parser.block(edit self, is_in_use: Bool) -> Block {
   max_depth max_nesting
 
-  var block = Block {}
+  var block = Draft {}
   opening = @open()
   while @has_more(opening) { @statement(edit block, is_in_use) }
   finished(block)
 }
 
-fn finished(take block: Block) -> Block {
+fn finished(take block: Draft) -> Block {
   block.removals.sort_by(removal => removal.object[..])
-  block
+  Draft { children, removals, edits } = take block
+  Block { children: Frozen.of(children), edits: Edits { ..edits, removals } }
 }
 
 // `is_in_use` is true just for the block of a `use` itself, where every setting is an override.
@@ -214,7 +218,7 @@ fn Parser.is_at_assignment(self) -> Bool {
   not ahead.eat_word(word_bytes).is_empty() and ahead.eat_token("=")
 }
 
-fn Parser.statement(edit self, edit block: Block, is_in_use: Bool) {
+fn Parser.statement(edit self, edit block: Draft, is_in_use: Bool) {
   location = @location()
   if @is_at_assignment() {
     @assignment(edit block, location, is_in_use, says_add: false)
@@ -222,11 +226,11 @@ fn Parser.statement(edit self, edit block: Block, is_in_use: Bool) {
     @assignment(edit block, location, is_in_use, says_add: true)
   } else if @keyword("object") {
     name = @name()
-    add_child(edit block, Child { kind: :object, name, body: @optional_block(), location })
+    block.children.push(Child { kind: :object, name, body: @optional_block(), location })
   } else if @keyword("use") {
     @use(edit block, location)
   } else if @keyword("joint") {
-    add_child(edit block, @joint(location))
+    block.children.push(@joint(location))
   } else if @keyword("remove") {
     object =
       @word("the path of a child", word => if word == "." { none } else { read_subpath(word) })
@@ -240,20 +244,16 @@ fn Parser.statement(edit self, edit block: Block, is_in_use: Bool) {
   }
 }
 
-fn add_child(edit block: Block, take child: Child) {
-  block.children.edit_value(children => children.push(child))
-}
-
-fn Parser.use(edit self, edit block: Block, location: Location) {
+fn Parser.use(edit self, edit block: Draft, location: Location) {
   template = @name()
   @expect_keyword("as")
   name = @name()
   row = @optional_row()
   use = Child { kind: :use(template), name, body: @optional_block(is_in_use: true), location }
   if row is some(layout) {
-    for child in take layout.written_out(use) { add_child(edit block, child) }
+    block.children.append(layout.written_out(use))
   } else {
-    add_child(edit block, use)
+    block.children.push(use)
   }
 }
 
@@ -270,13 +270,13 @@ fn Parser.optional_row(edit self) -> Row? {
 
 fn Parser.assignment(
   edit self,
-  edit block: Block,
+  edit block: Draft,
   location: Location,
   is_in_use: Bool,
   says_add: Bool,
 ) {
   target = @word("a property, such as `mass` or `bin/lid.mass`", read_target)
-  if block.assignments.get(target) is some(first) {
+  if block.edits.assignments.get(target) is some(first) {
     fail Mistake { location, message: "this block already sets that at {first.location}" }
   }
 
@@ -288,7 +288,7 @@ fn Parser.assignment(
 
   is_override = is_in_use or not target.object.is_empty()
   may_create = says_add or not is_override
-  block.assignments[target] = Frozen.of(Assignment { new_value, may_create, location })
+  block.edits.assignments[target] = Frozen.of(Assignment { new_value, may_create, location })
 }
 
 fn Parser.joint(edit self, location: Location) -> Child {
@@ -312,14 +312,14 @@ fn Parser.joint_end(edit self, keyword: Str) -> Subpath {
   @word("the path of a part inside this block, or `.`", read_subpath)
 }
 
-fn Parser.selection(edit self, edit block: Block, location: Location) {
+fn Parser.selection(edit self, edit block: Draft, location: Location) {
   target = @word("a variant, such as `size` or `shelf/bin.size`", read_target)
-  if block.selections.get(target) is some(first) {
+  if block.edits.selections.get(target) is some(first) {
     fail Mistake { location, message: "this block already selects that at {first.location}" }
   }
 
   @symbol("=")
-  block.selections[target] = Selection { choice: @name(), location }
+  block.edits.selections[target] = Selection { choice: @name(), location }
 }
 
 fn Parser.value(edit self) -> Value {

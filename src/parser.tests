@@ -6,7 +6,7 @@ fn mistake_in(text: Str) -> Text {
 }
 
 fn value_as_json(written: Str) -> Text {
-  parse_text("scene s \{ x = {written} }")[0].body.assignments.value_at(0).new_value.json()
+  parse_text("scene s \{ x = {written} }")[0].body.edits.assignments.value_at(0).new_value.json()
 }
 
 test "a scene has properties and nested objects" {
@@ -19,7 +19,7 @@ test "a scene has properties and nested objects" {
     """)
   expect scenes.map(scene => scene.name) == ["room"]
   body = scenes[0].body
-  expect body.assignments.keys() == [Target { object: "", name: "lit" }]
+  expect body.edits.assignments.keys() == [Target { object: "", name: "lit" }]
   expect body.children.map(child => child.name) == ["floor", "table"]
   expect body.children[1].body.children[0].location == Location { file: "in", line: 4 }
 }
@@ -29,7 +29,7 @@ test "a file may have a byte-order mark and Windows line endings" {
 }
 
 test "a keyword can be a property's name" {
-  expect parse_text("scene s \{ object = 1 }")[0].body.assignments.key_at(0).name == "object"
+  expect parse_text("scene s \{ object = 1 }")[0].body.edits.assignments.key_at(0).name == "object"
 }
 
 expect value_as_json(`[1,-2.50 , [true,false], "a#b",]`) == `[1, -2.50, [true, false], "a#b"]`

@@ -12,7 +12,7 @@ pub data Row { count: Count, step: Vec3<F64> }
 // `use` is the statement as it would be without its count and its step.
 pub fn Row.written_out(self, use: Child) -> List<Child> fails Mistake {
   target = Target { object: "", name: pose.position_property }
-  start = if use.body.assignments.get(target) is some(own) {
+  start = if use.body.edits.assignments.get(target) is some(own) {
     pose.as_vector(own.new_value) else panic("the parser checked its form")
   } else {
     Vec3.zero()
@@ -27,7 +27,7 @@ pub fn Row.written_out(self, use: Child) -> List<Child> fails Mistake {
     }
 
     var body = copy use.body
-    body.assignments[target] =
+    body.edits.assignments[target] =
       Frozen.of(Assignment { new_value, may_create: false, location: use.location })
     copies.push(Child { kind: use.kind, name, body, location: use.location, is_repeat: index > 0 })
   }

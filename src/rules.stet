@@ -88,7 +88,7 @@ pub proof fn joints_connect_their_own_parts(definitions: Library, scene: Definit
 // No template, however it's written, can keep a scene's own override from the simulator.
 pub proof fn scene_overrides_are_final(definitions: Library, scene: Definition) {
   claim if compose(definitions, scene) returns stage and flatten(stage) returns written {
-    every target, assignment in scene.body.assignments {
+    every target, assignment in scene.body.edits.assignments {
       entry(written, "/{scene.name}" + target.object) is some(node)
         and node.properties.get(target.name) is some(property)
         and identical(property.winner.assignment, assignment)
@@ -100,13 +100,13 @@ pub proof fn scene_overrides_are_final(definitions: Library, scene: Definition) 
 pub proof fn scene_selections_are_final(definitions: Library, scene: Definition, target: Target) {
   claim if compose(definitions, scene) returns stage
       and flatten(stage) returns written
-      and scene.body.selections.get(target) is some(selection) {
+      and scene.body.edits.selections.get(target) is some(selection) {
     entry(written, "/{scene.name}" + target.object) is some(node)
       and node.variants.get(target.name) is some(decision)
       and decision.winner.choice == selection.choice
   }
 
-  if compose(definitions, scene) returns stage and scene.body.selections.has(target) {
+  if compose(definitions, scene) returns stage and scene.body.edits.selections.has(target) {
     scene_selection_wins(stage, definitions.templates, scene, target)
   }
 }

@@ -21,6 +21,11 @@ pub data Variant { default: Text, choices: Map<Text, Block>, location: Location 
 // The statements between a pair of braces. They're about one object and what's inside it.
 pub data Block {
   children: Frozen<List<Child>> = Frozen.of([]),  // The copies in a row share these.
+  edits: Edits = Edits {},
+}
+
+// What a block says about objects that are already there.
+pub data Edits {
   removals: List<Removal> = [],  // These are sorted, so a parent comes before its children.
   selections: Map<Target, Selection> = Map(),
   assignments: Map<Target, Frozen<Assignment>> = Map(),

@@ -124,24 +124,25 @@ pub proof fn scene_selection_wins(
   spec path = "/{scene.name}" + target.object
   spec steps = scene_steps(templates, scene)
 
-  require is_result_of(stage, templates, steps), scene.body.selections.has(target)
+  require is_result_of(stage, templates, steps), scene.body.edits.selections.has(target)
   require stage.nodes.has(path),
     stage.nodes[path].variants.has(target.name),
     path != stage.nodes.key_at(0)
 
   claim stage.nodes[path].variants[target.name].winner.choice
-    == scene.body.selections[target].choice
+    == scene.body.edits.selections[target].choice
 
   is_declared(stage, templates, steps, path)
   prove every step in steps {
     if step is :declare(declaration)
         and declaration.path == path
         and declaration.describes(templates, stage.nodes[path]) {
-      stage.nodes[path].variants[target.name].winner.choice == scene.body.selections[target].choice
+      stage.nodes[path].variants[target.name].winner.choice
+        == scene.body.edits.selections[target].choice
     }
   } by {
     if step is :declare(declaration) {
-      outermost_wins(templates, declaration, stage.nodes[path], scene_selections(scene), target)
+      outermost_wins(templates, declaration, stage.nodes[path], scene_scope(scene), target)
     }
   }
 }
@@ -154,9 +155,9 @@ proof fn outermost_wins(
   target: Target,
 ) {
   require declaration.describes(templates, node), node.variants.has(target.name)
-  require identical(declaration.around.last(), scope), scope.block.selections.has(target)
+  require identical(declaration.around.last(), scope), scope.edits.selections.has(target)
   require declaration.path == scope.path + target.object
-  claim node.variants[target.name].winner.choice == scope.block.selections[target].choice
+  claim node.variants[target.name].winner.choice == scope.edits.selections[target].choice
 
   scopes = [declaration.body()] + declaration.around
   prove picks_in(scopes, declaration.path, target.name)
@@ -183,47 +184,46 @@ pub proof fn scenes_agree(
   require not is_within(object, "/{a.name}/{a.body.children[changed].name}")
   claim agree_on(scene_steps(templates, a), scene_steps(templates, b), object, name)
 
-  (first, second, around, count) =
-    (scene_scope(a), scene_scope(b), [scene_selections(a)], a.body.children.size)
-  prove identical(scene_selections(a), scene_selections(b))
-  children_agree(templates, first, second, around, count, changed, object, name)
-  prove agree_on([:apply(first)], [:apply(second)], object, name)
+  prove identical(scene_scope(a), scene_scope(b))
+
+  (scope, count) = (scene_scope(a), a.body.children.size)
+  children_agree(templates, a.body, b.body, scope, count, changed, object, name)
 }
 
 proof fn children_agree(
   templates: Templates,
-  a: Scope,
-  b: Scope,
-  around: [Scope],
+  a: Block,
+  b: Block,
+  scope: Scope,
   count: Int,
   changed: Int,
   object: Text,
   name: Text,
 ) {
-  require a.path == b.path, a.layer == b.layer, differ_only_in(a.block, b.block, changed)
-  require not is_within(object, "{a.path}/{a.block.children[changed].name}")
-  require 0 <= count <= a.block.children.size
+  require differ_only_in(a, b, changed)
+  require not is_within(object, "{scope.path}/{a.children[changed].name}")
+  require 0 <= count <= a.children.size
   decreases count
   claim agree_on(
-    children_steps(templates, a, around, count),
-    children_steps(templates, b, around, count),
+    children_steps(templates, a.children, scope, [], count),
+    children_steps(templates, b.children, scope, [], count),
     object,
     name,
   )
 
   if count > 0 {
-    children_agree(templates, a, b, around, count - 1, changed, object, name)
-    first = child_steps(templates, a.path, a.block.children[count - 1], a.layer, around)
-    second = child_steps(templates, b.path, b.block.children[count - 1], b.layer, around)
+    children_agree(templates, a, b, scope, count - 1, changed, object, name)
+    first = child_steps(templates, scope.path, a.children[count - 1], scope.layer, [scope])
+    second = child_steps(templates, scope.path, b.children[count - 1], scope.layer, [scope])
     if count - 1 == changed {
-      path = "{a.path}/{a.block.children[changed].name}"
-      says_nothing_outside(first, path, around, object, name)
-      says_nothing_outside(second, path, around, object, name)
+      path = "{scope.path}/{a.children[changed].name}"
+      says_nothing_outside(first, path, [scope], object, name)
+      says_nothing_outside(second, path, [scope], object, name)
     }
 
     agree_when_joined(
-      children_steps(templates, a, around, count - 1),
-      children_steps(templates, b, around, count - 1),
+      children_steps(templates, a.children, scope, [], count - 1),
+      children_steps(templates, b.children, scope, [], count - 1),
       first,
       second,
       object,
