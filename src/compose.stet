@@ -18,6 +18,7 @@ import ./selections
 import ./source { Mistake, max_nesting }
 import ./stage { Node, Stage, Write }
 import ./syntax { Block, Child, Definition, Edits }
+import ./targets
 import ./tree { is_child }
 
 type Composer {
@@ -150,6 +151,11 @@ fn Composer.apply_edits(edit self, scope: Scope) {
 
   apply_removals(edit @stage, scope)
   check_selections(@stage, scope)
+  if not scope.edits.patterns.is_empty() {
+    settings = targets.settings(@stage, scope)
+    apply_assignments(edit @stage, Scope { ..scope, edits: settings })
+  }
+
   apply_assignments(edit @stage, scope)
   proof after_applying(old @stage, @stage, @templates, @steps, scope)
   @steps = proof_only(@steps + [:apply(scope)])

@@ -1,6 +1,7 @@
 // Helpers for tests that compile a scene from text.
 import json
 import ./compose
+import ./explain
 import ./flat
 import ./library
 import ./output
@@ -40,4 +41,11 @@ pub fn field_in(text: Str, path: Str, keys: [Str]) -> Text {
 
 pub fn value_in(text: Str, path: Str, property: Str) -> Text {
   field_in(text, path, ["properties", property, "value"])
+}
+
+// Returns the numbered lines of `explain`'s answer, without their numbers.
+pub fn history_in(text: Str, question: Str) -> List<Text> {
+  stage = stage_of(text)
+  answer = explain.explain(stage, flat.flatten(stage), question)
+  answer.lines().filter_map(line => line.cut_text(". ").1.map(step => Text(step)))
 }

@@ -1,17 +1,18 @@
 // Reads the scene language, which README.md describes.
 import json
 import scan
+import ./pattern { Part, Pattern }
 import ./pose
 import ./row { Count, Row, max_count }
 import ./source { Location, Mistake, Source, max_nesting }
 import ./syntax {
-  Assignment, Block, Child, Definition, DefinitionKind, Edits, Ends, Name, Removal, Selection,
-  Subpath, Target, Variant,
+  Assignment, Block, Child, Definition, DefinitionKind, Edits, Ends, Name, PatternEdit, Removal,
+  Selection, Subpath, Target, Variant,
 }
 import ./value { Value }
 
 const name_bytes = ascii_set_where(c => c is 'a'..='z' | 'A'..='Z' | '0'..='9' | '_' | '-')
-const word_bytes = ascii_set_where(c => name_bytes.has(c) or c is '.' | '/' | '+')
+const word_bytes = ascii_set_where(c => name_bytes.has(c) or c is '.' | '/' | '+' | '*')
 const string_stops = ascii_set("\"\\\n")
 
 type Parser { file: Str, input: scan.Scanner, lines: scan.LineIndex }
@@ -100,6 +101,30 @@ fn read_target(word: Str) -> Target? {
   }
 
   if is_name(name) { Target { object: try read_subpath(path), name } } else { none }
+}
+
+fn read_part(word: Str) -> Part? {
+  if word == "**" { return :any_names }
+  if word.strip_suffix("*") is some(prefix) {
+    return if prefix.is_empty() or is_name(prefix) { :prefix(prefix) } else { none }
+  }
+
+  if is_name(word) { :name(word) } else { none }
+}
+
+fn read_pattern(word: Str) -> Pattern? {
+  var parts = List<Part>()
+  for part in word.split('/') { parts.push(try read_part(part)) }
+  Pattern { parts }
+}
+
+// What a setting or a selection is aimed at.
+type Aim = plain(Target) | pattern(Pattern, name: Text)
+
+fn read_aim(word: Str) -> Aim? {
+  if not word.has('*') { return :plain(try read_target(word)) }
+  (path, some(name)) = word.cut('.') else return none
+  if is_name(name) { :pattern(try read_pattern(path), name) } else { none }
 }
 
 fn Parser.definition(edit self) -> Definition {
@@ -275,20 +300,37 @@ fn Parser.assignment(
   is_in_use: Bool,
   says_add: Bool,
 ) {
-  target = @word("a property, such as `mass` or `bin/lid.mass`", read_target)
-  if block.edits.assignments.get(target) is some(first) {
-    fail Mistake { location, message: "this block already sets that at {first.location}" }
-  }
+  match take @word("a property, such as `mass` or `bin/lid.mass`", read_aim) {
+    :plain(target) => {
+      if block.edits.assignments.get(target) is some(first) {
+        fail Mistake { location, message: "this block already sets that at {first.location}" }
+      }
 
+      is_override = is_in_use or not target.object.is_empty()
+      assignment = @assigned(target.name, location, may_create: says_add or not is_override)
+      block.edits.assignments[target] = assignment
+    }
+    :pattern(pattern, name) => {
+      assignment = @assigned(name, location, may_create: says_add)
+      block.edits.patterns.push(PatternEdit { pattern, action: :set(name, assignment), location })
+    }
+  }
+}
+
+// Reads the rest of a setting of the property `name`, from its `=`.
+fn Parser.assigned(
+  edit self,
+  name: Str,
+  location: Location,
+  may_create: Bool,
+) -> Frozen<Assignment> {
   @symbol("=")
   new_value = @value()
-  if pose.is_pose_property(target.name) and pose.as_vector(new_value) is none {
-    fail Mistake { location, message: "`{target.name}` has to be a list of three numbers" }
+  if pose.is_pose_property(name) and pose.as_vector(new_value) is none {
+    fail Mistake { location, message: "`{name}` has to be a list of three numbers" }
   }
 
-  is_override = is_in_use or not target.object.is_empty()
-  may_create = says_add or not is_override
-  block.edits.assignments[target] = Frozen.of(Assignment { new_value, may_create, location })
+  Frozen.of(Assignment { new_value, may_create, location })
 }
 
 fn Parser.joint(edit self, location: Location) -> Child {

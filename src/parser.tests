@@ -143,6 +143,8 @@ fn statements_about(name: Str) -> List<Text> {
     "{name}.mass = true",
     "add {name} = 1",
     "add {name}.mass = true",
+    "{name}*.mass = true",
+    "add */{name}.mass = true",
   ]
 }
 
@@ -167,3 +169,35 @@ test "any word can name a choice, though one that starts a statement needs a bra
     expect parse_text(text)[0].variants["v"].choices.keys() == ["c", word, "d"][..2 + more]
   }
 }
+
+test "a star ends a name in a path, or is one of a name's only two" {
+  statement = each("PATH.x = 1", "add PATH.x = 1")
+  good = each("*", "a*", "**", "**/**", "a-*/**/b/*")
+  expect mistake_in("scene s \{ {statement.replace("PATH", good)} }") == "no mistake"
+  for bad in ["*a", "a*b", "a**", "**a", "***", "*a*", "*/", "/*", "*//a", "../*", "a+*"] {
+    report = mistake_in("scene s \{\n{statement.replace("PATH", bad)} }")
+    expect report.starts_with("in:2: expected ") and report.contains("but found `{bad}")
+  }
+}
+
+test "a star can't be anywhere else" {
+  statement = each(
+    "* = 1",
+    "x* = 1",
+    "a.* = 1",
+    "*.x* = 1",
+    "x = *",
+    "object a*",
+    "use t* as a",
+    "use t as a*",
+    "joint j* from a to b",
+    "joint j from a* to b",
+    "joint j from a to **/b",
+    "select a.v = *",
+    "variant v default a \{ a; b* }",
+  )
+  expect mistake_in("template t \{\n{statement} }").starts_with("in:2: expected ")
+}
+
+expect mistake_in(`scene s { *.position = 1 }`)
+  == "in:1: `position` has to be a list of three numbers"

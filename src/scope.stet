@@ -1,6 +1,7 @@
 // A block's edits, as they apply to one object. The spec functions are part of meaning.stet's
 // account.
 import ./layer { Layer, Origin }
+import ./pattern { Pattern }
 import ./source { Location }
 import ./stage { Pick, Stage, Write }
 import ./syntax { Edits, Target }
@@ -19,6 +20,11 @@ pub fn Scope.subpath(self, object: Str) -> Str? {
   from object
 
   if is_inside(object, @path) { object[@path.size..] } else { none }
+}
+
+// A pattern never matches its block's own object.
+pub fn Scope.matches(self, pattern: Pattern, object: Str) -> Bool {
+  @subpath(object) is some(subpath) and not subpath.is_empty() and pattern.matches(subpath)
 }
 
 // How the block would have to name a property or a variant of `object`, if that's within its reach.

@@ -1,4 +1,5 @@
 // What a scene file says, before anything is expanded.
+import ./pattern { Pattern }
 import ./source { Location }
 import ./value { Value }
 
@@ -29,7 +30,13 @@ pub data Edits {
   removals: List<Removal> = [],  // These are sorted, so a parent comes before its children.
   selections: Map<Target, Selection> = Map(),
   assignments: Map<Target, Frozen<Assignment>> = Map(),
+  patterns: List<PatternEdit> = [],  // These are weaker than the plain statements above.
 }
+
+// A statement whose path is a pattern.
+pub data PatternEdit { pattern: Pattern, action: Action, location: Location }
+
+pub type Action = | set(name: Text, Frozen<Assignment>)
 
 pub type ChildKind = object | use(template: Text) | joint(Ends)
 

@@ -1,0 +1,99 @@
+import ./helpers { field_in, flat_text, history_in, mistake_in, value_in }
+
+// Lines 1 to 4. A test's own scene is on line 5.
+const templates = `
+  template bin { object lid { color = "gray" }; object base
+    joint hinge from . to lid
+    variant size default small { small { mass = 1 } large { mass = 2; add lid.vents = 4 } } }
+  template shelf { use bin as b count 2 step [1, 0, 0]; object board { color = "oak" } }
+  `
+
+fn scene(body: Str) -> Text { "{templates}\nscene s \{ {body} }" }
+
+// Two scenes' blocks, on the same line, give the same flat scene.
+fn are_same(a: Str, b: Str) -> Bool { flat_text(scene(a)) == flat_text(scene(b)) }
+
+test "an override acts on the matches that have its property, and skips the rest" {
+  uses = `use shelf as x { select b-2.size = large }; use shelf as y;`
+  expect are_same(
+    "{uses} x/**.color = 1",
+    "{uses} x/b-1/lid.color = 1; x/b-2/lid.color = 1; x/board.color = 1",
+  )
+  expect are_same("{uses} **.vents = 6", "{uses} x/b-2/lid.vents = 6")
+}
+
+test "an `add`, a position and a rotation act on every match, joints included" {
+  (add, name) = each(("add", "color"), ("", "position"), ("", "rotation"))
+  written = ["lid", "base", "hinge"].map(part => "{add} b/{part}.{name} = [1, 0, 0]").join(";")
+  expect are_same("use bin as b; {add} b/*.{name} = [1, 0, 0]", "use bin as b; {written}")
+}
+
+test "a pattern never matches its block's own object" {
+  expect are_same(`use bin as b { add **.x = 1 }`, `use bin as b { add *.x = 1 }`)
+  expect mistake_in(scene(`use bin as b { **.mass = 5 }`))
+    .starts_with("in:5: can't override `**.mass`")
+  expect value_in(scene(`use bin as b; b/**.mass = 5`), "/s/b", "mass") == "5"
+}
+
+test "a pattern is weaker than its block's plain statements, and stronger than all before those" {
+  (plain, pattern) = (`b-2/lid.color = "blue"`, `b-*/lid.color = "red"`)
+  both = each("{plain}; {pattern}", "{pattern}; {plain}")
+  text = scene("use shelf as x \{ {both} }\n**/**/lid.color = \"green\"")
+  expect history_in(text, "/s/x/b-2/lid.color") == [
+    `"gray" from in:1, in template bin as /s/x/b-2`,
+    `"red" from in:5, in scene s`,
+    `"blue" from in:5, in scene s`,
+    `"green" from in:6, in scene s`,
+  ]
+}
+
+test "a template's pattern has that copy's layer, and misses what a stronger block adds" {
+  text = templates + `
+     template t { use bin as own; add **/lid.tag = 1
+      variant v default a { a { use bin as chosen } } }
+    scene s { use t as x { use bin as extra }; use bin as other }
+    `
+  expect field_in(text, "/s/x/own/lid", ["properties", "tag", "layer"]) == `"template t as /s/x"`
+  expect flat_text(text).count(`"tag"`) == 1
+}
+
+test "a pattern skips what its block or a weaker one removes" {
+  uses = each(`use shelf as x { remove b-1 };`, `use shelf as x; remove x/b-1;`)
+  expect are_same("{uses} **/lid.color = 1", "{uses} x/b-2/lid.color = 1")
+  expect history_in(scene("{uses} **/lid.color = 1"), "/s/x/b-1/lid.color").size == 1
+}
+
+test "a target counts even if a stronger block removes it" {
+  text = scene(`use shelf as x { b-1/*.color = 1 }; remove x/b-1`)
+  expect history_in(text, "/s/x/b-1/lid.color").size == 2
+}
+
+test "a pattern with no target is a mistake" {
+  expect mistake_in(scene("use shelf as x\n**/lid.colour = 1"))
+    == "in:6: can't override `**/lid.colour`: the pattern matches nothing that has that property; "
+      + "to make a new property, use `add`"
+  expect mistake_in(scene(`use shelf as x; add y/*.color = 1`))
+    == "in:5: can't set `y/*.color`: the pattern matches nothing"
+  expect mistake_in(`template t { *.position = [0, 0, 0] } scene s { use t as x { object o } }`)
+    == "in:1: can't set `*.position`: the pattern matches nothing\n"
+      + "  in template t as /s/x, used at in:1"
+}
+
+test "only a weaker block gives a pattern's override its property" {
+  add = each("add b/base.color = 1", "add b/ba*.color = 1")
+  expect history_in(scene("use bin as b; {add}; b/*.color = 2"), "/s/b/base.color")
+    == ["1 from in:5, in scene s"]
+  expect mistake_in(scene("use bin as b; {add}; */base.color = 2")).contains("matches nothing")
+}
+
+test "a plain override can rely on its own block's pattern, which is weaker" {
+  expect value_in(scene(`use bin as b; b/lid.x = 2; add b/*.x = 1`), "/s/b/lid", "x") == "2"
+}
+
+test "two patterns in a block can't set the same property of one target" {
+  second = each(`**/b-2/*.color = 2`, `add x/b-2/l*.color = 1`)
+  expect mistake_in(scene("use shelf as x; x/b-*/lid.color = 1\n{second}"))
+    == "in:6: this block's pattern at in:5 already sets `color` of /s/x/b-2/lid"
+  expect mistake_in(scene(`use bin as b; *.mass = 1; *.mass = 1`)).ends_with("`mass` of /s/b")
+  expect mistake_in(scene(`use bin as b; **.mass = 1; **.color = 1`)) == "no mistake"
+}
