@@ -149,6 +149,7 @@ fn Composer.apply_edits(edit self, scope: Scope) {
   claim if succeeds { @stage.has_object(path) == (old @stage).has_object(path) }
   claim @stage.last_path() == (old @stage).last_path()
 
+  apply_removal_patterns(edit @stage, scope)
   apply_removals(edit @stage, scope)
   check_selections(@stage, scope)
   if not scope.edits.patterns.is_empty() {
@@ -290,6 +291,13 @@ fn Composer.declare(edit self, path: Text, take node: Node, declaration: ProofOn
   @stage.add(path, node)
   proof after_declaring(old @stage, @stage, @templates, @steps, declaration)
   @steps = proof_only(@steps + [:declare(declaration)])
+}
+
+fn apply_removal_patterns(edit stage: Stage, scope: Scope) {
+  for removal in targets.removals(stage, scope) {
+    // An earlier one may have taken it, which is allowed.
+    _ = stage.remove(scope.path + removal.object, scope.origin(removal.location))
+  }
 }
 
 fn apply_removals(edit stage: Stage, scope: Scope) {

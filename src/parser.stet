@@ -127,6 +127,13 @@ fn read_aim(word: Str) -> Aim? {
   if is_name(name) { :pattern(try read_pattern(path), name) } else { none }
 }
 
+type Removed = plain(Subpath) | pattern(Pattern)
+
+fn read_removed(word: Str) -> Removed? {
+  if word.has('*') { return :pattern(try read_pattern(word)) }
+  if word == "." { none } else { :plain(try read_subpath(word)) }
+}
+
 fn Parser.definition(edit self) -> Definition {
   location = @location()
   kind = @word("`template` or `scene`", word => DefinitionKind.from_name(word))
@@ -257,9 +264,7 @@ fn Parser.statement(edit self, edit block: Draft, is_in_use: Bool) {
   } else if @keyword("joint") {
     block.children.push(@joint(location))
   } else if @keyword("remove") {
-    object =
-      @word("the path of a child", word => if word == "." { none } else { read_subpath(word) })
-    block.removals.push(Removal { object, location })
+    @removal(edit block, location)
   } else if @keyword("select") {
     @selection(edit block, location)
   } else if @keyword("variant") {
@@ -352,6 +357,14 @@ fn Parser.joint(edit self, location: Location) -> Child {
 fn Parser.joint_end(edit self, keyword: Str) -> Subpath {
   @expect_keyword(keyword)
   @word("the path of a part inside this block, or `.`", read_subpath)
+}
+
+fn Parser.removal(edit self, edit block: Draft, location: Location) {
+  match take @word("the path of a child", read_removed) {
+    :plain(object) => block.removals.push(Removal { object, location })
+    :pattern(pattern) =>
+      block.edits.patterns.push(PatternEdit { pattern, action: :remove, location })
+  }
 }
 
 fn Parser.selection(edit self, edit block: Draft, location: Location) {

@@ -136,6 +136,7 @@ fn statements_about(name: Str) -> List<Text> {
   children + children.map(child => "{child} \{ mass = 1 }") + [
     "remove {name}",
     "remove {name}/a",
+    "remove **/{name}",
     "variant {name} default a \{ a; b }",
     "select {name}.size = a",
     "select {name} = a",
@@ -171,7 +172,7 @@ test "any word can name a choice, though one that starts a statement needs a bra
 }
 
 test "a star ends a name in a path, or is one of a name's only two" {
-  statement = each("PATH.x = 1", "add PATH.x = 1")
+  statement = each("PATH.x = 1", "add PATH.x = 1", "remove PATH")
   good = each("*", "a*", "**", "**/**", "a-*/**/b/*")
   expect mistake_in("scene s \{ {statement.replace("PATH", good)} }") == "no mistake"
   for bad in ["*a", "a*b", "a**", "**a", "***", "*a*", "*/", "/*", "*//a", "../*", "a+*"] {

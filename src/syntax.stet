@@ -36,7 +36,7 @@ pub data Edits {
 // A statement whose path is a pattern.
 pub data PatternEdit { pattern: Pattern, action: Action, location: Location }
 
-pub type Action = | set(name: Text, Frozen<Assignment>)
+pub type Action = set(name: Text, Frozen<Assignment>) | remove
 
 pub type ChildKind = object | use(template: Text) | joint(Ends)
 

@@ -3,7 +3,20 @@ import ./pose
 import ./scope { Scope }
 import ./source { Mistake }
 import ./stage { Node, Stage }
-import ./syntax { Action, Edits, PatternEdit, Target }
+import ./syntax { Action, Edits, PatternEdit, Removal, Target }
+
+// Returns the removals that the block's patterns stand for, which may overlap.
+pub fn removals(stage: Stage, scope: Scope) -> List<Removal> fails Mistake {
+  var written = List<Removal>()
+  for statement in scope.edits.patterns {
+    if statement.action is not :remove { continue }
+    for path in targets_of(stage, scope, statement) {
+      written.push(Removal { object: path[scope.path.size..], location: statement.location })
+    }
+  }
+
+  written
+}
 
 // Returns the settings that the block's patterns stand for.
 pub fn settings(stage: Stage, scope: Scope) -> Edits fails Mistake {
@@ -48,6 +61,7 @@ fn targets_of(stage: Stage, scope: Scope, statement: PatternEdit) -> List<Text> 
 fn applies_to(action: Action, node: Node) -> Bool {
   match action {
     :set(name, assignment) => assignment.may_create or node.has_property(name)
+    :remove => true
   }
 }
 
@@ -60,5 +74,6 @@ fn why_no_target(statement: PatternEdit) -> Text {
       "can't override `{pattern}.{name}`: the pattern matches nothing that has that property; "
         + "to make a new property, use `add`"
     }
+    :remove => "can't remove `{pattern}`: the pattern matches nothing"
   }
 }

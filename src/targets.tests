@@ -1,4 +1,4 @@
-import ./helpers { field_in, flat_text, history_in, mistake_in, value_in }
+import ./helpers { field_in, flat_text, history_in, mistake_in, paths_in, stage_of, value_in }
 
 // Lines 1 to 4. A test's own scene is on line 5.
 const templates = `
@@ -96,4 +96,53 @@ test "two patterns in a block can't set the same property of one target" {
     == "in:6: this block's pattern at in:5 already sets `color` of /s/x/b-2/lid"
   expect mistake_in(scene(`use bin as b; *.mass = 1; *.mass = 1`)).ends_with("`mass` of /s/b")
   expect mistake_in(scene(`use bin as b; **.mass = 1; **.color = 1`)) == "no mistake"
+}
+
+test "a removal's pattern takes each match, with all that's inside it" {
+  expect are_same(`use shelf as x; remove x/b-*`, `use shelf as x; remove x/b-1; remove x/b-2`)
+  expect paths_in(scene(`use shelf as x { remove ** }; object y`)) == ["/s", "/s/x", "/s/y"]
+}
+
+test "a removal's pattern misses what a stronger block adds" {
+  text = templates + `
+     template t { object a; remove * }
+    scene s { use t as x { object b } }
+    `
+  expect paths_in(text) == ["/s", "/s/x", "/s/x/b"]
+}
+
+test "a block's removal patterns are matched first, and may overlap" {
+  (first, second) = (each("**/lid", "x/b-*", "x/*"), each("**/lid", "x/b-*/*", "x/b-1/l*"))
+  text = scene("use shelf as x; remove {first}; remove {second}; remove **/hinge")
+  expect not paths_in(text).any(path => path.ends_with("lid"))
+}
+
+test "the first pattern that takes an object is blamed for it" {
+  stage = stage_of(scene("use shelf as x\nremove **/lid\nremove x/b-*"))
+  expect ["/s/x/b-1/lid", "/s/x/b-1/base"].map(path => stage.why_missing(path))
+    == ["/s/x/b-1/lid is removed at in:6", "/s/x/b-1/base is removed at in:7"]
+}
+
+test "a plain removal comes after the patterns, wherever it stands" {
+  taken = each("x/b-1", "x/b-1/lid")
+  expect mistake_in(scene("use shelf as x; remove {taken}\nremove x/b-*"))
+    == "in:5: nothing to remove: /s/{taken} is removed at in:6"
+  expect are_same(`use shelf as x; remove x/b-1; remove x/b-1/*`, `use shelf as x; remove x/b-1`)
+}
+
+test "a removal's pattern needs a match that's still there" {
+  expect mistake_in(
+    scene(each(`use bin as b; remove c*/*`, `use bin as c { remove * }; remove c*/*`))
+  ) == "in:5: can't remove `c*/*`: the pattern matches nothing"
+}
+
+test "a pattern can't take a joint's part and leave the joint" {
+  expect mistake_in(scene(`use bin as b; remove **/lid`))
+    .starts_with("in:2: joint /s/b/hinge is missing a part: /s/b/lid is removed at in:5")
+}
+
+test "a setting doesn't reach what a pattern in its block removes" {
+  expect mistake_in(scene(`use bin as b; *.mass = 1; remove b*`)).contains("matches nothing")
+  expect mistake_in(scene(`use bin as b; b.mass = 1; remove b*`))
+    == "in:5: can't set `mass`: /s/b is removed at in:5"
 }
