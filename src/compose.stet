@@ -151,6 +151,7 @@ fn Composer.apply_edits(edit self, scope: Scope) {
 
   apply_removal_patterns(edit @stage, scope)
   apply_removals(edit @stage, scope)
+  targets.check_selections(@stage, scope)
   check_selections(@stage, scope)
   if not scope.edits.patterns.is_empty() {
     settings = targets.settings(@stage, scope)
@@ -303,7 +304,7 @@ fn apply_removal_patterns(edit stage: Stage, scope: Scope) {
 fn apply_removals(edit stage: Stage, scope: Scope) {
   spec path = scope.path
   claim if succeeds {
-    every removal in scope.edits.removals {
+    every removal in scope.edits.removals.sorted {
       (old stage).has_object(path + removal.object) and not stage.has_object(path + removal.object)
     }
   }
@@ -324,7 +325,7 @@ fn apply_removals(edit stage: Stage, scope: Scope) {
 
   claim stage.keeps_nodes(old stage)
 
-  for removal in scope.edits.removals {
+  for removal in scope.edits.removals.sorted {
     object = scope.path + removal.object
     origin = scope.origin(removal.location)
     if not stage.remove(object, origin) {

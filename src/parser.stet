@@ -7,7 +7,7 @@ import ./row { Count, Row, max_count }
 import ./source { Location, Mistake, Source, max_nesting }
 import ./syntax {
   Assignment, Block, Child, Definition, DefinitionKind, Edits, Ends, Name, PatternEdit, Removal,
-  Selection, Subpath, Target, Variant,
+  Removals, Selection, Subpath, Target, Variant,
 }
 import ./value { Value }
 
@@ -234,9 +234,8 @@ fn Parser.block(edit self, is_in_use: Bool) -> Block {
 }
 
 fn finished(take block: Draft) -> Block {
-  block.removals.sort_by(removal => removal.object[..])
   Draft { children, removals, edits } = take block
-  Block { children: Frozen.of(children), edits: Edits { ..edits, removals } }
+  Block { children: Frozen.of(children), edits: Edits { ..edits, removals: Removals.of(removals) } }
 }
 
 // `is_in_use` is true just for the block of a `use` itself, where every setting is an override.
@@ -368,13 +367,23 @@ fn Parser.removal(edit self, edit block: Draft, location: Location) {
 }
 
 fn Parser.selection(edit self, edit block: Draft, location: Location) {
-  target = @word("a variant, such as `size` or `shelf/bin.size`", read_target)
-  if block.edits.selections.get(target) is some(first) {
-    fail Mistake { location, message: "this block already selects that at {first.location}" }
-  }
+  match take @word("a variant, such as `size` or `shelf/bin.size`", read_aim) {
+    :plain(target) => {
+      if block.edits.selections.get(target) is some(first) {
+        fail Mistake { location, message: "this block already selects that at {first.location}" }
+      }
 
+      block.edits.selections[target] = Selection { choice: @chosen(), location }
+    }
+    :pattern(pattern, name) =>
+      block.edits.patterns.push(PatternEdit { pattern, action: :select(name, @chosen()), location })
+  }
+}
+
+// Reads the rest of a selection, from its `=`.
+fn Parser.chosen(edit self) -> Name {
   @symbol("=")
-  block.edits.selections[target] = Selection { choice: @name(), location }
+  @name()
 }
 
 fn Parser.value(edit self) -> Value {

@@ -140,6 +140,7 @@ fn statements_about(name: Str) -> List<Text> {
     "variant {name} default a \{ a; b }",
     "select {name}.size = a",
     "select {name} = a",
+    "select {name}*.size = a",
     "{name} = 1",
     "{name}.mass = true",
     "add {name} = 1",
@@ -172,7 +173,7 @@ test "any word can name a choice, though one that starts a statement needs a bra
 }
 
 test "a star ends a name in a path, or is one of a name's only two" {
-  statement = each("PATH.x = 1", "add PATH.x = 1", "remove PATH")
+  statement = each("PATH.x = 1", "add PATH.x = 1", "remove PATH", "select PATH.v = a")
   good = each("*", "a*", "**", "**/**", "a-*/**/b/*")
   expect mistake_in("scene s \{ {statement.replace("PATH", good)} }") == "no mistake"
   for bad in ["*a", "a*b", "a**", "**a", "***", "*a*", "*/", "/*", "*//a", "../*", "a+*"] {

@@ -27,6 +27,23 @@ pub fn Scope.matches(self, pattern: Pattern, object: Str) -> Bool {
   @subpath(object) is some(subpath) and not subpath.is_empty() and pattern.matches(subpath)
 }
 
+// Whether one of the block's removals, plain or not, names this object or one that it's inside.
+pub fn Scope.would_remove(self, object: Str) -> Bool {
+  for end in @path.size + 1..object.size + 1 {
+    if (end == object.size or object[end] == '/') and @removes_just(object[..end]) { return true }
+  }
+
+  false
+}
+
+fn Scope.removes_just(self, object: Str) -> Bool {
+  subpath = @subpath(object) else return false
+  @edits.removals.has(subpath)
+    or @edits.patterns.any(
+      statement => statement.action is :remove and @matches(statement.pattern, object)
+    )
+}
+
 // How the block would have to name a property or a variant of `object`, if that's within its reach.
 pub spec fn Scope.target(self, object: Text, name: Text) -> Target? {
   if not is_within(object, @path) or max(object.size, name.size) > max_text_size { return none }
@@ -47,13 +64,13 @@ pub spec fn Scope.picks(self, object: Text, name: Text) -> [Pick] {
 
 // The block removes this object, or one that it's inside.
 pub spec fn Scope.removes(self, object: Text) -> Bool {
-  any removal in @edits.removals { is_within(object, @path + removal.object) }
+  any removal in @edits.removals.sorted { is_within(object, @path + removal.object) }
 }
 
 // Each of the block's overrides, removals and selections names something that was declared.
 pub spec fn Scope.has_its_targets(self, stage: Stage) -> Bool {
   (every target, _ in @edits.assignments { stage.nodes.has(@path + target.object) })
-    and (every removal in @edits.removals { stage.nodes.has(@path + removal.object) })
+    and (every removal in @edits.removals.sorted { stage.nodes.has(@path + removal.object) })
     and every target, _ in @edits.selections {
       stage.nodes.get(@path + target.object) is some(node) and node.variants.has(target.name)
     }

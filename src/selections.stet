@@ -40,15 +40,44 @@ pub fn decide(
 }
 
 fn picks_of(scopes: [Scope], path: Text, name: Text) -> List<Pick> {
-  claim result == picks_in(scopes, path, name)
+  claim if succeeds { result == picks_in(scopes, path, name) }
 
-  var picks = List<Pick>()
+  // A pattern skips a copy that its block or a weaker one removes. That hasn't happened yet, but it
+  // only depends on the copy's path.
+  has_patterns = scopes.any(scope => not scope.edits.patterns.is_empty())
+  var picks = List<Pick>(), is_removed = false
   for scope in scopes {
-    if scope.edits.selections.is_empty() { continue }
-    object = scope.subpath(path) else continue
-    selection = scope.edits.selections.get(Target { object, name }) else continue
-    picks.push(Pick { choice: selection.choice, origin: scope.origin(selection.location) })
+    if has_patterns and not is_removed {
+      is_removed = scope.would_remove(path)
+      if not is_removed and pattern_pick(scope, path, name) is some(pick) { picks.push(pick) }
+    }
+
+    if plain_pick(scope, path, name) is some(pick) { picks.push(pick) }
   }
 
   picks
+}
+
+fn pattern_pick(scope: Scope, path: Text, name: Text) -> Pick? {
+  var found: Pick? = none
+  for statement in scope.edits.patterns {
+    :select(variant, choice) = statement.action else continue
+    if variant != name or not scope.matches(statement.pattern, path) { continue }
+    origin = scope.origin(statement.location)
+    if found is some(first) {
+      fail origin.mistake(
+        "this block's pattern at {first.origin.location} already selects `{name}` of {path}"
+      )
+    }
+
+    found = Pick { choice, origin }
+  }
+
+  found
+}
+
+fn plain_pick(scope: Scope, path: Text, name: Text) -> Pick? {
+  if scope.edits.selections.is_empty() { return none }
+  selection = try scope.edits.selections.get(Target { object: try scope.subpath(path), name })
+  Pick { choice: selection.choice, origin: scope.origin(selection.location) }
 }

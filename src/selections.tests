@@ -1,4 +1,4 @@
-import ./helpers { field_in, mistake_in, paths_in, value_in }
+import ./helpers { field_in, history_in, mistake_in, paths_in, value_in }
 
 // A test's own scene is on line 6.
 const templates = `
@@ -62,4 +62,84 @@ test "an unknown template is refused even in a choice that isn't chosen" {
   expect mistake_in(
     `template t { variant v default a { a; b { use u as x } } } scene s { use t as y }`
   ) == "in:1: there's no template `u`"
+}
+
+fn sizes_in(body: Str, path: Str) -> List<Text> {
+  history_in(scene(body), "{path}.size").map(step => Text(step.cut(',').0))
+}
+
+test "a pattern selects in each copy that has the variant, even one that its own choice brings" {
+  text = templates + `
+     template crate { variant size default small { small; large { use bin as inner } } }
+    scene s { object floor; use crate as c; use shelf as x { select duty = light }; select **.size = large }
+    `
+  expect paths_in(text)
+    == ["/s", "/s/floor", "/s/c", "/s/c/inner", "/s/c/inner/tray", "/s/x", "/s/x/a", "/s/x/a/tray"]
+}
+
+test "a pattern's selection is weaker than its block's plain one, and a stronger block's beats both" {
+  (plain, pattern) = ("select a.size = large", "select *.size = small")
+  (both, lines) = each(("{plain}\n{pattern}", (7, 6)), ("{pattern}\n{plain}", (6, 7)))
+  expect sizes_in("use shelf as x \{ {both} }\nselect **/a.size = small", "/s/x/a") == [
+    "small from in:2",
+    "large from in:4",
+    "small from in:{lines.0}",
+    "large from in:{lines.1}",
+    "small from in:8",
+  ]
+}
+
+test "a pattern doesn't select in its own copy, or in one that a stronger block adds" {
+  text = templates + `
+     template t { use bin as own; select **.size = large
+      variant size default small { small { use bin as chosen } large } }
+    scene s { use t as x { use bin as extra } }
+    `
+  expect ["x", "x/own", "x/chosen", "x/extra"].map(path => history_in(text, "/s/{path}.size").size)
+    == [1, 2, 1, 1]
+}
+
+test "a pattern doesn't select in a copy that its block or a weaker one removes" {
+  body = each(
+    `use shelf as x { remove a }`,
+    `use shelf as x { remove * }`,
+    `use shelf as x; remove x/a`,
+    `use shelf as x; remove x`,
+    `use shelf as x; remove x*`,
+  )
+  expect sizes_in("{body}; use bin as y; select **.size = small", "/s/x/a")
+    == ["small from in:2", "large from in:4"]
+}
+
+test "such a copy needn't have the choice, and two patterns can't clash over it" {
+  odd = `template odd { variant size default one { one } }`
+  text = templates + odd + `scene s { use bin as b; use odd as o; select *.size = large; REST }`
+  expect mistake_in(text.replace("REST", "remove o")) == "no mistake"
+  expect mistake_in(text.replace("REST", ""))
+    == "in:5: `size` of /s/o has no choice `large`, only: one"
+  both = "object x \{ use bin as b; use bin as c }; object y \{ use bin as b }; "
+    + "select x/*.size = large; select */b.size = small"
+  expect mistake_in(scene("{both}; remove x/b")) == "no mistake"
+  expect mistake_in(scene(both)).ends_with("already selects `size` of /s/x/b")
+}
+
+test "a removal doesn't hide a copy from a weaker block's pattern, or one that's added later" {
+  expect sizes_in(`use shelf as x { select *.size = small }; remove x/a`, "/s/x/a").size == 3
+  text = templates + `
+     template t { object o; remove * }
+    scene s { use t as x { use bin as later }; select **.size = large }
+    `
+  expect paths_in(text) == ["/s", "/s/x", "/s/x/later", "/s/x/later/tray"]
+}
+
+test "a selection's pattern needs a target" {
+  body = each("object o", "use bin as b; remove b", "use shelf as x")
+  expect mistake_in(scene("{body}; select *.size = large"))
+    == "in:6: can't select `*.size`: the pattern matches nothing that has that variant"
+}
+
+test "two patterns in a block can't select the same variant of one target" {
+  second = each("large", "small")
+  expect mistake_in(scene("use shelf as x; select **.size = large\nselect x/*.size = {second}"))
+    == "in:7: this block's pattern at in:6 already selects `size` of /s/x/a"
 }

@@ -27,7 +27,7 @@ pub data Block {
 
 // What a block says about objects that are already there.
 pub data Edits {
-  removals: List<Removal> = [],  // These are sorted, so a parent comes before its children.
+  removals: Removals = Removals.of([]),
   selections: Map<Target, Selection> = Map(),
   assignments: Map<Target, Frozen<Assignment>> = Map(),
   patterns: List<PatternEdit> = [],  // These are weaker than the plain statements above.
@@ -36,7 +36,7 @@ pub data Edits {
 // A statement whose path is a pattern.
 pub data PatternEdit { pattern: Pattern, action: Action, location: Location }
 
-pub type Action = set(name: Text, Frozen<Assignment>) | remove
+pub type Action = set(name: Text, Frozen<Assignment>) | remove | select(name: Text, choice: Text)
 
 pub type ChildKind = object | use(template: Text) | joint(Ends)
 
@@ -67,5 +67,21 @@ pub spec fn Assignment.may_be_first(self, name: Text) -> Bool {
 
 // A block can't remove its own object, to which a stronger block may yet add children.
 pub data Removal { object: Subpath, location: Location } where not object.is_empty()
+
+pub type Removals { pub readonly sorted: List<Removal> }
+  // They can be searched, and a parent comes before its children.
+  claim every later in 0..@sorted.size {
+    every earlier in 0..later { @sorted[earlier].object <= @sorted[later].object }
+  }
+
+pub fn Removals.of(take removals: List<Removal>) -> Removals {
+  removals.sort_by(removal => removal.object[..])
+  Removals { sorted: removals }
+}
+
+pub fn Removals.has(self, object: Str) -> Bool {
+  at = @sorted.partition_point(removal => removal.object < object)
+  @sorted.get(at) is some(removal) and removal.object == object
+}
 
 pub data Selection { choice: Text, location: Location }

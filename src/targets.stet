@@ -18,6 +18,13 @@ pub fn removals(stage: Stage, scope: Scope) -> List<Removal> fails Mistake {
   written
 }
 
+// The block's `select` patterns acted as each copy was made, and had to have a target.
+pub fn check_selections(stage: Stage, scope: Scope) fails Mistake {
+  for statement in scope.edits.patterns {
+    if statement.action is :select(_, _) { _ = targets_of(stage, scope, statement) }
+  }
+}
+
 // Returns the settings that the block's patterns stand for.
 pub fn settings(stage: Stage, scope: Scope) -> Edits fails Mistake {
   var written = Edits {}
@@ -62,6 +69,7 @@ fn applies_to(action: Action, node: Node) -> Bool {
   match action {
     :set(name, assignment) => assignment.may_create or node.has_property(name)
     :remove => true
+    :select(name, _) => node.variants.has(name)
   }
 }
 
@@ -75,5 +83,7 @@ fn why_no_target(statement: PatternEdit) -> Text {
         + "to make a new property, use `add`"
     }
     :remove => "can't remove `{pattern}`: the pattern matches nothing"
+    :select(name, _) =>
+      "can't select `{pattern}.{name}`: the pattern matches nothing that has that variant"
   }
 }
