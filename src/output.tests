@@ -198,7 +198,21 @@ test "the random scenes make each mistake that expanding one can find" {
     "is already declared",
     "is missing a part",
     "which is a joint",
+    "the pattern matches nothing",
+    "already sets",
+    "already selects",
   ]
 
   expect mistakes.filter(words => not reports.any(report => report.contains(words))) == []
+}
+
+test "many of the valid random scenes have rows, and patterns of each kind" {
+  texts = List
+    .filled_by(300, seed => samples.sample(u64(seed)).written())
+    .filter(text => mistake_in(text) == "no mistake")
+  scenes = texts.map(text => text.cut_text("template").0.lines())
+  expect scenes.count(lines => lines.any(line => line.contains(" count "))) >= 20
+  for word in ["remove ", "select ", "add "] {
+    expect scenes.count(lines => lines.any(line => line.starts_with(word) and line.has('*'))) >= 20
+  }
 }

@@ -1,14 +1,14 @@
 // Makes random scenes for the model, and writes them in the scene language. Most paths are taken
 // from what's really there, so that many scenes are valid and many overrides collide.
 import random
-import ./model { Assign, Body, Kind, Names, Part, Remove, Select, Template, Thing, Variant }
+import ./model { Assign, Body, Kind, Names, Part, Remove, Row, Select, Template, Thing, Variant }
 
 pub data Sample { templates: List<Template>, scene: Body }
 
 type Maker { rng: random.Rng, templates: List<Template> = [], last_id: Int = 0 }
 
 // Some of these start alike, which would confuse a careless comparison of paths.
-const names: List<Text> = ["a", "a1", "a-b", "b", "b1", "c", "c_", "d", "e", "f", "g", "h"]
+const names: List<Text> = ["a", "a1", "a-b", "a-2", "b", "b1", "c", "c_", "d", "e", "f", "g", "h"]
 
 pub fn sample(seed: u64) -> Sample {
   var maker = Maker { rng: random.new(seed) }
@@ -17,9 +17,12 @@ pub fn sample(seed: u64) -> Sample {
     maker.templates.push(template)
   }
 
-  // Most first tries are invalid, and a valid scene tests more, so an invalid one gets a second.
+  // Most first tries are invalid, and a valid scene tests more, so an invalid one gets more.
   var scene = maker.body([Thing {}], 2)
-  _ = model.expand_scene(maker.templates, scene) catch _ { scene = maker.body([Thing {}], 2) }
+  for _ in 0..2 {
+    _ = model.expand_scene(maker.templates, scene) catch _ { scene = maker.body([Thing {}], 2) }
+  }
+
   Sample { templates: maker.templates, scene }
 }
 
@@ -96,16 +99,68 @@ fn Maker.body(edit self, before: [Thing], depth: Int, is_of_use: Bool = false) -
     }
   }
 
+  // Most patterns that would make the body invalid are left out.
+  for _ in 0..@rng.below(4) {
+    more = @with_pattern(body, @after(body, before))
+    if @is_valid(more, before) or @rng.below(60) == 0 { body = more }
+  }
+
+  // Two patterns seldom select the same variant by chance.
+  if body.selects.last() is some(last) and model.is_pattern(last.path) and @rng.below(15) == 0 {
+    body.selects.push(Select { ..last, id: @id(), path: @blurred(last.path) })
+  }
+
   body
+}
+
+fn Maker.is_valid(self, body: Body, before: [Thing]) -> Bool {
+  var things = copy before
+  model.apply_alone(@templates, body, edit things) catch _ { return false }
+  true
+}
+
+fn Maker.with_pattern(edit self, take body: Body, things: [Thing]) -> Body {
+  copies = things.filter(thing => thing.removed is none and not thing.choices.is_empty())
+  if not copies.is_empty() and @rng.below(2) == 0 {
+    path = @blurred(@path(copies))
+    body.selects.push(Select { id: @id(), path, variant: @rng.below(3) / 2, choice: @rng.below(2) })
+  } else if @rng.below(4) == 0 {
+    body.removes.push(Remove { id: @id(), path: @blurred(@path(things)) })
+  } else {
+    body.assigns.push(@assign(@blurred(@path(things))))
+  }
+
+  body
+}
+
+// Returns a pattern that matches the path, and often others.
+fn Maker.blurred(edit self, path: Names) -> Names {
+  var pattern = List<Text>()
+  for name in path {
+    match @rng.below(6) {
+      0 => pattern.push("*")
+      1 => pattern.push("**")
+      2 => pattern.push("{name[..1].trim_suffix("*")}*")
+      3 => pattern.append(["**", name])
+      else => pattern.push(name)
+    }
+  }
+
+  if not model.is_pattern(pattern) { pattern.push("**") }
+  pattern
 }
 
 fn Maker.part(edit self, siblings: [Thing], depth: Int) -> Part {
   is_careless = @rng.below(15) == 0  // It may then reuse a name, or connect a joint.
-  free = names.filter(name => is_careless or siblings.all(thing => thing.path != [name]))
+  free = names.filter(
+    name => is_careless
+      or siblings.all(thing => thing.path != [name] and thing.path != ["{name}-1"])
+  )
   name = copy (@rng.choice(free) else names[0])
   objects = siblings.filter(thing => is_careless or thing.ends.is_empty())
   from = @path(objects)
-  to = @path(objects)
+  joints = objects.filter(thing => not thing.ends.is_empty() and thing.removed is none)
+  to = @path(if joints.is_empty() { objects } else { joints })
   if from != to and @rng.below(2) == 0 {
     own = Body { assigns: if @rng.below(2) == 0 { [@assign([])] } else { [] } }
     return Part { id: @id(), name, kind: :joint(from, to), body: own }
@@ -114,11 +169,18 @@ fn Maker.part(edit self, siblings: [Thing], depth: Int) -> Part {
   is_use = not @templates.is_empty() and @rng.below(4) > 0
   kind: Kind = if is_use { :use(@rng.below(@templates.size)) } else { :object }
   bare = Part { id: @id(), name, kind, body: Body {} }
-  if depth == 0 { return bare }
+  row = if is_use and @rng.below(6) == 0 {
+    Row { count: 1 + @rng.below(3), step: [@rng.below(5) - 2, @rng.below(3), @rng.below(2)] }
+  } else {
+    none
+  }
+
+  if depth == 0 { return Part { ..bare, row } }
   inside = @after(Body { parts: [bare] }, [Thing {}])[1..]
     .map(thing => Thing { ..thing, path: copy thing.path[1..] })
   Part {
     ..bare,
+    row,
     body: @body(if inside.is_empty() { [Thing {}] } else { inside }, depth - 1, is_use),
   }
 }
@@ -188,6 +250,7 @@ fn heading(part: Part) -> Text {
   match part.kind {
     :object => "object {part.name}"
     :use(number) => "use t{number} as {part.name}"
+      + (part.row.map(row => " count {row.count} step {row.step}") else "")
     :joint(from, to) => "joint {part.name} from {end(from)} to {end(to)}"
   }
 }
