@@ -54,6 +54,7 @@ Each block is about one object, and its paths, such as `shelf/bin/lid`, lead dow
 | `add NAME = VALUE`, `add PATH.NAME = VALUE` | Sets a property, whether or not it's there. In every other way it's a setting. |
 | `object NAME { … }` | Adds a child. |
 | `use TEMPLATE as NAME { … }` | Adds a copy of a template. The block overrides it, and can add children. |
+| `use TEMPLATE as NAME count N step [X, Y, Z] { … }` | Adds a row of copies. |
 | `joint NAME from PATH to PATH { … }` | Connects two objects. `.` is the block's own object. |
 | `remove PATH` | Removes an object or a joint, with all that's inside it. |
 | `select VARIANT = CHOICE`, `select PATH.VARIANT = CHOICE` | Chooses a variant of a copy. |
@@ -78,6 +79,42 @@ declare their properties freely, so a misspelling in one can't be known, any mor
 and zero if they aren't set. Angles are in degrees, about the parent's x, y and z axes in that order.
 They're overridden like any property, so a use's position replaces its template's own. The compiler
 gives no meaning to any other property.
+
+## Rows and patterns
+
+    scene room {
+      use bin as b count 3 step [0.4, 0, 0] { position = [1, 0, 0] }
+      select b-*.size = large
+      **/lid.color = "red"
+      b-2/lid.color = "blue"  # An exception.
+    }
+
+**A row** is its uses written out: here `b-1`, `b-2` and `b-3`, each with that block, and no `b`. The
+count is from 1 to 10000. Copy k's `position` is the block's, or else zero, plus k − 1 steps along
+the parent's axes, rounded to 9 decimal places. It takes the place of the block's own setting, with
+the line of the `use`, so it replaces the template's position and a stronger block replaces it.
+
+**A pattern** can be the path of a setting, an `add`, a `select` or a `remove`, but not a joint's end
+or a question to `explain`. A name that ends in `*` matches every name that begins with the rest, so
+`*` is any child. `**` matches any number of names, or none. A pattern matches the objects and joints
+that its block or a weaker one has added and that neither removes, but never the block's own object.
+
+| In | Its targets are the matches |
+|-|-|
+| an override | that a weaker block has given the property. `position` and `rotation` are always there. |
+| `select` | that have the variant. |
+| `add`, `remove` | all of them. |
+
+- It acts once on each target, as the statement would with that path written out, and skips the other
+  matches. A pattern with no target is an error.
+- Within a block, patterns are weaker than plain statements, wherever they stand. Two patterns in one
+  block can't set the same property, or select the same variant, of one target.
+- A block's `remove` patterns are all matched first, and may overlap. Its plain removals come next,
+  and can't remove what a pattern took.
+
+Each pattern looks once at all that's inside its block's object, so a few broad patterns are quicker
+than thousands of narrow ones. A dozen over 14,400 bins build in about 0.2 seconds, much as their
+written-out lines do.
 
 ## The flat scene
 

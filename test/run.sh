@@ -27,6 +27,10 @@ expect_exit 0 "$PROGRAM" build "$examples/parts.scene" "$examples/stockroom.scen
 expect_text out '"from":"/stockroom/floor","to":"/stockroom/picking/north"'
 expect_exit 0 "$PROGRAM" explain /stockroom/picking/south/right/lid.color "$examples"/*.scene
 expect_text out '4. "red" from '
+expect_exit 0 "$PROGRAM" explain /stockroom/spares/rack-2/left/lid "$examples"/*.scene
+expect_text out '2. "yellow" from '
+expect_text out '3. "orange" from '
+expect_text out 'world position [0.9, 4, 1.02]'
 
 echo 'scene room { use bin as b { lit.color = "red" } }' > typo.scene
 expect_exit 1 "$PROGRAM" build "$examples/parts.scene" typo.scene
