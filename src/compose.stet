@@ -16,10 +16,10 @@ import ./pose
 import ./scope { Scope }
 import ./selections
 import ./source { Mistake, max_nesting }
-import ./stage { Node, Stage, Write }
+import ./stage { Node, Stage, Write, ancestors_are_present, no_path_is_empty }
 import ./syntax { Block, Child, Definition, Edits }
-import ./targets
-import ./tree { is_child }
+import ./targets { has_a_target }
+import ./tree { is_child, is_within }
 
 type Composer {
   templates: read Map<Text, Definition>,
@@ -136,7 +136,7 @@ fn Composer.apply_block(edit self, children: [Child], around: [Scope]) {
 
 fn Composer.apply_edits(edit self, scope: Scope) {
   spec path = scope.path
-  proved require @is_in_step()
+  proved require @is_in_step() and @stage.has_object(path)
   claim if succeeds {
     identical(@steps, old @steps + [:apply(scope)]) and @is_in_step()
   }
@@ -151,6 +151,7 @@ fn Composer.apply_edits(edit self, scope: Scope) {
 
   apply_removal_patterns(edit @stage, scope)
   apply_removals(edit @stage, scope)
+  spec cleared = @stage
   targets.check_selections(@stage, scope)
   check_selections(@stage, scope)
   if not scope.edits.patterns.is_empty() {
@@ -159,7 +160,8 @@ fn Composer.apply_edits(edit self, scope: Scope) {
   }
 
   apply_assignments(edit @stage, scope)
-  proof after_applying(old @stage, @stage, @templates, @steps, scope)
+  proof no_path_is_empty(old @stage)
+  proof after_applying(old @stage, cleared, @stage, @templates, @steps, scope)
   @steps = proof_only(@steps + [:apply(scope)])
 }
 
@@ -295,7 +297,55 @@ fn Composer.declare(edit self, path: Text, take node: Node, declaration: ProofOn
 }
 
 fn apply_removal_patterns(edit stage: Stage, scope: Scope) {
-  for removal in targets.removals(stage, scope) {
+  claim succeeds == every statement in scope.edits.patterns {
+    if statement.action is :remove { has_a_target(old stage, scope, statement) }
+  }
+
+  claim if succeeds {
+    every object: Text {
+      stage.has_object(object)
+        == ((old stage).has_object(object) and not scope.removes_by_pattern(object))
+    }
+  }
+
+  claim stage.last_path() == (old stage).last_path() and stage.paths() == (old stage).paths()
+  claim stage.differs_only_within(old stage, scope.path)
+  claim every object: Text {
+    every name: Text {
+      identical(stage.history(object, name), (old stage).history(object, name))
+    }
+  }
+
+  claim stage.keeps_nodes(old stage)
+
+  removals = targets.removals(stage, scope)
+  prove every object: Text {
+    every outer: Text {
+      if stage.has_object(object)
+          and is_within(object, outer)
+          and scope.has_removal_pattern_for(outer) {
+        stage.has_object(outer)
+      }
+    }
+  } by {
+    ancestors_are_present(stage, object, outer)
+  }
+
+  for at, removal in removals {
+    invariant every object: Text {
+      stage.has_object(object)
+        == ((old stage).has_object(object)
+          and not any done in removals[..at] { is_within(object, scope.path + done.object) })
+    }
+
+    invariant every object: Text {
+      every name: Text {
+        identical(stage.history(object, name), (old stage).history(object, name))
+      }
+    }
+
+    invariant stage.keeps_nodes(old stage)
+
     // An earlier one may have taken it, which is allowed.
     _ = stage.remove(scope.path + removal.object, scope.origin(removal.location))
   }

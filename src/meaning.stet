@@ -6,8 +6,9 @@ part proofs/meaning
 
 import ./layer { Instance, Layer, Origin }
 import ./scope { Scope, max_text_size }
-import ./stage { Node, Pick, Stage, Write }
-import ./syntax { Block, Child, Definition, Target, Variant }
+import ./stage { Node, Pick, Stage, Write, scene_is_first }
+import ./syntax { Block, Child, Definition, PatternEdit, Target, Variant }
+import ./targets { has_a_target, is_target, writes_on }
 import ./tree { is_child, is_within }
 
 pub type Templates = Map<Text, Definition>
@@ -16,8 +17,24 @@ pub spec fn default_pick(variant: Variant, layer: Frozen<Layer>) -> Pick {
   Pick { choice: variant.default, origin: Origin { location: variant.location, layer } }
 }
 
+// The selections that these blocks make of one variant of one copy. In each block, a pattern's
+// comes first. A pattern skips a copy that its own block or a weaker one removes.
 pub spec fn picks_in(scopes: [Scope], object: Text, name: Text) -> [Pick] {
-  scopes.flat_map(scope => scope.picks(object, name))
+  scope = scopes.last() else return []
+  picks_in(scopes[..scopes.size - 1], object, name)
+    + (if any_removes(scopes, object) { [] } else { scope.pattern_picks(object, name) })
+    + scope.picks(object, name)
+}
+
+pub spec fn any_removes(scopes: [Scope], object: Text) -> Bool {
+  any scope in scopes { scope.removes(object) or scope.removes_by_pattern(object) }
+}
+
+// Two patterns of one of these blocks select the variant.
+pub spec fn has_clash(scopes: [Scope], object: Text, name: Text) -> Bool {
+  any at, scope in scopes {
+    not any_removes(scopes[..at + 1], object) and scope.pattern_picks(object, name).size > 1
+  }
 }
 
 // An `object`, a `use` or a `joint`, as it applies to one parent. `around` has the block that it's
@@ -76,6 +93,12 @@ pub spec fn Declaration.inside(self, templates: Templates) -> [Scope] {
       .map(copied => Scope { path: @path, edits: copied.block.edits, layer: copied.layer })
     + [@body()]
     + @around
+}
+
+pub spec fn Declaration.has_variant(self, templates: Templates, name: Text) -> Bool {
+  @child.kind is :use(template)
+    and templates.get(template) is some(definition)
+    and definition.variants.has(name)
 }
 
 // The node is what this statement makes. A copy has each of its template's variants and no others.
@@ -173,6 +196,8 @@ pub spec fn stay_within(steps: [Step], path: Text, around: [Scope]) -> Bool {
 spec fn room_in(path: Text) -> Int { max(max_text_size - path.size, 0) }
 
 pub spec fn scene_scope(scene: Definition) -> Scope {
+  require "/{scene.name}".size <= max_text_size
+
   Scope {
     path: "/{scene.name}",
     edits: scene.body.edits,
@@ -181,12 +206,23 @@ pub spec fn scene_scope(scene: Definition) -> Scope {
 }
 
 pub spec fn scene_steps(templates: Templates, scene: Definition) -> [Step] {
+  if "/{scene.name}".size > max_text_size { return [] }
   block_steps(templates, scene.body.children, scene_scope(scene), [])
 }
 
-// Every override of one property, from the weakest to the strongest.
+// Every setting of one property, from the weakest to the strongest. In each block, a pattern's
+// comes first, if the object is there for that block.
 pub spec fn writes_in(steps: [Step], object: Text, name: Text) -> [Write] {
-  steps.flat_map(step => if step is :apply(scope) { scope.writes(object, name) } else { [] })
+  step = steps.last() else return []
+  weaker = writes_in(steps[..steps.size - 1], object, name)
+  :apply(scope) = step else return weaker
+  by_pattern = scope.pattern_writes(object, name, is_given: not weaker.is_empty())
+  weaker + (if is_there(steps, object) { by_pattern } else { [] }) + scope.writes(object, name)
+}
+
+// These steps declare the object, and don't remove it.
+pub spec fn is_there(steps: [Step], object: Text) -> Bool {
+  paths_in(steps).has(object) and not is_removed_in(steps, object)
 }
 
 // Each history has every override that was aimed at it, in order, and nothing else.
@@ -221,8 +257,55 @@ pub spec fn has_targets_of(stage: Stage, steps: [Step]) -> Bool {
   }
 }
 
+// The object is a target of one of the patterns in a block, which follows the `earlier` steps.
+pub spec fn is_target_in(
+  templates: Templates,
+  earlier: [Step],
+  scope: Scope,
+  statement: PatternEdit,
+  object: Text,
+) -> Bool {
+  is_kept = is_there(earlier + [:apply(scope)], object)
+  scope.is_matched(statement.pattern, object) and match statement.action {
+    :remove => is_there(earlier, object)
+    :set(name, assignment) =>
+      is_kept and (assignment.may_be_first(name) or not writes_in(earlier, object, name).is_empty())
+    :select(name, _) => is_kept and any step in earlier {
+      step is :declare(use) and use.path == object and use.has_variant(templates, name)
+    }
+  }
+}
+
+// No pattern of any block, however deep, is without a target.
+pub spec fn patterns_have_targets(templates: Templates, steps: [Step]) -> Bool {
+  opaque
+  every at, step in steps {
+    if step is :apply(scope) { each_has_a_target(templates, steps[..at], scope) }
+  }
+}
+
+pub spec fn each_has_a_target(templates: Templates, earlier: [Step], scope: Scope) -> Bool {
+  opaque
+  every statement in scope.edits.patterns {
+    any object: Text { is_target_in(templates, earlier, scope, statement, object) }
+  }
+}
+
 pub spec fn is_removed_in(steps: [Step], object: Text) -> Bool {
-  any step in steps { step is :apply(scope) and scope.removes(object) }
+  (any step in steps { step is :apply(scope) and scope.removes(object) })
+    or is_removed_by_pattern_in(steps, object)
+}
+
+// A pattern only takes what was declared before its block was applied.
+pub spec fn is_removed_by_pattern_in(steps: [Step], object: Text) -> Bool {
+  claim if result { paths_in(steps).has(object) }
+
+  step = steps.last() else return false
+  earlier = steps[..steps.size - 1]
+  is_removed_by_pattern_in(earlier, object)
+    or (step is :apply(scope)
+      and scope.removes_by_pattern(object)
+      and paths_in(earlier).has(object))
 }
 
 // A node is gone if some block removes it or what it's inside, and for no other reason.
@@ -238,6 +321,7 @@ pub spec fn is_result_of(stage: Stage, templates: Templates, steps: [Step]) -> B
     and has_histories_of(stage, steps)
     and has_removals_of(stage, steps)
     and has_targets_of(stage, steps)
+    and patterns_have_targets(templates, steps)
 }
 
 // The two blocks are the same, except for one child, which only has to keep its name.

@@ -5,7 +5,7 @@ import ./flat { Flat, flatten }
 import ./library { Library }
 import ./meaning {
   differ_only_in, is_declared, is_present_if_declared, is_removed_in, paths_in,
-  scene_selection_wins, scene_steps, scenes_agree, writes_in,
+  patterns_have_targets, scene_selection_wins, scene_steps, scenes_agree, writes_in,
 }
 import ./stage { Node }
 import ./syntax { Definition, Target }
@@ -58,6 +58,14 @@ pub proof fn overrides_invent_nothing(
   claim if compose(definitions, scene) returns _
       and writes_in(steps, path, name).first() is some(weakest) {
     weakest.assignment.may_create or name == "position" or name == "rotation"
+  }
+}
+
+// Every pattern in a block that the scene uses has a target. `writes_in`, `picks_in` and
+// `is_removed_in` say what it does to each.
+pub proof fn no_pattern_is_ignored(definitions: Library, scene: Definition) {
+  claim if compose(definitions, scene) returns _ {
+    patterns_have_targets(definitions.templates, scene_steps(definitions.templates, scene))
   }
 }
 

@@ -1,10 +1,10 @@
 // A block's edits, as they apply to one object. The spec functions are part of meaning.stet's
 // account.
 import ./layer { Layer, Origin }
-import ./pattern { Pattern }
+import ./pattern { Pattern, is_match }
 import ./source { Location }
 import ./stage { Pick, Stage, Write }
-import ./syntax { Edits, Target }
+import ./syntax { Edits, PatternEdit, Target }
 import ./tree { is_inside, is_within }
 
 // No text of a running program is longer. This is what ends the expansion of a template that
@@ -22,21 +22,35 @@ pub fn Scope.subpath(self, object: Str) -> Str? {
   if is_inside(object, @path) { object[@path.size..] } else { none }
 }
 
-// A pattern never matches its block's own object.
 pub fn Scope.matches(self, pattern: Pattern, object: Str) -> Bool {
+  claim result == @is_matched(pattern, object)
+
   @subpath(object) is some(subpath) and not subpath.is_empty() and pattern.matches(subpath)
 }
 
 // Whether one of the block's removals, plain or not, names this object or one that it's inside.
 pub fn Scope.would_remove(self, object: Str) -> Bool {
+  claim result == (@removes(object) or @removes_by_pattern(object))
+
   for end in @path.size + 1..object.size + 1 {
+    invariant every outer: Text {
+      if is_within(object, outer) and outer.size < end { not @names_for_removal(outer) }
+    }
+
     if (end == object.size or object[end] == '/') and @removes_just(object[..end]) { return true }
   }
 
   false
 }
 
+spec fn Scope.names_for_removal(self, object: Text) -> Bool {
+  (any removal in @edits.removals.sorted { object == @path + removal.object })
+    or @has_removal_pattern_for(object)
+}
+
 fn Scope.removes_just(self, object: Str) -> Bool {
+  claim result == @names_for_removal(object)
+
   subpath = @subpath(object) else return false
   @edits.removals.has(subpath)
     or @edits.patterns.any(
@@ -50,7 +64,7 @@ pub spec fn Scope.target(self, object: Text, name: Text) -> Target? {
   Target { object: object[@path.size..], name }
 }
 
-// The block's selection of this variant, if it has one.
+// The block's plain selection of this variant, if it has one.
 pub spec fn Scope.picks(self, object: Text, name: Text) -> [Pick] {
   target = @target(object, name) else return []
   selection = @edits.selections.get(target) else return []
@@ -62,12 +76,12 @@ pub spec fn Scope.picks(self, object: Text, name: Text) -> [Pick] {
   ]
 }
 
-// The block removes this object, or one that it's inside.
+// One of the block's plain removals names this object, or one that it's inside.
 pub spec fn Scope.removes(self, object: Text) -> Bool {
   any removal in @edits.removals.sorted { is_within(object, @path + removal.object) }
 }
 
-// Each of the block's overrides, removals and selections names something that was declared.
+// Each of the block's plain overrides, removals and selections names something that was declared.
 pub spec fn Scope.has_its_targets(self, stage: Stage) -> Bool {
   (every target, _ in @edits.assignments { stage.nodes.has(@path + target.object) })
     and (every removal in @edits.removals.sorted { stage.nodes.has(@path + removal.object) })
@@ -76,9 +90,54 @@ pub spec fn Scope.has_its_targets(self, stage: Stage) -> Bool {
     }
 }
 
-// The block's override of this property, if it has one.
+// The block's plain setting of this property, if it has one.
 pub spec fn Scope.writes(self, object: Text, name: Text) -> [Write] {
   target = @target(object, name) else return []
   assignment = @edits.assignments.get(target) else return []
   [Write { assignment, layer: @layer }]
+}
+
+// A pattern only matches what's inside its block's object, and never that object itself.
+pub spec fn Scope.is_matched(self, pattern: Pattern, object: Text) -> Bool {
+  is_within(object, @path) and object != @path and is_match(pattern.parts, object[@path.size..])
+}
+
+pub spec fn Scope.has_removal_pattern_for(self, object: Text) -> Bool {
+  any statement in @edits.patterns {
+    statement.action is :remove and @is_matched(statement.pattern, object)
+  }
+}
+
+// One of the block's `remove` patterns matches this object, or one that it's inside.
+pub spec fn Scope.removes_by_pattern(self, object: Text) -> Bool {
+  any outer: Text { is_within(object, outer) and @has_removal_pattern_for(outer) }
+}
+
+// What one pattern selects in a copy that's there, and has this variant.
+pub spec fn Scope.picks_by(self, statement: PatternEdit, object: Text, name: Text) -> [Pick] {
+  :select(variant, choice) = statement.action else return []
+  if variant != name or not @is_matched(statement.pattern, object) { return [] }
+  [Pick { choice, origin: Origin { location: statement.location, layer: @layer } }]
+}
+
+pub spec fn Scope.pattern_picks(self, object: Text, name: Text) -> [Pick] {
+  @edits.patterns.flat_map(statement => @picks_by(statement, object, name))
+}
+
+// What one pattern sets on an object that's there. `is_given` says whether a weaker block has given
+// the object this property.
+pub spec fn Scope.writes_by(
+  self,
+  statement: PatternEdit,
+  object: Text,
+  name: Text,
+  is_given: Bool,
+) -> [Write] {
+  :set(property, assignment) = statement.action else return []
+  if property != name or not @is_matched(statement.pattern, object) { return [] }
+  if is_given or assignment.may_be_first(name) { [Write { assignment, layer: @layer }] } else { [] }
+}
+
+pub spec fn Scope.pattern_writes(self, object: Text, name: Text, is_given: Bool) -> [Write] {
+  @edits.patterns.flat_map(statement => @writes_by(statement, object, name, is_given))
 }

@@ -1,6 +1,6 @@
 // Decides which choice of a variant each copy of a template gets.
 import ./layer { Layer, Origin }
-import ./meaning { default_pick, picks_in }
+import ./meaning { any_removes, default_pick, has_clash, picks_in }
 import ./scope { Scope }
 import ./stage { Decision, Pick }
 import ./syntax { Target, Variant }
@@ -19,7 +19,9 @@ pub fn decide(
     result.history() == [default_pick(variant, layer)] + picks_in(scopes, path, name)
   }
 
-  claim succeeds == every pick in picks_in(scopes, path, name) { variant.choices.has(pick.choice) }
+  claim succeeds
+    == (not has_clash(scopes, path, name)
+      and every pick in picks_in(scopes, path, name) { variant.choices.has(pick.choice) })
 
   picks = picks_of(scopes, path, name)
   for pick in reverse picks {
@@ -41,12 +43,17 @@ pub fn decide(
 
 fn picks_of(scopes: [Scope], path: Text, name: Text) -> List<Pick> {
   claim if succeeds { result == picks_in(scopes, path, name) }
+  claim fails == has_clash(scopes, path, name)
 
   // A pattern skips a copy that its block or a weaker one removes. That hasn't happened yet, but it
   // only depends on the copy's path.
   has_patterns = scopes.any(scope => not scope.edits.patterns.is_empty())
   var picks = List<Pick>(), is_removed = false
-  for scope in scopes {
+  for at, scope in scopes {
+    invariant picks == picks_in(scopes[..at], path, name)
+    invariant if has_patterns { is_removed == any_removes(scopes[..at], path) }
+    invariant not has_clash(scopes[..at], path, name)
+
     if has_patterns and not is_removed {
       is_removed = scope.would_remove(path)
       if not is_removed and pattern_pick(scope, path, name) is some(pick) { picks.push(pick) }
@@ -59,8 +66,14 @@ fn picks_of(scopes: [Scope], path: Text, name: Text) -> List<Pick> {
 }
 
 fn pattern_pick(scope: Scope, path: Text, name: Text) -> Pick? {
+  claim if succeeds { scope.pattern_picks(path, name) == listed(result) }
+  claim fails == (scope.pattern_picks(path, name).size > 1)
+
   var found: Pick? = none
-  for statement in scope.edits.patterns {
+  for at, statement in scope.edits.patterns {
+    invariant scope.edits.patterns[..at].flat_map(done => scope.picks_by(done, path, name))
+      == listed(found)
+
     :select(variant, choice) = statement.action else continue
     if variant != name or not scope.matches(statement.pattern, path) { continue }
     origin = scope.origin(statement.location)
@@ -77,7 +90,13 @@ fn pattern_pick(scope: Scope, path: Text, name: Text) -> Pick? {
 }
 
 fn plain_pick(scope: Scope, path: Text, name: Text) -> Pick? {
+  claim scope.picks(path, name) == listed(result)
+
   if scope.edits.selections.is_empty() { return none }
   selection = try scope.edits.selections.get(Target { object: try scope.subpath(path), name })
   Pick { choice: selection.choice, origin: scope.origin(selection.location) }
+}
+
+spec fn listed(found: Pick?) -> [Pick] {
+  if found is some(pick) { [pick] } else { [] }
 }

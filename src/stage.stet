@@ -47,6 +47,12 @@ pub fn Node.has_property(self, name: Str) -> Bool {
 pub type Stage { pub readonly nodes: Map<Text, Node> }
   // Each node is directly followed by all that's inside it, which `remove` relies on.
   claim every at in 0..@nodes.size { is_in_place(@nodes, at) }
+  // Nothing is left inside a removed object.
+  claim every _, node in @nodes {
+    if node.removal is none and node.parent is some(parent) {
+      @nodes.get(parent) is some(outer) and outer.removal is none
+    }
+  }
   // No override has created a property.
   claim every _, node in @nodes { node.has_nothing_invented() }
 

@@ -80,6 +80,8 @@ pub fn Removals.of(take removals: List<Removal>) -> Removals {
 }
 
 pub fn Removals.has(self, object: Str) -> Bool {
+  claim result == any removal in @sorted { removal.object == object }
+
   at = @sorted.partition_point(removal => removal.object < object)
   @sorted.get(at) is some(removal) and removal.object == object
 }

@@ -42,21 +42,49 @@ pub proof fn after_declaring(
 
   prove has_targets_of(after, more) by { unfold has_targets_of(before, steps) }
 
+  prove not paths_in(steps).has(path) by { unfold has_nodes_of(before, templates, steps) }
   starts_present(before, steps, path, declaration.parent)
   prove has_removals_of(after, more) by { unfold has_removals_of(before, steps) }
+
+  keeps_targets(templates, steps, :declare(declaration))
+}
+
+proof fn keeps_targets(templates: Templates, steps: [Step], step: Step) {
+  require patterns_have_targets(templates, steps)
+  require if step is :apply(scope) { each_has_a_target(templates, steps, scope) }
+  claim patterns_have_targets(templates, steps + [step])
+
+  unfold patterns_have_targets(templates, steps)
+  unfold patterns_have_targets(templates, steps + [step])
+  prove every at in 0..steps.size + 1 { identical((steps + [step])[..at], steps[..at]) }
 }
 
 // An earlier removal can't cover a new child, since it would have taken the parent too.
 proof fn starts_present(stage: Stage, steps: [Step], path: Text, parent: Text) {
   require has_removals_of(stage, steps), has_targets_of(stage, steps)
   require is_child(path, parent), stage.has_object(parent), not stage.nodes.has(path)
+  require not paths_in(steps).has(path)
   claim not is_removed_in(steps, path)
 
   prove not is_removed_in(steps, parent)
 }
 
+// `cleared` is the stage after the block's removals, and before its settings.
+spec fn is_cleared(before: Stage, cleared: Stage, scope: Scope) -> Bool {
+  cleared.keeps_nodes(before) and every object: Text {
+    cleared.has_object(object)
+        == (before.has_object(object)
+          and not scope.removes(object)
+          and not scope.removes_by_pattern(object))
+      and every name: Text {
+        identical(cleared.history(object, name), before.history(object, name))
+      }
+  }
+}
+
 pub proof fn after_applying(
   before: Stage,
+  cleared: Stage,
   after: Stage,
   templates: Templates,
   steps: [Step],
@@ -64,15 +92,21 @@ pub proof fn after_applying(
 ) {
   require is_result_of(before, templates, steps), scope.has_its_targets(before)
   require after.paths() == before.paths(), after.keeps_nodes(before)
-  require every object: Text {
-    after.has_object(object) == (before.has_object(object) and not scope.removes(object))
+  require not scope.path.is_empty()
+  require every statement in scope.edits.patterns {
+    has_a_target(if statement.action is :remove { before } else { cleared }, scope, statement)
   }
+
+  require is_cleared(before, cleared, scope)
+  require every object: Text { after.has_object(object) == cleared.has_object(object) }
 
   require every object: Text {
     every name: Text {
       identical(
         after.history(object, name),
-        before.history(object, name) + scope.writes(object, name),
+        before.history(object, name)
+          + writes_on(cleared, scope, scope.edits.patterns, object, name)
+          + scope.writes(object, name),
       )
     }
   }
@@ -82,12 +116,134 @@ pub proof fn after_applying(
   more = steps + [Step.apply(scope)]
   prove has_nodes_of(after, templates, more) by { unfold has_nodes_of(after, templates, more) }
 
-  prove has_histories_of(after, more)
-
   prove has_targets_of(after, more) by { unfold has_targets_of(before, steps) }
 
+  prove every object: Text { tracks(before, cleared, steps, scope, object) } by {
+    keeps_track(before, cleared, templates, steps, scope, object)
+  }
+
+  prove has_removals_of(after, more) by { unfold has_removals_of(after, more) }
+
+  prove has_histories_of(after, more) by {
+    unfold has_histories_of(before, steps)
+    unfold has_histories_of(after, more)
+    prove every object: Text {
+      every name: Text {
+        identical(after.history(object, name), writes_in(more, object, name))
+      }
+    } by {
+      writes_follow(before, cleared, steps, scope, object, name)
+    }
+  }
+
+  prove every statement in scope.edits.patterns {
+    any object: Text { is_target_in(templates, steps, scope, statement, object) }
+  } by {
+    targets_agree(before, cleared, templates, steps, scope, statement)
+  }
+
+  prove each_has_a_target(templates, steps, scope) by {
+    unfold each_has_a_target(templates, steps, scope)
+  }
+
+  keeps_targets(templates, steps, :apply(scope))
+}
+
+// The stage and the steps agree on whether the object is there, before the block and after it.
+spec fn tracks(before: Stage, cleared: Stage, steps: [Step], scope: Scope, object: Text) -> Bool {
+  more = steps + [Step.apply(scope)]
+  (if before.nodes.has(object) {
+    cleared.has_object(object) == not is_removed_in(more, object)
+  })
+    and if is_within(object, scope.path) and object != scope.path {
+      before.has_object(object) == is_there(steps, object)
+        and cleared.has_object(object) == is_there(more, object)
+    }
+}
+
+proof fn keeps_track(
+  before: Stage,
+  cleared: Stage,
+  templates: Templates,
+  steps: [Step],
+  scope: Scope,
+  object: Text,
+) {
+  require is_result_of(before, templates, steps), is_cleared(before, cleared, scope)
+  require not scope.path.is_empty()
+  claim tracks(before, cleared, steps, scope, object)
+
+  prove before.nodes.size > 0
+
+  is_present_if_declared(before, templates, steps, object)
+  scene_is_first(before)
+  prove before.nodes.has(object)
+      == (object == before.nodes.key_at(0) or paths_in(steps).has(object)) by {
+    unfold has_nodes_of(before, templates, steps)
+  }
+
+  prove if is_within(object, scope.path) and object != scope.path {
+    object != before.nodes.key_at(0)
+  }
+
+  prove if scope.removes_by_pattern(object) {
+    is_within(object, scope.path) and object != scope.path
+  }
+
+  one_more_removal(steps, scope, object)
+}
+
+proof fn one_more_removal(steps: [Step], scope: Scope, object: Text) {
+  claim paths_in(steps + [:apply(scope)]) == paths_in(steps)
+  claim is_removed_in(steps + [:apply(scope)], object)
+    == (is_removed_in(steps, object)
+      or scope.removes(object)
+      or (scope.removes_by_pattern(object) and paths_in(steps).has(object)))
+}
+
+proof fn writes_follow(
+  before: Stage,
+  cleared: Stage,
+  steps: [Step],
+  scope: Scope,
+  object: Text,
+  name: Text,
+) {
+  require tracks(before, cleared, steps, scope, object)
+  require identical(cleared.history(object, name), writes_in(steps, object, name))
+  claim identical(
+    writes_in(steps + [:apply(scope)], object, name),
+    writes_in(steps, object, name)
+      + writes_on(cleared, scope, scope.edits.patterns, object, name)
+      + scope.writes(object, name),
+  )
+}
+
+proof fn targets_agree(
+  before: Stage,
+  cleared: Stage,
+  templates: Templates,
+  steps: [Step],
+  scope: Scope,
+  statement: PatternEdit,
+) {
+  spec stage = if statement.action is :remove { before } else { cleared }
+
+  require is_result_of(before, templates, steps), is_cleared(before, cleared, scope)
+  require not scope.path.is_empty(), has_a_target(stage, scope, statement)
+
+  claim any object: Text { is_target_in(templates, steps, scope, statement, object) }
+
   prove every object: Text {
-    is_removed_in(more, object) == (is_removed_in(steps, object) or scope.removes(object))
+    if is_target(stage, scope, statement, object) {
+      is_target_in(templates, steps, scope, statement, object)
+    }
+  } by {
+    keeps_track(before, cleared, templates, steps, scope, object)
+    scene_is_first(before)
+    prove object != before.nodes.key_at(0)
+    is_declared(before, templates, steps, object)
+    unfold has_histories_of(before, steps)
   }
 }
 
@@ -158,11 +314,6 @@ proof fn outermost_wins(
   require identical(declaration.around.last(), scope), scope.edits.selections.has(target)
   require declaration.path == scope.path + target.object
   claim node.variants[target.name].winner.choice == scope.edits.selections[target].choice
-
-  scopes = [declaration.body()] + declaration.around
-  prove picks_in(scopes, declaration.path, target.name)
-    == picks_in(scopes[..scopes.size - 1], declaration.path, target.name)
-      + scope.picks(declaration.path, target.name)
 }
 
 // Both have this object or neither does, and they give its property the same history.
@@ -170,6 +321,53 @@ pub spec fn agree_on(a: [Step], b: [Step], object: Text, name: Text) -> Bool {
   paths_in(a).has(object) == paths_in(b).has(object)
     and is_removed_in(a, object) == is_removed_in(b, object)
     and identical(writes_in(a, object, name), writes_in(b, object, name))
+}
+
+spec fn reaches(step: Step, object: Text) -> Bool {
+  match step {
+    :declare(declaration) => declaration.path == object
+    :apply(scope) => is_within(object, scope.path)
+  }
+}
+
+spec fn reaching(steps: [Step], object: Text) -> [Step] {
+  steps.filter(step => reaches(step, object))
+}
+
+// What becomes of an object depends only on the steps that reach it.
+proof fn others_dont_matter(steps: [Step], object: Text, name: Text) {
+  decreases steps.size
+  claim agree_on(steps, reaching(steps, object), object, name)
+
+  if steps.last() is some(step) {
+    earlier = steps[..steps.size - 1]
+    others_dont_matter(earlier, object, name)
+    prove identical(steps, earlier + [step])
+    if reaches(step, object) {
+      prove identical(reaching(steps, object), reaching(earlier, object) + [step])
+      agree_after(earlier, reaching(earlier, object), step, object, name)
+    } else {
+      prove identical(reaching(steps, object), reaching(earlier, object))
+      says_nothing(earlier, step, object, name)
+    }
+  }
+}
+
+proof fn agree_after(a: [Step], b: [Step], step: Step, object: Text, name: Text) {
+  require agree_on(a, b, object, name)
+  claim agree_on(a + [step], b + [step], object, name)
+
+  if step is :apply(scope) {
+    one_more_removal(a, scope, object)
+    one_more_removal(b, scope, object)
+  }
+}
+
+proof fn says_nothing(steps: [Step], step: Step, object: Text, name: Text) {
+  require not reaches(step, object)
+  claim agree_on(steps + [step], steps, object, name)
+
+  if step is :apply(scope) { one_more_removal(steps, scope, object) }
 }
 
 pub proof fn scenes_agree(
@@ -184,10 +382,16 @@ pub proof fn scenes_agree(
   require not is_within(object, "/{a.name}/{a.body.children[changed].name}")
   claim agree_on(scene_steps(templates, a), scene_steps(templates, b), object, name)
 
-  prove identical(scene_scope(a), scene_scope(b))
-
-  (scope, count) = (scene_scope(a), a.body.children.size)
-  children_agree(templates, a.body, b.body, scope, count, changed, object, name)
+  if "/{a.name}".size <= max_text_size {
+    prove identical(scene_scope(a), scene_scope(b))
+    children_agree(templates, a.body, b.body, scene_scope(a), a.body.children.size, changed, object)
+    prove identical(
+      reaching(scene_steps(templates, a), object),
+      reaching(scene_steps(templates, b), object),
+    )
+    others_dont_matter(scene_steps(templates, a), object, name)
+    others_dont_matter(scene_steps(templates, b), object, name)
+  }
 }
 
 proof fn children_agree(
@@ -198,60 +402,31 @@ proof fn children_agree(
   count: Int,
   changed: Int,
   object: Text,
-  name: Text,
 ) {
   require differ_only_in(a, b, changed)
   require not is_within(object, "{scope.path}/{a.children[changed].name}")
   require 0 <= count <= a.children.size
   decreases count
-  claim agree_on(
-    children_steps(templates, a.children, scope, [], count),
-    children_steps(templates, b.children, scope, [], count),
-    object,
-    name,
+  claim identical(
+    reaching(children_steps(templates, a.children, scope, [], count), object),
+    reaching(children_steps(templates, b.children, scope, [], count), object),
   )
 
   if count > 0 {
-    children_agree(templates, a, b, scope, count - 1, changed, object, name)
+    children_agree(templates, a, b, scope, count - 1, changed, object)
     first = child_steps(templates, scope.path, a.children[count - 1], scope.layer, [scope])
     second = child_steps(templates, scope.path, b.children[count - 1], scope.layer, [scope])
     if count - 1 == changed {
       path = "{scope.path}/{a.children[changed].name}"
-      says_nothing_outside(first, path, [scope], object, name)
-      says_nothing_outside(second, path, [scope], object, name)
+      reaches_nothing_outside(first, path, [scope], object)
+      reaches_nothing_outside(second, path, [scope], object)
     }
 
-    agree_when_joined(
-      children_steps(templates, a.children, scope, [], count - 1),
-      children_steps(templates, b.children, scope, [], count - 1),
-      first,
-      second,
-      object,
-      name,
-    )
+    prove identical(reaching(first, object), reaching(second, object))
   }
 }
 
-proof fn says_nothing_outside(
-  steps: [Step],
-  path: Text,
-  around: [Scope],
-  object: Text,
-  name: Text,
-) {
+proof fn reaches_nothing_outside(steps: [Step], path: Text, around: [Scope], object: Text) {
   require stay_within(steps, path, around), not is_within(object, path)
-  claim not paths_in(steps).has(object), not is_removed_in(steps, object)
-  claim writes_in(steps, object, name).is_empty()
-}
-
-proof fn agree_when_joined(
-  a: [Step],
-  b: [Step],
-  after_a: [Step],
-  after_b: [Step],
-  object: Text,
-  name: Text,
-) {
-  require agree_on(a, b, object, name), agree_on(after_a, after_b, object, name)
-  claim agree_on(a + after_a, b + after_b, object, name)
+  claim reaching(steps, object).is_empty()
 }

@@ -1,8 +1,9 @@
-// Why a removal only has to look at the nodes that directly follow its object.
+// Why a removal only has to look at the nodes that directly follow its object, and why it
+// leaves none behind.
 part of stage
 
 // What's inside a node is one unbroken run, which starts at that node.
-proof fn contents_follow(stage: Stage, first: Int) {
+pub proof fn contents_follow(stage: Stage, first: Int) {
   require 0 <= first < stage.nodes.size
   claim every last in 0..stage.nodes.size {
     if is_within(stage.nodes.key_at(last), stage.nodes.key_at(first)) {
@@ -31,4 +32,29 @@ proof fn run_ends_at(stage: Stage, first: Int, last: Int) {
       run_ends_at(stage, first, last - 1)
     }
   }
+}
+
+pub proof fn ancestors_are_present(stage: Stage, path: Text, ancestor: Text) {
+  require stage.has_object(path), is_within(path, ancestor), not ancestor.is_empty()
+  decreases path.size
+  claim stage.has_object(ancestor)
+
+  if path != ancestor and stage.nodes.position(path) is some(at) {
+    prove is_in_place(stage.nodes, at)
+    ancestors_of_child(path, stage.nodes[path].parent else "", ancestor)
+    if stage.nodes[path].parent is some(parent) { ancestors_are_present(stage, parent, ancestor) }
+  }
+}
+
+pub proof fn scene_is_first(stage: Stage) {
+  require stage.nodes.size > 0
+  claim is_child(stage.nodes.key_at(0), "")
+
+  prove is_in_place(stage.nodes, 0)
+}
+
+pub proof fn no_path_is_empty(stage: Stage) {
+  claim not stage.nodes.has("")
+
+  if stage.nodes.position("") is some(at) { prove is_in_place(stage.nodes, at) }
 }
