@@ -2,7 +2,7 @@
 import vectors { Vec3 }
 import ./pose
 import ./source { Mistake }
-import ./syntax { Assignment, Child, Target }
+import ./syntax { Assignment, Block, Child, Edits, Target }
 
 pub const max_count = 10_000
 
@@ -11,6 +11,12 @@ pub data Row { count: Count, step: Vec3<F64> }
 
 // `use` is the statement as it would be without its count and its step.
 pub fn Row.written_out(self, use: Child) -> List<Child> fails Mistake {
+  claim if succeeds {
+    result.size == @count and every index, child in result {
+      child.name == "{use.name}-{index + 1}" and differs_only_in_position(child, use)
+    }
+  }
+
   target = Target { object: "", name: pose.position_property }
   start = if use.body.edits.assignments.get(target) is some(own) {
     pose.as_vector(own.new_value) else panic("the parser checked its form")
@@ -33,4 +39,20 @@ pub fn Row.written_out(self, use: Child) -> List<Child> fails Mistake {
   }
 
   copies
+}
+
+// It's the same use, but for its name and a position that has the line of the `use`.
+spec fn differs_only_in_position(child: Child, use: Child) -> Bool {
+  (own, others) = (child.body.edits.assignments, use.body.edits.assignments)
+  position = Target { object: "", name: "position" }
+  child.kind == use.kind
+    and child.location == use.location
+    and identical(child.body, Block {
+      ..use.body,
+      edits: Edits { ..use.body.edits, assignments: own },
+    })
+    and own.get(position)?.location == use.location
+    and every target: Target {
+      target == position or identical(own.get(target), others.get(target))
+    }
 }
