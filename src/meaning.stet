@@ -6,7 +6,7 @@ part proofs/meaning
 
 import ./layer { Instance, Layer, Origin }
 import ./scope { Scope, max_text_size }
-import ./stage { Node, Pick, Stage, Write, scene_is_first }
+import ./stage { Node, Pick, Stage, Write }
 import ./syntax { Block, Child, Definition, PatternEdit, Target, Variant }
 import ./targets { has_a_target, is_target, writes_on }
 import ./tree { is_child, is_within }

@@ -63,8 +63,6 @@ pub fn Pattern.matches(self, path: [u8]) -> Bool {
   // Where the latest `**` ends, in the parts and the path.
   var retry_at = 0, retry_rest = path[..0]
   loop {
-    invariant 0 <= retry_at <= at <= @parts.size
-
     spec can_retry = is_match_further_on(@parts[retry_at..], retry_rest)
 
     invariant is_match(@parts, path) == (is_match(@parts[at..], rest) or can_retry)

@@ -52,7 +52,6 @@ fn picks_of(scopes: [Scope], path: Text, name: Text) -> List<Pick> {
   for at, scope in scopes {
     invariant picks == picks_in(scopes[..at], path, name)
     invariant if has_patterns { is_removed == any_removes(scopes[..at], path) }
-    invariant not has_clash(scopes[..at], path, name)
 
     if has_patterns and not is_removed {
       is_removed = scope.would_remove(path)

@@ -35,10 +35,7 @@ pub proof fn after_declaring(
   more = steps + [Step.declare(declaration)]
   prove has_nodes_of(after, templates, more)
 
-  prove has_histories_of(after, more) by {
-    unfold has_histories_of(before, steps)
-    unfold has_histories_of(after, more)
-  }
+  prove has_histories_of(after, more) by { unfold has_histories_of(before, steps) }
 
   prove has_targets_of(after, more) by { unfold has_targets_of(before, steps) }
 
@@ -53,10 +50,6 @@ proof fn keeps_targets(templates: Templates, steps: [Step], step: Step) {
   require patterns_have_targets(templates, steps)
   require if step is :apply(scope) { each_has_a_target(templates, steps, scope) }
   claim patterns_have_targets(templates, steps + [step])
-
-  unfold patterns_have_targets(templates, steps)
-  unfold patterns_have_targets(templates, steps + [step])
-  prove every at in 0..steps.size + 1 { identical((steps + [step])[..at], steps[..at]) }
 }
 
 // An earlier removal can't cover a new child, since it would have taken the parent too.
@@ -114,19 +107,15 @@ pub proof fn after_applying(
   claim is_result_of(after, templates, steps + [:apply(scope)])
 
   more = steps + [Step.apply(scope)]
-  prove has_nodes_of(after, templates, more) by { unfold has_nodes_of(after, templates, more) }
 
-  prove has_targets_of(after, more) by { unfold has_targets_of(before, steps) }
+  prove has_targets_of(after, more)
 
   prove every object: Text { tracks(before, cleared, steps, scope, object) } by {
     keeps_track(before, cleared, templates, steps, scope, object)
   }
 
-  prove has_removals_of(after, more) by { unfold has_removals_of(after, more) }
-
   prove has_histories_of(after, more) by {
     unfold has_histories_of(before, steps)
-    unfold has_histories_of(after, more)
     prove every object: Text {
       every name: Text {
         identical(after.history(object, name), writes_in(more, object, name))
@@ -140,10 +129,6 @@ pub proof fn after_applying(
     any object: Text { is_target_in(templates, steps, scope, statement, object) }
   } by {
     targets_agree(before, cleared, templates, steps, scope, statement)
-  }
-
-  prove each_has_a_target(templates, steps, scope) by {
-    unfold each_has_a_target(templates, steps, scope)
   }
 
   keeps_targets(templates, steps, :apply(scope))
@@ -173,32 +158,11 @@ proof fn keeps_track(
   require not scope.path.is_empty()
   claim tracks(before, cleared, steps, scope, object)
 
-  prove before.nodes.size > 0
-
   is_present_if_declared(before, templates, steps, object)
-  scene_is_first(before)
   prove before.nodes.has(object)
       == (object == before.nodes.key_at(0) or paths_in(steps).has(object)) by {
     unfold has_nodes_of(before, templates, steps)
   }
-
-  prove if is_within(object, scope.path) and object != scope.path {
-    object != before.nodes.key_at(0)
-  }
-
-  prove if scope.removes_by_pattern(object) {
-    is_within(object, scope.path) and object != scope.path
-  }
-
-  one_more_removal(steps, scope, object)
-}
-
-proof fn one_more_removal(steps: [Step], scope: Scope, object: Text) {
-  claim paths_in(steps + [:apply(scope)]) == paths_in(steps)
-  claim is_removed_in(steps + [:apply(scope)], object)
-    == (is_removed_in(steps, object)
-      or scope.removes(object)
-      or (scope.removes_by_pattern(object) and paths_in(steps).has(object)))
 }
 
 proof fn writes_follow(
@@ -240,10 +204,7 @@ proof fn targets_agree(
     }
   } by {
     keeps_track(before, cleared, templates, steps, scope, object)
-    scene_is_first(before)
-    prove object != before.nodes.key_at(0)
     is_declared(before, templates, steps, object)
-    unfold has_histories_of(before, steps)
   }
 }
 
@@ -342,32 +303,13 @@ proof fn others_dont_matter(steps: [Step], object: Text, name: Text) {
   if steps.last() is some(step) {
     earlier = steps[..steps.size - 1]
     others_dont_matter(earlier, object, name)
-    prove identical(steps, earlier + [step])
-    if reaches(step, object) {
-      prove identical(reaching(steps, object), reaching(earlier, object) + [step])
-      agree_after(earlier, reaching(earlier, object), step, object, name)
-    } else {
-      prove identical(reaching(steps, object), reaching(earlier, object))
-      says_nothing(earlier, step, object, name)
-    }
-  }
-}
-
-proof fn agree_after(a: [Step], b: [Step], step: Step, object: Text, name: Text) {
-  require agree_on(a, b, object, name)
-  claim agree_on(a + [step], b + [step], object, name)
-
-  if step is :apply(scope) {
-    one_more_removal(a, scope, object)
-    one_more_removal(b, scope, object)
+    if not reaches(step, object) { says_nothing(earlier, step, object, name) }
   }
 }
 
 proof fn says_nothing(steps: [Step], step: Step, object: Text, name: Text) {
   require not reaches(step, object)
   claim agree_on(steps + [step], steps, object, name)
-
-  if step is :apply(scope) { one_more_removal(steps, scope, object) }
 }
 
 pub proof fn scenes_agree(
@@ -383,7 +325,6 @@ pub proof fn scenes_agree(
   claim agree_on(scene_steps(templates, a), scene_steps(templates, b), object, name)
 
   if "/{a.name}".size <= max_text_size {
-    prove identical(scene_scope(a), scene_scope(b))
     children_agree(templates, a.body, b.body, scene_scope(a), a.body.children.size, changed, object)
     prove identical(
       reaching(scene_steps(templates, a), object),
@@ -421,8 +362,6 @@ proof fn children_agree(
       reaches_nothing_outside(first, path, [scope], object)
       reaches_nothing_outside(second, path, [scope], object)
     }
-
-    prove identical(reaching(first, object), reaching(second, object))
   }
 }
 

@@ -25,9 +25,8 @@ proof fn run_ends_at(stage: Stage, first: Int, last: Int) {
 
   if last != first {
     nodes = stage.nodes
-    prove is_in_place(nodes, last) and is_in_place(nodes, first)
-    ancestors_of_child(nodes.key_at(last), nodes.value_at(last).parent else "", nodes.key_at(first))
     if nodes.value_at(last).parent is some(parent) {
+      // The node before is within this one's parent, which is within the first.
       within_is_transitive(nodes.key_at(last - 1), parent, nodes.key_at(first))
       run_ends_at(stage, first, last - 1)
     }
@@ -40,21 +39,8 @@ pub proof fn ancestors_are_present(stage: Stage, path: Text, ancestor: Text) {
   claim stage.has_object(ancestor)
 
   if path != ancestor and stage.nodes.position(path) is some(at) {
-    prove is_in_place(stage.nodes, at)
-    ancestors_of_child(path, stage.nodes[path].parent else "", ancestor)
     if stage.nodes[path].parent is some(parent) { ancestors_are_present(stage, parent, ancestor) }
   }
 }
 
-pub proof fn scene_is_first(stage: Stage) {
-  require stage.nodes.size > 0
-  claim is_child(stage.nodes.key_at(0), "")
-
-  prove is_in_place(stage.nodes, 0)
-}
-
-pub proof fn no_path_is_empty(stage: Stage) {
-  claim not stage.nodes.has("")
-
-  if stage.nodes.position("") is some(at) { prove is_in_place(stage.nodes, at) }
-}
+pub proof fn no_path_is_empty(stage: Stage) { claim not stage.nodes.has("") }
