@@ -225,6 +225,9 @@ fn Composer.add_copy(
   claim if succeeds { @is_ready(use.path) }
   claim if succeeds { @only_adds_within(old self, use.path) }
 
+  // Otherwise a selection that's meant for the first to have this path could be blamed.
+  check_is_free(@stage, instance.path, node.origin)
+
   templates = @templates
   template = templates.get(instance.template) else panic("the library checked every use")
   var layers: List<LayerBlock> = [
@@ -287,13 +290,16 @@ fn Composer.declare(edit self, path: Text, take node: Node, declaration: ProofOn
     @only_adds_within(old self, path) and @stage.last_path() == path and @stage.has_object(path)
   }
 
-  if @stage.nodes.get(path) is some(first) {
-    fail node.origin.mistake("{path} is already declared at {first.origin.location}")
-  }
-
+  check_is_free(@stage, path, node.origin)
   @stage.add(path, node)
   proof after_declaring(old @stage, @stage, @templates, @steps, declaration)
   @steps = proof_only(@steps + [:declare(declaration)])
+}
+
+fn check_is_free(stage: Stage, path: Text, origin: Origin) {
+  if stage.nodes.get(path) is some(first) {
+    fail origin.mistake("{path} is already declared at {first.origin.location}")
+  }
 }
 
 fn apply_removal_patterns(edit stage: Stage, scope: Scope) {

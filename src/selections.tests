@@ -143,3 +143,11 @@ test "two patterns in a block can't select the same variant of one target" {
   expect mistake_in(scene("use shelf as x; select **.size = large\nselect x/*.size = {second}"))
     == "in:7: this block's pattern at in:6 already selects `size` of /s/x/a"
 }
+
+test "a name that's used twice is reported, and not a selection that only suits the first" {
+  text = templates + `
+     template odd { variant size default one { one } }
+    scene s { use bin as x; use odd as x; select x.size = large }
+    `
+  expect mistake_in(text) == "in:6: /s/x is already declared at in:6"
+}
