@@ -1,7 +1,6 @@
 // A slow and plain model of the scene language, which shares no code with the compiler. It expands
 // each copy by itself, with paths of its own, and only then moves it under its parent. Rotations
 // are quarter turns, so its positions are exact.
-import arrays
 
 // A path is a list of names, from the block that it's written in. In a pattern, some end with `*`.
 pub type Names = List<Text>
@@ -138,7 +137,8 @@ fn copies_of(part: Part) -> List<Part> {
   own = part.body.assigns.find_where(assign => assign.path == [] and assign.property == "position")
   start = own.map(at => part.body.assigns[at].numbers) else [0, 0, 0]
   List.filled_by(row.count, steps => {
-    numbers = arrays.map([0, 1, 2], axis => start[axis] + steps * row.step[axis])
+    var numbers = start
+    for axis in 0..3 { numbers[axis] += steps * row.step[axis] }
     position = Assign { id: part.id, path: [], property: "position", numbers, says_add: false }
     var body = copy part.body
     if own is some(at) { body.assigns[at] = position } else { body.assigns.push(position) }
