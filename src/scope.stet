@@ -32,6 +32,8 @@ pub fn Scope.matches(self, pattern: Pattern, object: Str) -> Bool {
 pub fn Scope.would_remove(self, object: Str) -> Bool {
   claim result == (@removes(object) or @removes_by_pattern(object))
 
+  has_pattern = @edits.patterns.any(statement => statement.action is :remove)
+  if @edits.removals.sorted.is_empty() and not has_pattern { return false }
   for end in @path.size + 1..object.size + 1 {
     invariant every outer: Text {
       if is_within(object, outer) and outer.size < end { not @names_for_removal(outer) }

@@ -39,3 +39,12 @@ templates = f"scene s {{ use t1 as x }} template t999 {{ v = {deep_list} }}" + "
 for text in [blocks, templates]:
     assert deep_list in run(text, "build")
     assert deep_list in run(text, "explain", "/s" + "/x" * 999)
+
+# Patterns of each kind, over templates that nest as deep.
+chain = "scene s { use t1 as x; select **.v = b; add **/x/**/x.q = 1; remove **/y } template t999 {}"
+chain += "".join(f" template t{n} {{ use t{n + 1} as x; object y; variant v default a {{ a; b }} }}"
+                 for n in range(1, 999))
+entries = json.loads(run(chain, "build"))["objects"]
+assert [entry["path"] for entry in entries] == ["/s" + "/x" * n for n in range(1000)]
+assert all(entry["variants"]["v"]["value"] == "b" for entry in entries[1:-1])
+assert ["q" in entry["properties"] for entry in entries] == [False] * 2 + [True] * 998
