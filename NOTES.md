@@ -1,11 +1,15 @@
 # Notes
 
 ## Open questions
-None.
+- Should `--only` write the far end of a joint that leads out of the part? Its ticket has the joint
+  written and "the rest of the scene" left out, which would leave the joint naming an object that
+  isn't there, against rule 2. So for now that object is written too, with the ones that enclose
+  it, but without its contents or its other joints.
 
 ## Rules that must always hold
 1. An outer override always beats the template value that it targets.
-2. A joint inside a copied template connects that copy's own parts, and both are in the flat scene.
+2. A joint inside a copied template connects that copy's own parts. Both parts of any joint are in
+   the flat scene that's written, even with `--only`.
 3. Every final object has a unique path.
 4. An override aimed at a missing object is an error, and is never ignored.
 5. Changing one copy of a template changes no other copy.
@@ -19,6 +23,8 @@ None.
     ignored.
 13. A row gives the same objects, joints and values as its uses written out.
 14. A scene with no rows or patterns builds and is explained just as it was before there were any.
+15. Each entry that `--only` writes is exactly the one in the whole flat scene, in the same order.
+16. Without `--only`, the whole flat scene is written.
 
 ## Other rules that a user would notice
 - One block can't set the same property, or select the same variant, twice, unless once is by a
@@ -52,6 +58,8 @@ None.
 - A line ends with LF or CR LF. A CR alone doesn't end a line or a comment.
 - Only the first mistake is reported, and nothing is written then. `explain` needs a valid scene too,
   though it can tell of a removed object.
+- `--only` takes a path just as the flat scene spells it, so `/room/` and `room` name nothing. A
+  removed joint is reported as removed. Of several wrong paths, the first is reported.
 - `--out` can't name an input file, and replaces a regular file whole or not at all.
 - A property's number is passed on as it was written, and has to fit in a 64-bit float. World
   positions and a row's are rounded to 9 decimal places, and orientations to 12.
