@@ -16,6 +16,16 @@ pub fn Flat.placed(self, path: Str) -> read Placed {
   if @joints.get(path) is some(joint) { joint.placed } else { @objects[path] }
 }
 
+// Returns just the entries that have these paths.
+pub fn Flat.restricted_to(self, paths: Set<Str>) -> Flat {
+  from self
+
+  Flat {
+    objects: @objects.filter((path, _) => paths.has(path)),
+    joints: @joints.filter((path, _) => paths.has(path)),
+  }
+}
+
 pub fn flatten(stage: Stage) -> Flat fails Mistake {
   // Everything that wasn't removed is there, once, and nothing else is.
   claim if succeeds {
