@@ -2,6 +2,7 @@
 import cli
 import io
 import ./compose
+import ./excerpt { NotAnObject }
 import ./explain { NotFound }
 import ./flat
 import ./library { Library }
@@ -21,13 +22,14 @@ type Command =
   | explain(question: Text, files: Files)
 
 data Build {
-  out: cli.File?,  // write to this file, and not to standard output
+  out: cli.File?,    // write to this file, and not to standard output
+  only: List<Text>,  // write just this part of the scene, such as /room/aisle-3
 }
 
 type Files = List<cli.File> where it.size > 0
 
 Options is cli.Cli { scene as "-s --scene NAME", command as "COMMAND" }
-Build is cli.Cli { out as "-o --out FILE" }
+Build is cli.Cli { out as "-o --out FILE", only as "--only PATH" }
 
 // The command line asks for something that can't be done.
 data Refusal { message: Text }
@@ -52,7 +54,7 @@ fn choose_scene(definitions: Library, wanted: Text?) -> read Definition {
   scenes.value_at(0)
 }
 
-fn build(files: Files, scene_name: Text?, out: Path?) {
+fn build(files: Files, scene_name: Text?, only: [Text], out: Path?) {
   // Nothing is written unless the whole scene is valid, and then it's the one that rules.stet is
   // about.
   claim before io.save_or_print(_, _) { flat.flatten returned _ }
@@ -60,8 +62,21 @@ fn build(files: Files, scene_name: Text?, out: Path?) {
     last compose.compose returned stage and identical(stage, given)
   }
 
+  // Without `--only` all of it is written, and with it, the excerpt that was asked for.
   claim before output.write(_, given, _) {
-    last flat.flatten returned written and identical(written, given)
+    if only.is_empty() {
+      last flat.flatten returned written and identical(written, given)
+    } else {
+      last excerpt.cut returned written and identical(written, given)
+    }
+  }
+
+  claim before excerpt.cut(given_stage, given, paths) {
+    last compose.compose returned stage
+      and identical(stage, given_stage)
+      and last flat.flatten returned flattened
+      and identical(flattened, given)
+      and paths == only
   }
 
   // There's no other way to write.
@@ -75,7 +90,8 @@ fn build(files: Files, scene_name: Text?, out: Path?) {
   definitions = load(files)
   scene = choose_scene(definitions, scene_name)
   stage = compose.compose(definitions, scene)
-  flat_scene = flat.flatten(stage)
+  whole = flat.flatten(stage)
+  flat_scene = if only.is_empty() { whole } else { excerpt.cut(stage, whole, only) }
   io.save_or_print(out, add => output.write(scene.name, flat_scene, text => add(text)))
 }
 
@@ -88,7 +104,7 @@ fn print_history(files: Files, scene_name: Text?, question: Str) {
 
 fn run(options: Options) {
   match options.command {
-    :build(files, settings) => build(files, options.scene, settings.out?.path())
+    :build(files, settings) => build(files, options.scene, settings.only, settings.out?.path())
     :explain(question, files) => print_history(files, options.scene, question)
   }
 }
@@ -105,6 +121,7 @@ fn main() -> u8 {
       Mistake(mistake) => report(1, mistake.report())
       Refusal(refusal) => report(2, "flatten: {refusal.message}")
       NotFound(missing) => report(2, "flatten: {missing.message}")
+      NotAnObject(wrong) => report(2, "flatten: --only {wrong.message}")
       io.Error(e) => report(2, "flatten: {e.unquoted()}")
     }
   }
