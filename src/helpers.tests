@@ -1,6 +1,7 @@
 // Helpers for tests that compile a scene from text.
 import json
 import ./compose
+import ./excerpt
 import ./explain
 import ./flat
 import ./library
@@ -17,6 +18,14 @@ pub fn flat_text(text: Str) -> Text {
   stage = stage_of(text)
   var written = ""
   output.write("s", flat.flatten(stage), piece => written.add(piece))
+  written
+}
+
+pub fn excerpt_text(text: Str, only: [Text]) -> Text {
+  stage = stage_of(text)
+  whole = flat.flatten(stage)
+  var written = ""
+  output.write("s", excerpt.cut(stage, whole, only), piece => written.add(piece))
   written
 }
 

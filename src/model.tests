@@ -314,6 +314,22 @@ pub fn find(things: [Thing], path: Names) -> Int {
   things.find_where(thing => thing.path == path and thing.removed is none) else fail Invalid {}
 }
 
+// Returns what `--only` writes.
+pub fn only(things: [Thing], parts: [Names]) -> List<Thing> {
+  for path in parts {
+    if not things[find(things, path)].ends.is_empty() { fail Invalid {} }
+  }
+
+  present = things.filter(thing => thing.removed is none)
+  bolts = present.filter(thing => thing.ends.any(end => parts.any(path => starts_with(end, path))))
+  ends = bolts.flat_map(bolt => bolt.ends)
+  present.filter(
+    thing => parts.any(path => starts_with(thing.path, path) or starts_with(path, thing.path))
+      or bolts.any(bolt => bolt.path == thing.path)
+      or ends.any(end => starts_with(end, thing.path))  // This is for NOTES.md's rule 2.
+  )
+}
+
 fn starts_with(path: [Text], prefix: [Text]) -> Bool { path.first_items(prefix.size) == prefix }
 
 // Returns where a point of the thing at `path` is in the world.

@@ -1,8 +1,10 @@
 // Compares all that the compiler prints with the model, on random scenes.
+import random
 import vectors { vec3 }
 import extra/space
+import ./excerpt { NotAnObject }
 import ./explain
-import ./helpers { flat_text, mistake_in, stage_of }
+import ./helpers { excerpt_text, flat_text, mistake_in, stage_of }
 import ./model { Invalid, Names, Source, Thing }
 import ./samples
 
@@ -215,4 +217,41 @@ test "many of the valid random scenes have rows, and patterns of each kind" {
   for word in ["remove ", "select ", "add "] {
     expect scenes.count(lines => lines.any(line => line.starts_with(word) and line.has('*'))) >= 20
   }
+}
+
+type Cut = invalid_scene | refused | self_contained | bolted_to_outside
+
+// Asks for a few of a scene's things, which may be joints or removed.
+fn check_excerpt(seed: u64) -> Cut {
+  sample = samples.sample(seed)
+  text = sample.written()
+  things = model.expand_scene(sample.templates, sample.scene) catch _ { return :invalid_scene }
+  var rng = random.new(seed)
+  parts = List.filled_by(1 + rng.below(3), _ => things[rng.below(things.size)].path)
+  only = parts.map(path => absolute(path))
+  expected = model.only(things, parts) catch _ {
+    expect excerpt_text(text, only) fails NotAnObject { .. }
+    return :refused
+  }
+
+  paths = Set.of(expected.map(thing => absolute(thing.path)))
+  expect lines_in(excerpt_text(text, only)) == lines_in(flat_text(text)).filter(
+    line => not line.starts_with(`{"path"`) or paths.has(json.parse(line).at("path").text())
+  )
+
+  leads_out = expected.any(
+    thing => thing.ends.any(end => not parts.any(path => end.first_items(path.size) == path))
+  )
+  if leads_out { :bolted_to_outside } else { :self_contained }
+}
+
+fn lines_in(printed: Str) -> List<Text> { printed.lines().map(line => Text(line.trim_suffix(","))) }
+
+test "an excerpt has the whole scene's lines for just the things that the model keeps" (seed: u64) {
+  _ = check_excerpt(seed)
+}
+
+test "the random excerpts include many of each kind" {
+  cuts = List.filled_by(300, seed => check_excerpt(u64(seed)))
+  for kind in Cut.all { expect cuts.count(cut => cut == kind) >= 15 }
 }
