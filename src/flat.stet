@@ -8,6 +8,8 @@ import ./tree { is_within }
 pub data Placed { node: read Node, world: Pose }
 pub data Joint { placed: Placed, from: Text, to: Text }
 
+pub fn Joint.touches(self, objects: Set<Str>) -> Bool { objects.has(@from) or objects.has(@to) }
+
 // Both are by path, and a parent comes before its children.
 pub type Flat { pub readonly objects: Map<Str, Placed>, pub readonly joints: Map<Str, Joint> }
 
@@ -16,14 +18,69 @@ pub fn Flat.placed(self, path: Str) -> read Placed {
   if @joints.get(path) is some(joint) { joint.placed } else { @objects[path] }
 }
 
-// Returns just the entries that have these paths.
-pub fn Flat.restricted_to(self, paths: Set<Str>) -> Flat {
+// Returns just these objects, and the joints that have an end among `anchors`.
+pub fn Flat.restricted_to(self, objects: Set<Str>, anchors: Set<Str>) -> Flat {
   from self
-
-  Flat {
-    objects: @objects.filter((path, _) => paths.has(path)),
-    joints: @joints.filter((path, _) => paths.has(path)),
+  claim result.is_excerpt_of(self)
+  claim every path: Text {
+    identical(result.objects.get(path), if objects.has(path) { @objects.get(path) } else { none })
   }
+
+  claim every path: Text {
+    identical(
+      result.joints.get(path),
+      if @joints.has(path) and @joints[path].touches(anchors) { @joints.get(path) } else { none },
+    )
+  }
+
+  kept = Flat {
+    objects: @objects.filter((path, _) => objects.has(path)),
+    joints: @joints.filter((_, joint) => joint.touches(anchors)),
+  }
+
+  prove every entry in @joints.entry_list() {
+    kept.joints.has(entry.key) == entry.value.touches(anchors)
+  }
+
+  proof filter_same(
+    @joints.entry_list(),
+    entry => entry.value.touches(anchors),
+    entry => kept.joints.has(entry.key),
+  )
+  kept
+}
+
+// Each entry is the one in `whole`, and they come in the same order.
+pub spec fn Flat.is_excerpt_of(self, whole: Flat) -> Bool {
+  opaque
+  identical(
+    @objects.entry_list(),
+    whole.objects.entry_list().filter(entry => @objects.has(entry.key)),
+  )
+    and identical(
+      @joints.entry_list(),
+      whole.joints.entry_list().filter(entry => @joints.has(entry.key)),
+    )
+}
+
+// This is what `flatten` makes of the stage, as far as the paths go.
+pub spec fn Flat.is_of(self, stage: Stage) -> Bool {
+  every path: Text { @objects.has(path) == is_part(stage, path) }
+    and every path, placed in @objects {
+      is_object_at(stage, path, placed) and has_parent(@objects, placed)
+    }
+    and every path, joint in @joints {
+      is_joint_at(stage, path, joint)
+        and has_parent(@objects, joint.placed)
+        and @objects.has(joint.from)
+        and @objects.has(joint.to)
+        and joint.placed.node.parent is some(owner)
+        and is_within(joint.from, owner)
+    }
+}
+
+pub spec fn has_parent(objects: Map<Str, Placed>, placed: Placed) -> Bool {
+  if placed.node.parent is some(parent) { objects.has(parent) }
 }
 
 pub fn flatten(stage: Stage) -> Flat fails Mistake {

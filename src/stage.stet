@@ -67,7 +67,10 @@ spec fn is_in_place(nodes: Map<Text, Node>, at: Int) -> Bool {
   require 0 <= at < nodes.size
 
   parent = nodes.value_at(at).parent else return at == 0 and is_child(nodes.key_at(at), "")
-  at > 0 and is_child(nodes.key_at(at), parent) and is_within(nodes.key_at(at - 1), parent)
+  at > 0
+    and not parent.is_empty()
+    and is_child(nodes.key_at(at), parent)
+    and is_within(nodes.key_at(at - 1), parent)
 }
 
 pub fn Stage.new() -> Stage { Stage { nodes: Map() } }

@@ -1,5 +1,5 @@
 // Why a removal only has to look at the nodes that directly follow its object, and why it
-// leaves none behind.
+// leaves none behind. Also why one pass over the nodes can find what's in or around some of them.
 part of stage
 
 // What's inside a node is one unbroken run, which starts at that node.
@@ -40,6 +40,32 @@ pub proof fn ancestors_are_present(stage: Stage, path: Text, ancestor: Text) {
 
   if path != ancestor and stage.nodes.position(path) is some(at) {
     if stage.nodes[path].parent is some(parent) { ancestors_are_present(stage, parent, ancestor) }
+  }
+}
+
+// Every node comes after its parent.
+pub proof fn parents_come_first(stage: Stage) {
+  claim every at in 0..stage.nodes.size {
+    if stage.nodes.value_at(at).parent is some(parent) {
+      stage.nodes.position(parent) is some(earlier) and earlier < at
+    }
+  } by {
+    if stage.nodes.value_at(at).parent is some(parent) {
+      prove is_in_place(stage.nodes, at)
+      ancestor_comes_first(stage, at - 1, parent)
+    }
+  }
+}
+
+proof fn ancestor_comes_first(stage: Stage, at: Int, ancestor: Text) {
+  require 0 <= at < stage.nodes.size
+  require is_within(stage.nodes.key_at(at), ancestor), not ancestor.is_empty()
+  decreases at
+  claim stage.nodes.position(ancestor) is some(earlier) and earlier <= at
+
+  if stage.nodes.key_at(at) != ancestor and stage.nodes.value_at(at).parent is some(parent) {
+    within_is_transitive(stage.nodes.key_at(at - 1), parent, ancestor)
+    ancestor_comes_first(stage, at - 1, ancestor)
   }
 }
 
