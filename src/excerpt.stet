@@ -3,7 +3,7 @@ part proofs/excerpt
 
 import ./flat { Flat, has_parent }
 import ./stage { Stage, parents_come_first }
-import ./tree { ancestors_of_child, is_child, is_within, within_is_transitive }
+import ./tree { is_within }
 
 // A path that isn't an object's.
 pub data NotAnObject { message: Text }

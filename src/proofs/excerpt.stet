@@ -30,14 +30,6 @@ proof fn joint_brings_its_end(stage: Stage, whole: Flat, only: [Text], path: Tex
   require every named in only { whole.objects.has(named) }
   claim every named in only {
     if is_within(path, named) { is_within(whole.joints[path].from, named) }
-  } by {
-    if is_within(path, named)
-        and stage.nodes.position(path) is some(at)
-        and stage.nodes[path].parent is some(owner) {
-      prove is_child(path, owner)
-      ancestors_of_child(path, owner, named)
-      within_is_transitive(whole.joints[path].from, owner, named)
-    }
   }
 }
 
@@ -45,19 +37,6 @@ proof fn parent_is_needed(stage: Stage, excerpt: Flat, only: [Text], path: Text,
   require stage.nodes.get(path) is some(node) and node.parent == parent
   require is_needed(excerpt, only, path)
   claim is_needed(excerpt, only, parent)
-
-  if stage.nodes.position(path) is some(at) { prove is_child(path, parent) }
-  prove every named in only {
-    if is_within(path, named) { is_within(parent, named) or is_within(named, parent) }
-  } by {
-    ancestors_of_child(path, parent, named)
-  }
-
-  prove every inner: Text {
-    if is_within(inner, path) { is_within(inner, parent) }
-  } by {
-    if is_within(inner, path) { within_is_transitive(inner, path, parent) }
-  }
 }
 
 proof fn objects_are_the_needed_ones(
@@ -86,16 +65,8 @@ proof fn objects_are_the_needed_ones(
   claim is_needed(excerpt, only, path)
     == any inner in ends { stage.nodes.has(inner) and is_within(inner, path) }
 
-  prove every named in only { ends.has(named) }
   prove every _, joint in excerpt.joints { ends.has(joint.from) and ends.has(joint.to) }
   prove if is_in_any(path, only) { ends.has(path) }
-  prove every inner: Text {
-    every named in only {
-      if is_within(inner, named) and is_within(inner, path) {
-        is_within(path, named) or is_within(named, path)
-      }
-    }
-  }
 }
 
 proof fn nothing_dangles(stage: Stage, whole: Flat, only: [Text], excerpt: Flat) {
@@ -107,10 +78,7 @@ proof fn nothing_dangles(stage: Stage, whole: Flat, only: [Text], excerpt: Flat)
   }
 
   claim every path, placed in excerpt.objects { has_parent(excerpt.objects, placed) } by {
-    if placed.node.parent is some(parent) {
-      prove whole.objects.has(parent)
-      parent_is_needed(stage, excerpt, only, path, parent)
-    }
+    if placed.node.parent is some(parent) { parent_is_needed(stage, excerpt, only, path, parent) }
   }
 
   claim every _, joint in excerpt.joints {

@@ -51,7 +51,6 @@ pub proof fn parents_come_first(stage: Stage) {
     }
   } by {
     if stage.nodes.value_at(at).parent is some(parent) {
-      prove is_in_place(stage.nodes, at)
       ancestor_comes_first(stage, at - 1, parent)
     }
   }
@@ -64,6 +63,7 @@ proof fn ancestor_comes_first(stage: Stage, at: Int, ancestor: Text) {
   claim stage.nodes.position(ancestor) is some(earlier) and earlier <= at
 
   if stage.nodes.key_at(at) != ancestor and stage.nodes.value_at(at).parent is some(parent) {
+    // The node before is within this one's parent, and so within the ancestor too.
     within_is_transitive(stage.nodes.key_at(at - 1), parent, ancestor)
     ancestor_comes_first(stage, at - 1, ancestor)
   }
