@@ -30,6 +30,21 @@ The files share their templates, and can come in any order. If they have several
 with `--scene NAME`. Without `-o`, `build` prints the scene. The exit code is 1 for a mistake in a
 scene, and 2 for a wrong command line or a file that can't be read or written.
 
+## Building one part
+
+    tmp/main build examples/*.scene --only /stockroom/picking -o tmp/picking.json
+
+`--only PATH` takes an object's full path, never a pattern, and can be repeated. It writes:
+
+- that object, all that's inside it, and each object that encloses it;
+- each joint that has an end in that part, wherever it's declared;
+- such a joint's far end and the objects that enclose that, without their contents or other joints.
+  Here that's `/stockroom/floor`, to which the aisle is anchored.
+
+Each entry is written once, exactly as in the whole scene and in the same order. The whole scene is
+still checked first. If PATH names nothing, something that was removed or a joint, the exit code is
+2, and nothing is written. `explain` doesn't take the option.
+
 ## Writing scenes
 
     template bin {
@@ -134,7 +149,7 @@ and a parent comes before its children.
 The proofs start from the parsed definitions, and stop at the flat scene that's handed to the JSON
 writer. They're about scenes that compile. src/meaning.stet spells out "What wins" as a list of
 steps, with the help of src/scope.stet and src/pattern.stet, and the compiler is proved to follow
-them. src/rules.stet has rules about the whole result.
+them. src/rules.stet has rules about the whole result, and src/excerpt.stet those for `--only`.
 
 Proved, at any depth unless it says otherwise:
 - **Objects.** The flat scene has each object and joint that the scene, its templates and their
@@ -170,7 +185,11 @@ Proved, at any depth unless it says otherwise:
   nothing else to another line, everything outside it is still there, with the same history of each
   property.
 - **Poses.** An entry's pose in the world is its parent's, combined with its own.
-- **Output.** `build` doesn't start to write until the whole scene has compiled.
+- **Output.** `build` doesn't start to write until the whole scene has compiled. Without `--only`, it
+  hands all of the flat scene to the writer.
+- **One part.** `--only` takes any paths of the flat scene's objects, and no others. It keeps just the
+  entries that "Building one part" lists, unchanged and in order. Each one's parent is kept too, and
+  so are both ends of each joint. The bullets above are about the whole scene, before it's cut.
 
 Only tested, by examples and by comparing random scenes with a separate, plain model:
 - That a valid scene is accepted, and the words of each error. A compiler that refused more scenes
@@ -183,6 +202,7 @@ Only tested, by examples and by comparing random scenes with a separate, plain m
   poses, and rounding. These are also compared with textbook rotations at random angles.
 - The text that `build` and `explain` print, with every value, source and layer in it, and which
   statement `explain` blames for a removal.
+- Reading the command line, and which of the three reasons is given for refusing a path in `--only`.
 - That `--out` can't name an input, and replaces its file whole or not at all.
 
 Checked on every run, and not proved: the limit on nesting, which is an ordinary error, and a few
@@ -190,4 +210,5 @@ things that an earlier stage has ensured, where a bug would cause a panic. Those
 has no slash, that no block removes its own object, that a used template and a default choice exist,
 and that a parent is placed before its children.
 
-The whole scene is held in memory. A million objects and joints take about 4 seconds and 1 GB.
+The whole scene is held in memory, even with `--only`. A million objects and joints take about
+4 seconds and 1 GB.

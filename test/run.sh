@@ -25,6 +25,9 @@ expect_text flat.json '"path":"/room/floor"'
 examples=$(dirname "$0")/../examples
 expect_exit 0 "$PROGRAM" build "$examples/parts.scene" "$examples/stockroom.scene"
 expect_text out '"from":"/stockroom/floor","to":"/stockroom/picking/north"'
+expect_exit 0 "$PROGRAM" build "$examples"/*.scene --only /stockroom/picking
+expect_text out '"path":"/stockroom/anchor"'
+expect_text out '"path":"/stockroom/floor"'
 expect_exit 0 "$PROGRAM" explain /stockroom/picking/south/right/lid.color "$examples"/*.scene
 expect_text out '4. "red" from '
 expect_exit 0 "$PROGRAM" explain /stockroom/spares/rack-2/left/lid "$examples"/*.scene
