@@ -146,58 +146,61 @@ and a parent comes before its children.
 
 ## What's proved, and what's tested
 
-The proofs start from the parsed definitions, and stop at the flat scene that's handed to the JSON
-writer. They're about scenes that compile. src/meaning.stet spells out "What wins" as a list of
-steps, with the help of src/scope.stet and src/pattern.stet, and the compiler is proved to follow
-them. src/rules.stet has rules about the whole result, and src/excerpt.stet those for `--only`.
+The proofs start after the files have been parsed, and stop before the flat scene is turned into
+JSON. So reading your text and printing the answer are only tested. The rules below say what holds
+if a scene compiles. That a valid scene does compile is only tested.
 
 Proved, at any depth unless it says otherwise:
 - **Objects.** The flat scene has each object and joint that the scene, its templates and their
   chosen variants declare, once and under the right parent, unless it's removed. It has nothing
   else, and no two declarations share a path.
-- **Overrides.** A property's history has every value that was aimed at it and no other, from the
-  weakest to the strongest, each with its statement's location and its layer. The flat scene has the
-  last. So an inner value survives until something further out overrides it, and the plain
-  overrides directly in a scene's block are final.
+- **Overrides.** A property's history has every value that was aimed at it and no other, in the order
+  of "What wins", each with its statement's location and its layer. The flat scene has the last. So
+  a value stands until a stronger statement overrides it, and the plain overrides directly in a
+  scene's block are final.
 - **Variants.** A variant's history has its default and then every selection, going outward, and the
   copy gets the last one's block. The plain selections directly in a scene's block are final.
 - **Removals.** A removal takes its object and all that's inside it, and nothing else.
-- **Patterns.** A scene doesn't compile if a block that it uses has a pattern with no target. A
-  pattern in a setting or a removal acts on each of its targets and on nothing else. A `select`
-  pattern acts on just the matching copies with that variant that its block or a weaker one adds,
-  and that no removal in those blocks covers. That's foreseen from each copy's path, and it's only
-  tested that the same copies are there once the block is applied. In a history, a pattern comes
-  before its block's plain statement.
-- **Rows.** Writing out a row gives as many uses as its count, numbered in order, each with the row's
-  template and block, apart from a position that has the line of the `use`. The rest of the compiler
-  gets them as ordinary uses. Reading a row and working out its positions are only tested.
-- **Missing objects.** A scene doesn't compile if a block that it uses aims an override, a removal
-  or a selection at an object that's missing, or that a weaker block has removed.
-- **Missing properties.** A property's first value, even on a removed object, is from a declaration
-  or an `add`, unless it's a position or a rotation. Applying a block's plain settings fails only
-  if one's object is missing or removed, or if one would break that rule. Telling which settings are
-  overrides is part of parsing, so it's only tested.
+- **Patterns.** A pattern with no target is an error, in any block that the scene uses. A pattern in
+  a setting or a removal acts on each of its targets and on nothing else. A `select` pattern acts on
+  just the matching copies that have the variant and that its block or a weaker one adds. It skips
+  a copy whose path falls under a `remove` in those blocks. That those are exactly the copies that
+  they remove is only tested. In a history, a pattern comes before its block's plain statement.
+- **Rows.** A row gives as many uses as its count, numbered in order, each with the row's template
+  and block. Each has a position of its own, with the line of the `use`, which takes the place of
+  the block's `position` in the history too. Working out those positions is only tested.
+- **Missing objects.** An override, a removal or a selection is an error if its object is missing, or
+  a weaker block has removed it. That holds in any block that the scene uses.
+- **Missing properties.** An override never creates a property, other than a position or a rotation,
+  unless it says `add`. That holds even if the object is removed later. A well-formed plain setting
+  is refused only if it would break that rule, or its object is missing or removed. Telling an
+  override from a declaration is part of parsing, so it's only tested.
 - **Joints.** A joint's parent is the object or the copy whose block declares it. Its ends are the
   two that it names, in that order, looked up from that parent. They're different objects, and both
   are in the flat scene.
-- **Copies.** Expanding a copy, or applying any block, changes nothing outside its object and loses
-  no history. If you rewrite one child of the scene itself, other than a row, keep its name and move
-  nothing else to another line, everything outside it is still there, with the same history of each
-  property.
-- **Poses.** An entry's pose in the world is its parent's, combined with its own.
+- **Copies.** A template or a block changes nothing outside the object that it's applied to, and
+  erases no history. Rewriting one child of the scene itself adds or removes nothing outside that
+  child, and changes no property's history there. That last part is proved for a child that isn't a
+  row and keeps its name, when the templates are unchanged and no other statement changes line.
+- **Poses.** An entry's pose in the world is its parent's, combined with its own. The arithmetic is
+  only tested.
 - **Output.** `build` doesn't start to write until the whole scene has compiled. Without `--only`, it
   hands all of the flat scene to the writer.
 - **One part.** `--only` takes any paths of the flat scene's objects, and no others. It keeps just the
   entries that "Building one part" lists, unchanged and in order. Each one's parent is kept too, and
   so are both ends of each joint. The bullets above are about the whole scene, before it's cut.
 
+src/meaning.stet spells out "What wins" for the proofs, with src/scope.stet and src/pattern.stet.
+src/rules.stet has the rules about the whole result, and src/excerpt.stet those for `--only`.
+
 Only tested, by examples and by comparing random scenes with a separate, plain model:
 - That a valid scene is accepted, and the words of each error. A compiler that refused more scenes
   could pass the proofs.
 - That two patterns that clash are refused, and that a scene without rows or patterns builds as it
   did before them.
-- Parsing, which includes each statement's line number, joining the files, and choosing the scene.
-  Every form of statement is also tried among a variant's choices, where it has to be refused.
+- Parsing, which includes rows, patterns and each statement's line number. Every form of statement
+  is also tried among a variant's choices, where it has to be refused.
+- Joining the files, and choosing the scene.
 - Turning `position` and `rotation` into an object's own pose, the arithmetic of combining two
   poses, and rounding. These are also compared with textbook rotations at random angles.
 - The text that `build` and `explain` print, with every value, source and layer in it, and which
