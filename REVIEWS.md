@@ -73,3 +73,64 @@ examples/parts.scene. All but the fourth exit with 0 and give no warning.
   200,000 properties or removals, 5,000 variants, and a million entries (3.9 s, 1.1 GB).
 - Templates nested 997 deep, each with a variant and `remove **/q`, were stopped after 150 s. At 300
   deep they take 2 s. No real stockroom is that deep, so it isn't counted as a bug.
+
+## 2027-01-07, second review, at c1a3345
+
+No new bug. The code hasn't changed since the review above, so its bug about narrow patterns is
+still open. This review looked where that one didn't.
+
+### For the owner to decide
+
+None of these breaks a written rule, but each could hurt a user. All exit with 0 and give no warning.
+
+1. **Forgetting a child's braces moves the whole room.** In
+   `scene s { object floor; use bin as b position = [5, 0, 0] }`, the position is the scene's, so the
+   floor moves 5 m too. Likewise `use bin as b count = 3 step = [1, 0, 0]` gives one bin, and gives
+   the scene a `count` and a `step`. Both follow from semicolons being optional, even within a line.
+2. **A misspelled statement among a variant's choices still vanishes.**
+   `variant size default small { small; objet handle { mass = 1 } }` builds with no handle, since
+   `objet` and `handle` are read as two more choices. So does `add handle { mass = 1 }`. And
+   `extra large { mass = 9 }` is two choices, so `select size = extra` gets an empty one.
+3. **Rows cost memory even in scenes that aren't being built.** With 1,000 practice scenes in an
+   825 KB file, building one takes 10 GB and 15 s. Alone, that scene gives the same bytes with 55 MB
+   in 0.2 s. With 100 scenes it's 1 GB, and with 500 it's 5 GB. README.md's 1 GB for a million
+   entries gives no hint of this, as the scene has 43,201. It isn't counted as a bug, since it
+   finished in seconds on a machine with 24 GB, but a laptop could run out.
+
+       python3 - > tmp/many.scene <<'END'
+       for n in range(1000):
+           print(f'scene day{n} {{')
+           for a in range(12):
+               print(f'use bin as a{a} count 1200 step [0.4, 0, 0] {{ position = [0, {a}, 0] }}')
+           print('}')
+       END
+       tmp/main build examples/parts.scene tmp/many.scene --scene day0 -o tmp/day0.json
+
+4. **A template's pattern misses what its own variants add.** In
+   `template t { use bin as a; **/lid.color = "red"; variant w default wide { wide { use bin as b } } }`,
+   `a`'s lid is red and `b`'s stays gray. The plain `b/lid.color = "red"` there would be an error.
+5. **A pattern that sets `position` moves joints too, and adds up with depth.**
+   `b/*.position = [0, 0, 1]` moves the bin's hinge to its lid's spot. `b/**.position = [1, 0, 0]`
+   puts the bin at x = 1 and its lid at x = 2.
+6. **`--out` replaces a scene file that isn't an input.** If the output's name is left out, as in
+   `build -o *.scene`, the first file is lost whenever the others build without it.
+
+### What was tried
+
+- 100,000 copies of the example scene with tokens dropped, moved, cut or inserted. None panicked, and
+  each refusal had a file and a line and printed no scene. The 6,900 or so that built gave valid JSON
+  with unique paths and the right source lines, and `explain` agreed on a random entry's values.
+- Those that built, and had no `#` inserted, split into shuffled files beside a second scene, with
+  byte-order marks, and with comments, tabs and line breaks between tokens. Only the sources changed.
+- 50,000 spellings of numbers as positions, up to 70,000 digits long, against Python's rounding.
+  Also half turns, and a row's count with a sign, an exponent, leading zeros or more than 64 bits.
+- The command line: repeated, joined, empty and misplaced options, `-`, `--`, closed streams, and
+  file names with quotes, line breaks or bytes that aren't UTF-8.
+- `--out` naming an input by a hard link or through /dev/stdin, appending to /dev/stdout, a name of
+  255 bytes, and a private file, which stayed private. Four builds wrote one file at once, 30 times,
+  and a reader only ever saw whole scenes.
+- Time, in other shapes: 57,600 uses on one line, as many joints, selections or `--only` options, a
+  pattern in each of 28,800 blocks, 30,000 files, 50,000 choices, nested rows, and a list of a
+  million points. Each took under 4 s.
+- The deepest objects and the deepest list together, and 998 templates nested through rows in
+  variants, with a 256 KB stack.
