@@ -474,3 +474,45 @@ test "--only reports a mistake anywhere in the scene first" with scenarios {
     }
   })
 }
+
+test "forgetting a child's braces is a mistake" with scenarios {
+  (body, line) = each(
+    ("object floor; use bin as b position = [5, 0, 0]", 2),
+    ("object floor\nuse bin as b position = [5, 0, 0]", 3),
+    ("use bin as b count = 3 step = [1, 0, 0]", 2),
+    ("object floor\nuse bin as b\njoint bolt from floor\n  to b type = \"fixed\"", 5),
+  )
+  with_tool(() => {
+    outcome = build_with("", "scene room \{\n{body}\n}\n")
+    expect outcome.exit_code == 1 and outcome.stdout == ""
+    expect outcome.stderr.starts_with("room.scene:{line}: ") and outcome.stderr.contains("braces")
+  })
+}
+
+test "a semicolon or a new line ends a child, though its block can still follow" with scenarios {
+  text = `
+    scene room {
+      object floor; friction = 1
+      object wall  # No block.
+      lit = true
+      object post
+      { position = [1, 0, 0]; object cap }
+    }
+    `
+  printed = `
+    {"scene":"room",
+    "objects":[
+    {"path":"/room","parent":null,"world":{"position":[0,0,0],"orientation":[0,0,0,1]},"properties":{"friction":{"value":1,"source":"room.scene:2","layer":"scene room"},"lit":{"value":true,"source":"room.scene:4","layer":"scene room"}}},
+    {"path":"/room/floor","parent":"/room","world":{"position":[0,0,0],"orientation":[0,0,0,1]},"properties":{}},
+    {"path":"/room/wall","parent":"/room","world":{"position":[0,0,0],"orientation":[0,0,0,1]},"properties":{}},
+    {"path":"/room/post","parent":"/room","world":{"position":[1,0,0],"orientation":[0,0,0,1]},"properties":{"position":{"value":[1,0,0],"source":"room.scene:6","layer":"scene room"}}},
+    {"path":"/room/post/cap","parent":"/room/post","world":{"position":[1,0,0],"orientation":[0,0,0,1]},"properties":{}}
+    ],
+    "joints":[
+    ]}
+
+    `
+  with_tool(() => {
+    expect build_with("", text) == CommandResult { stdout: printed }
+  })
+}
