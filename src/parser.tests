@@ -203,3 +203,43 @@ test "a star can't be anywhere else" {
 
 expect mistake_in(`scene s { *.position = 1 }`)
   == "in:1: `position` has to be a list of three numbers"
+
+// Every form of child, without its block.
+const headings: List<Text> = [
+  "object o",
+  "use t as o",
+  "use t as o count 1 step [1, 0, 0]",
+  "joint o from a to b/c",
+  "joint o from a to .",
+]
+
+// Every kind of block that can have children.
+const holders: List<Text> = [
+  `scene s { HERE }`,
+  `template t { HERE }`,
+  `scene s { object p { HERE } }`,
+  `scene s { use t as p { HERE } }`,
+  `template t { variant v default c { c { HERE } } }`,
+]
+
+test "no statement can follow a child with no block, on the line where that ends" {
+  (holder, inside) = (each(holders), each(" ", "\n", " # ;\r\n"))
+  heading = each(headings).replace(" ", inside)
+  for gap in [" ", "\t", " \r "] {
+    for statement in (words + ["count", "step"]).flat_map(word => statements_about(word)) {
+      report = mistake_in(holder.replace("HERE", "{heading}{gap}{statement}"))
+      expect report.starts_with("in:{heading.lines().size}: ") and report.contains("braces")
+    }
+  }
+}
+
+test "a statement can follow a child's block, a semicolon or the end of its line" {
+  (holder, heading) = (each(holders), each(headings))
+  gap = each(";", " ; ", "\n", "\r\n", "# x = 1\n", " \{} ", "\n\{} ", " # x\n\n\{}", "\n; ")
+  for statement in statements_about("count") {
+    // Some of them don't belong in this holder, whatever comes before them.
+    alone = "\n".repeat(gap.count("\n")) + statement
+    expect mistake_in(holder.replace("HERE", "{heading}{gap}{statement}"))
+      == mistake_in(holder.replace("HERE", alone))
+  }
+}
