@@ -22,9 +22,12 @@
 12. A pattern acts on every one of its targets and on nothing else, and one with no target is never
     ignored.
 13. A row gives the same objects, joints and values as its uses written out.
-14. A scene with no rows or patterns builds and is explained just as it was before there were any.
+14. A scene with no rows or patterns builds and is explained just as it was before there were any,
+    except that it may need a `;` after a child with no block.
 15. Each entry that `--only` writes is exactly the one in the whole flat scene, in the same order.
 16. Without `--only`, the whole flat scene is written.
+17. A setting that directly follows a child with no block, on the same line, never changes the
+    enclosing object.
 
 ## Other rules that a user would notice
 - One block can't set the same property, or select the same variant, twice, unless once is by a
@@ -35,7 +38,7 @@
   the choice, and `explain` doesn't list the pattern for it.
 - If several of a block's `remove` patterns take an object, `explain` blames the one that's written
   first.
-- A row's count may have leading zeros. `count =` after a `use` starts a setting, and not a row.
+- A row's count may have leading zeros. `count =` is always a setting, and never starts a row.
 - A row whose positions don't fit in a 64-bit float is a syntax error.
 - An override of a property that isn't there is an error, even if a stronger block overrides the
   value or removes the object. A choice that wasn't chosen gives no property.

@@ -80,6 +80,11 @@ block are optional, and `#` starts a comment. No word is reserved. But directly 
 braces, `object`, `use`, `joint`, `remove` and `variant` name a choice only if `{`, `;` or `}` comes
 next. Otherwise they start a misplaced statement, which is an error.
 
+After an `object`, a `use` or a `joint` with no block, only `;`, `}` or a comment may come next on the
+line where it ends. So `use bin as b position = [5, 0, 0]` is an error that asks for braces. A block
+may open on a later line. But **forgotten braces aren't caught if the setting is on the next line**:
+however it's indented, it belongs to the enclosing block, and a `position` there moves that object.
+
 **What wins.** From the weakest to the strongest: the template, its chosen variants in the order that
 they're declared, the block of the `use`, and then each block further out. That goes for selections
 as well as properties. Otherwise, a statement's place in its block doesn't matter.
@@ -199,7 +204,8 @@ Only tested, by examples and by comparing random scenes with a separate, plain m
 - That two patterns that clash are refused, and that a scene without rows or patterns builds as it
   did before them.
 - Parsing, which includes rows, patterns and each statement's line number. Every form of statement
-  is also tried among a variant's choices, where it has to be refused.
+  is also tried among a variant's choices, and on the line of a child with no block, where it has to
+  be refused.
 - Joining the files, and choosing the scene.
 - Turning `position` and `rotation` into an object's own pose, the arithmetic of combining two
   poses, and rounding. These are also compared with textbook rotations at random angles.

@@ -243,6 +243,19 @@ fn Parser.optional_block(edit self, is_in_use: Bool = false) -> Block {
   if @input.skip_to_token() == '{' { @block(is_in_use) } else { Block {} }
 }
 
+// Reads the block of the child `name`, from just after its last token. If it has none, a statement
+// on the same line would look like the child's own, but would change the enclosing object.
+fn Parser.child_block(edit self, name: Str, is_in_use: Bool = false) -> Block {
+  end = @input.offset()
+  if @input.skip_to_token() is some(next)
+      and next is not '{' | ';' | '}'
+      and not @input.text_since(end).has('\n') {
+    fail @expected("`;`, a new line or a block in braces for `{name}`")
+  }
+
+  @optional_block(is_in_use)
+}
+
 // No word is reserved: whatever comes before an `=` is a property.
 fn Parser.is_at_assignment(self) -> Bool {
   var ahead = copy @input
@@ -257,7 +270,7 @@ fn Parser.statement(edit self, edit block: Draft, is_in_use: Bool) {
     @assignment(edit block, location, is_in_use, says_add: true)
   } else if @keyword("object") {
     name = @name()
-    block.children.push(Child { kind: :object, name, body: @optional_block(), location })
+    block.children.push(Child { kind: :object, name, body: @child_block(name), location })
   } else if @keyword("use") {
     @use(edit block, location)
   } else if @keyword("joint") {
@@ -278,7 +291,7 @@ fn Parser.use(edit self, edit block: Draft, location: Location) {
   @expect_keyword("as")
   name = @name()
   row = @optional_row()
-  use = Child { kind: :use(template), name, body: @optional_block(is_in_use: true), location }
+  use = Child { kind: :use(template), name, body: @child_block(name, is_in_use: true), location }
   if row is some(layout) {
     block.children.append(layout.written_out(use))
   } else {
@@ -286,9 +299,12 @@ fn Parser.use(edit self, edit block: Draft, location: Location) {
   }
 }
 
-// A `count` that's followed by `=` starts the next statement.
+// A `count` that's followed by `=` is a setting. Without a row, this consumes nothing, not even the
+// end of a line, which `child_block` looks for.
 fn Parser.optional_row(edit self) -> Row? {
-  if @is_at_assignment() or not @keyword("count") { return none }
+  var ahead = copy @input
+  if @is_at_assignment() or not ahead.eat_keyword("count", word_bytes) { return none }
+  @expect_keyword("count")
   count = @word("a count from 1 to {max_count}", word => Count.of(try word.parse_digits(10)))
   @expect_keyword("step")
   location = @location()
@@ -345,7 +361,7 @@ fn Parser.joint(edit self, location: Location) -> Child {
     fail Mistake { location, message: "joint `{name}` connects a part to itself" }
   }
 
-  body = @optional_block()
+  body = @child_block(name)
   if body.children.first() is some(child) {
     fail Mistake { location: child.location, message: "a joint can't have children" }
   }

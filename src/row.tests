@@ -78,13 +78,15 @@ test "a count needs a step of three numbers" {
   expect mistake_in(scene("use bin as b count 2 step {step}"))
     == "in:4: `step` has to be a list of three numbers"
   expect mistake_in(scene("use bin as b count 2")) == "in:4: expected `step`, but found `}`"
-  misplaced = each(
-    "use bin as b step [1, 0, 0]",
-    "use bin as b step [1, 0, 0] count 2",
-    "use bin as b \{} count 2 step [1, 0, 0]",
-    "object b count 2 step [1, 0, 0]",
+  (misplaced, found) = each(
+    ("use bin as b step [1, 0, 0]", "step"),
+    ("use bin as b step [1, 0, 0] count 2", "step"),
+    ("object b count 2 step [1, 0, 0]", "count"),
   )
-  expect mistake_in(scene(misplaced)).starts_with("in:4: expected `object`, `use`, ")
+  expect mistake_in(scene(misplaced))
+    == "in:4: expected `;`, a new line or a block in braces for `b`, but found `{found}`"
+  expect mistake_in(scene("use bin as b \{} count 2 step [1, 0, 0]"))
+    .starts_with("in:4: expected `object`, `use`, ")
 }
 
 test "a row that leaves the range of a float is refused" {
@@ -96,9 +98,11 @@ test "`count` and `step` are still names" {
   text = `
     template count { step = 1 }
     scene s {
-      use count as a count = 2 step = [3]
-      use count as count count.step = 4
-      use count as step count 1 step [0, 0, 0] step-1.step = 5
+      use count as a
+        count = 2 step = [3]
+      use count as count
+        count.step = 4
+      use count as step count 1 step [0, 0, 0]; step-1.step = 5
     }
     `
   expect value_in(text, "/s", "count") == "2" and value_in(text, "/s", "step") == "[3]"

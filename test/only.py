@@ -38,7 +38,7 @@ assert build(*bins) == [
     entry for entry in whole
     if entry["path"] not in ["/room/floor", "/room/floor/drain", "/room/anchor"]]
 
-pathlib.Path("in.scene").write_text("scene s { object y " + "object x { " * 999 + "}" * 1000)
+pathlib.Path("in.scene").write_text("scene s { object y; " + "object x { " * 999 + "}" * 1000)
 for depth in [1, 999]:
     entries = build("/s" + "/x" * depth)
     assert [entry["path"] for entry in entries] == ["/s" + "/x" * n for n in range(1000)]
