@@ -516,3 +516,24 @@ test "a semicolon or a new line ends a child, though its block can still follow"
     expect build_with("", text) == CommandResult { stdout: printed }
   })
 }
+
+test "leaving out the output's name doesn't cost a scene file" with scenarios {
+  with_tool(() => {
+    write_file("bin.scene", "template bin \{\n  object lid \{ color = \"gray\" }\n}\n")
+    write_file("day1.scene", `scene day1 { use bin as b }`)
+    write_file("day2.scene", `scene day2 { use bin as c }`)
+    expect run_command("build -o day1.scene day2.scene bin.scene")
+      == refusal("--out can't name a scene file: day1.scene")
+    expect run_command("explain /day1/b/lid.color bin.scene day1.scene") == CommandResult {
+      stdout: `
+        /day1/b/lid
+          declared at bin.scene:2
+          in template bin as /day1/b, used at day1.scene:1
+
+        color = "gray"
+          1. "gray" from bin.scene:2, in template bin as /day1/b
+
+        `,
+    }
+  })
+}
