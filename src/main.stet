@@ -34,6 +34,13 @@ Build is cli.Cli { out as "-o --out FILE", only as "--only PATH" }
 // The command line asks for something that can't be done.
 data Refusal { message: Text }
 
+// No command writes to a scene file's name.
+claim before io.save_or_print(out, _) {
+  if out is some(path) { not path.display().ends_with(".scene") }
+}
+
+claim never uses files except [files.read, io.save_or_print]
+
 fn load(files: Files) -> Library {
   library.load(files.map(file => Source { name: file.text(), text: io.read_text(file.path()) }))
 }
@@ -79,8 +86,7 @@ fn build(files: Files, scene_name: Text?, only: [Text], out: Path?) {
       and paths == only
   }
 
-  // There's no other way to write.
-  claim never uses files except [files.read, io.save_or_print]
+  // There's no other way to print.
   claim never uses Stdout except [io.save_or_print]
 
   if out is some(path) and files.any(file => io.is_same_file(file.path(), path)) {
