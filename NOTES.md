@@ -63,7 +63,8 @@
   though it can tell of a removed object.
 - `--only` takes a path just as the flat scene spells it, so `/room/` and `room` name nothing. A
   removed joint is reported as removed. Of several wrong paths, the first is reported.
-- `--out` can't name an input file, and replaces a regular file whole or not at all.
+- `--out` replaces a regular file whole or not at all. Its test for `.scene` goes by the name as it's
+  given, so it doesn't cover `.SCENE`, or a link with another name to a scene file that isn't an input.
 - A property's number is passed on as it was written, and has to fit in a 64-bit float. World
   positions and a row's are rounded to 9 decimal places, and orientations to 12.
 - In a string, half of a surrogate pair, such as `\ud800`, becomes U+FFFD.

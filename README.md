@@ -30,6 +30,9 @@ The files share their templates, and can come in any order. If they have several
 with `--scene NAME`. Without `-o`, `build` prints the scene. The exit code is 1 for a mistake in a
 scene, and 2 for a wrong command line or a file that can't be read or written.
 
+`-o` refuses a name that ends in `.scene`, whether or not it exists, and an input under any name. Any
+other file is replaced without warning.
+
 ## Building one part
 
     tmp/main build examples/*.scene --only /stockroom/picking -o tmp/picking.json
@@ -190,7 +193,7 @@ Proved, at any depth unless it says otherwise:
 - **Poses.** An entry's pose in the world is its parent's, combined with its own. The arithmetic is
   only tested.
 - **Output.** `build` doesn't start to write until the whole scene has compiled. Without `--only`, it
-  hands all of the flat scene to the writer.
+  hands all of the flat scene to the writer. No command writes to a name that ends in `.scene`.
 - **One part.** `--only` takes any paths of the flat scene's objects, and no others. It keeps just the
   entries that "Building one part" lists, unchanged and in order. Each one's parent is kept too, and
   so are both ends of each joint. The bullets above are about the whole scene, before it's cut.

@@ -61,6 +61,18 @@ fn choose_scene(definitions: Library, wanted: Text?) -> read Definition {
   scenes.value_at(0)
 }
 
+fn check_may_replace(out: Path, inputs: Files) {
+  // In `build -o *.scene`, the first scene file is the output, and not an input.
+  name = out.display()
+  if name.ends_with(".scene") {
+    fail Refusal { message: "--out can't name a scene file: {name}" }
+  }
+
+  if inputs.any(file => io.is_same_file(file.path(), out)) {
+    fail Refusal { message: "--out names one of the input files" }
+  }
+}
+
 fn build(files: Files, scene_name: Text?, only: [Text], out: Path?) {
   // Nothing is written unless the whole scene is valid, and then it's the one that rules.stet is
   // about.
@@ -89,10 +101,7 @@ fn build(files: Files, scene_name: Text?, only: [Text], out: Path?) {
   // There's no other way to print.
   claim never uses Stdout except [io.save_or_print]
 
-  if out is some(path) and files.any(file => io.is_same_file(file.path(), path)) {
-    fail Refusal { message: "--out names one of the input files" }
-  }
-
+  if out is some(path) { check_may_replace(path, files) }
   definitions = load(files)
   scene = choose_scene(definitions, scene_name)
   stage = compose.compose(definitions, scene)

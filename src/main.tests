@@ -137,8 +137,12 @@ test "a file that can't be used exits with 2" with scenarios {
   with_tool(() => {
     expect run_command("build nothing") == refusal("nothing: no such file or folder")
     expect run_command("build room.scene -o ./room.scene")
-      == refusal("--out names one of the input files")
+      == refusal("--out can't name a scene file: ./room.scene")
     expect read_file("room.scene") == room
+    write_file("room.txt", room)
+    expect run_command("build room.txt -o ./room.txt")
+      == refusal("--out names one of the input files")
+    expect read_file("room.txt") == room
   })
 }
 
@@ -534,6 +538,24 @@ test "leaving out the output's name doesn't cost a scene file" with scenarios {
           1. "gray" from bin.scene:2, in template bin as /day1/b
 
         `,
+    }
+  })
+}
+
+test "--out is refused just if it ends in .scene, before the scenes are checked" with scenarios {
+  with_tool(() => {
+    write_file("broken", "scene")
+    for name in ["new.scene", ".scene", "flat.json.scene"] {
+      for input in ["room.scene", "broken", "nothing"] {
+        expect run_command("build {input} -o {name}")
+          == refusal("--out can't name a scene file: {name}")
+        expect read_file(name) is none
+      }
+    }
+
+    for name in ["room.scene.json", "scene", "room.scenes"] {
+      expect run_command("build room.scene -o {name}") == CommandResult {}
+      expect read_file(name) == flat_room
     }
   })
 }
