@@ -42,8 +42,9 @@ test "parts that overlap are kept once, in the scene's order" {
 
 test "a path that names nothing is refused" {
   path = each("/s/rack/b-11", "/s/rack/b-4/handle", "/s/rack/b-*", "/s/rack/", "s/rack", "/", "")
+  hint = if path is "s/rack" | "/" | "" { "; every path starts with /s" } else { "" }
   expect kept_by(["/s/rack", path, "/s/tie"]) fails NotAnObject {
-    message: "`{path}` names nothing; every path starts with /s",
+    message: "`{path}` names nothing{hint}",
   }
 }
 

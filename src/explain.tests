@@ -133,7 +133,7 @@ test "keywords that name choices and properties are explained like any name" {
 
 test "a question about something that isn't there is refused" {
   expect answer("x/a.size") fails NotFound { message: "there's no x/a; every path starts with /s" }
-  expect answer("/s/*") fails NotFound { message: "there's no /s/*; every path starts with /s" }
+  expect answer("/s/*") fails NotFound { message: "there's no /s/*" }
   expect answer("/s/x/a.mass") fails NotFound {
     message: "/s/x/a has no property or variant `mass`",
   }

@@ -444,10 +444,7 @@ test "--only is about the scene that's chosen, and can name all of it" with scen
 
 test "--only with no object's path exits with 2, and writes nothing" with scenarios {
   (options, message) = each(
-    (
-      "--only /room/rack/b-1 --only /room/rack/b-11",
-      "`/room/rack/b-11` names nothing; every path starts with /room",
-    ),
+    ("--only /room/rack/b-1 --only /room/rack/b-11", "`/room/rack/b-11` names nothing"),
     (
       "--only /room/rack/b-4/lid",
       "`/room/rack/b-4/lid` names something that was removed at room.scene:8",
