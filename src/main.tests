@@ -556,3 +556,18 @@ test "--out is refused just if it ends in .scene, before the scenes are checked"
     }
   })
 }
+
+test "each command says how paths start just if the missing one starts otherwise" with scenarios {
+  with_tool(() => {
+    for start in ["/room", "room", "/roomy", "/roo", "/Room", "//room", "/hall/room", ""] {
+      hint = if start == "/room" { "" } else { "; every path starts with /room" }
+      for rest in ["/", "/nope", "/floor/", "/floor/nope", "/*"] {
+        path = start + rest
+        expect run_command("explain {path} room.scene") == refusal("there's no {path}{hint}")
+        expect run_command("explain {path}.mass room.scene") == refusal("there's no {path}{hint}")
+        expect run_command("build room.scene --only {path}")
+          == refusal("--only `{path}` names nothing{hint}")
+      }
+    }
+  })
+}
