@@ -93,9 +93,8 @@ fn with_far_ends(whole: Flat, inside: Set<Str>) -> Set<Str> {
 fn check_is_object(stage: Stage, path: Text) {
   claim succeeds == (stage.has_object(path) and stage.nodes[path].kind is not :joint(_))
 
-  node = stage.nodes.get(path) else fail NotAnObject {
-    message: "`{path}` names nothing; every path starts with {stage.nodes.key_at(0)}",
-  }
+  node = stage.nodes.get(path)
+    else fail NotAnObject { message: "`{path}` names nothing{stage.hint_for(path)}" }
 
   if node.removal is some(removal) {
     fail NotAnObject { message: "`{path}` names something that was removed at {removal.location}" }

@@ -10,9 +10,8 @@ pub data NotFound { message: Text }
 // `question` is an object's path, which asks about all of it, or PATH.NAME.
 pub fn explain(stage: Stage, scene: Flat, question: Str) -> Text fails NotFound {
   (path, wanted) = question.cut('.')
-  node = stage.nodes.get(path) else fail NotFound {
-    message: "there's no {path}; every path starts with {stage.nodes.key_at(0)}",
-  }
+  node = stage.nodes.get(path)
+    else fail NotFound { message: "there's no {path}{stage.hint_for(path)}" }
 
   if wanted is some(name) and not knows(node, name) {
     fail NotFound { message: "{path} has no property or variant `{name}`" }

@@ -159,6 +159,12 @@ pub fn Stage.why_missing(self, path: Text) -> Text {
   "there's no {path}"
 }
 
+// What to add to the message for an unknown path, if it doesn't lead into the scene at all.
+pub fn Stage.hint_for(self, path: Str) -> Text {
+  root = @nodes.key_at(0)
+  if path.starts_with("{root}/") { "" } else { "; every path starts with {root}" }
+}
+
 pub fn Stage.add(edit self, path: Text, take node: Node) {
   proved require not @nodes.has(path)  // No object ever replaces another.
   proved require @has_room_for(path, node.parent)
