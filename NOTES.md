@@ -1,10 +1,7 @@
 # Notes
 
 ## Open questions
-- Should `--only` write the far end of a joint that leads out of the part? Its ticket has the joint
-  written and "the rest of the scene" left out, which would leave the joint naming an object that
-  isn't there, against rule 2. So for now that object is written too, with the ones that enclose
-  it, but without its contents or its other joints.
+None.
 
 ## Rules that must always hold
 1. An outer override always beats the template value that it targets.
@@ -63,6 +60,8 @@
   though it can tell of a removed object.
 - `--only` takes a path just as the flat scene spells it, so `/room/` and `room` name nothing. A
   removed joint is reported as removed. Of several wrong paths, the first is reported.
+- For a path that names nothing, `explain` and `--only` add that every path starts with `/room`, the
+  scene's own, only if it doesn't begin with `/room/`.
 - `--out` replaces a regular file whole or not at all. Its test for `.scene` goes by the name as it's
   given, so it doesn't cover `.SCENE`, or a link with another name to a scene file that isn't an input.
 - A property's number is passed on as it was written, and has to fit in a 64-bit float. World
