@@ -115,3 +115,26 @@ test "rows within rows aren't multiplied out unless the scene uses them" {
   expect paths_in(unused.replace("INNER", "")) == ["/s"]
   expect mistake_in(unused.replace("INNER", "use u as x")) == "in:1: there's no template `u`"
 }
+
+test "a row's mistakes are reported even if the scene doesn't use it" {
+  holder = each(
+    `scene other { ROW }`,
+    `template t { object o { ROW } }`,
+    `template t { variant v default a { a; b { ROW } } }`,
+    `template t { use bin as outer count 9 step [1, 0, 0] { ROW } }`,
+  )
+  (row, message) = each(
+    (`use bin as b count 10000 step [0, 1e305, 0]`, "`b-1799` is too far away for a 64-bit float"),
+    (
+      `use bin as b count 2 step [0, 0, -1e308] { position = [0, 0, -1e308] }`,
+      "`b-2` is too far away for a 64-bit float",
+    ),
+    (
+      `use bin as b count 10001 step [1, 0, 0]`,
+      "expected a count from 1 to 10000, but found `10001`",
+    ),
+    (`use box as b count 2 step [1, 0, 0]`, "there's no template `box`"),
+    (`joint j from . to a { use bin as b count 2 step [1, 0, 0] }`, "a joint can't have children"),
+  )
+  expect mistake_in(scene("") + holder.replace("ROW", row)) == "in:4: {message}"
+}
