@@ -188,8 +188,8 @@ Proved, at any depth unless it says otherwise:
   are in the flat scene.
 - **Copies.** A template or a block changes nothing outside the object that it's applied to, and
   erases no history. Rewriting one child of the scene itself adds or removes nothing outside that
-  child, and changes no property's history there. That last part is proved for a child that isn't a
-  row and keeps its name, when the templates are unchanged and no other statement changes line.
+  child, and changes no property's history there. That last part is proved when the templates are
+  unchanged and no other statement changes line.
 - **Poses.** An entry's pose in the world is its parent's, combined with its own. The arithmetic is
   only tested.
 - **Output.** `build` doesn't start to write until the whole scene has compiled. Without `--only`, it
@@ -223,4 +223,4 @@ has no slash, that no block removes its own object, that a used template and a d
 and that a parent is placed before its children.
 
 The whole scene is held in memory, even with `--only`. A million objects and joints take about
-4 seconds and 1 GB.
+4 seconds and 1 GB. A row that the scene doesn't use costs the same whatever its count.

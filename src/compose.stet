@@ -10,9 +10,10 @@ import ./layer { Instance, Layer, Origin }
 import ./library { Library }
 import ./meaning {
   Declaration, Step, after_applying, after_declaring, aims_at_one, block_steps, child_steps,
-  children_steps, copied_steps, is_result_of, scene_steps,
+  children_steps, copied_steps, is_result_of, path_of, row_steps, scene_steps, size_of,
 }
 import ./pose
+import ./row { Index }
 import ./scope { Scope }
 import ./selections
 import ./source { Mistake, max_nesting }
@@ -128,7 +129,7 @@ fn Composer.apply_block(edit self, children: [Child], around: [Scope]) {
     invariant @is_ready(path)  // The next one can follow them.
     invariant @only_adds_within(old self, path)
 
-    @add_child(scope.path, child, scope.layer, around)
+    @add_row(scope.path, child, scope.layer, around)
   }
 
   @apply_edits(scope)
@@ -165,24 +166,61 @@ fn Composer.apply_edits(edit self, scope: Scope) {
   @steps = proof_only(@steps + [:apply(scope)])
 }
 
-fn Composer.add_child(edit self, parent: Str, child: Child, layer: Frozen<Layer>, around: [Scope]) {
+// Adds each copy in a row, or else the one child.
+fn Composer.add_row(edit self, parent: Str, child: Child, layer: Frozen<Layer>, around: [Scope]) {
   proved require @is_ready(parent)
   claim if succeeds {
-    identical(@steps, old @steps + child_steps(@templates, parent, child, layer, around))
+    identical(
+      @steps,
+      old @steps + row_steps(@templates, parent, child, layer, around, size_of(child)),
+    )
+  }
+
+  claim if succeeds { @is_ready(parent) }
+  claim if succeeds { @only_adds_within(old self, parent) }
+
+  for index in 0..child.count() {
+    invariant identical(
+      @steps,
+      old @steps + row_steps(@templates, parent, child, layer, around, index),
+    )
+    invariant @is_ready(parent)
+    invariant @only_adds_within(old self, parent)
+
+    @add_child(parent, child, index, layer, around)
+  }
+}
+
+fn Composer.add_child(
+  edit self,
+  parent: Str,
+  child: Child,
+  index: Index,
+  layer: Frozen<Layer>,
+  around: [Scope],
+) {
+  spec own_path = path_of(parent, child, index)
+  proved require @is_ready(parent)
+  claim if succeeds {
+    identical(@steps, old @steps + child_steps(@templates, parent, child, index, layer, around))
   }
 
   claim if succeeds { @is_ready(parent) }
 
   // Nothing that's said about one copy, by its template or by its use, changes anything else.
-  claim if succeeds { @only_adds_within(old self, "{parent}/{child.name}") }
+  claim if succeeds { @only_adds_within(old self, own_path) }
 
   // The block of a use beats the template that it copies.
   claim if succeeds {
-    has_the_last_word(@stage, "{parent}/{child.name}", child.body.edits)
+    has_the_last_word(
+      @stage,
+      own_path,
+      Declaration { path: own_path, parent, child, index, layer, around }.placed_body().edits,
+    )
   }
 
-  path = "{parent}/{child.name}"
-  spec declaration = Declaration { path, parent, child, layer, around }
+  path = "{parent}/{child.name_at(index)}"
+  spec declaration = Declaration { path, parent, child, index, layer, around }
   origin = Origin { location: child.location, layer }
   prove is_child(path, parent)
   var scopes: List<Scope> = [Scope { path, edits: child.body.edits, layer }]
@@ -194,7 +232,12 @@ fn Composer.add_child(edit self, parent: Str, child: Child, layer: Frozen<Layer>
       @add_copy(Instance { template, path, used_at: origin }, node, scopes, proof_only(declaration))
   }
 
-  @apply_block(child.body.children, scopes)
+  if child.row is some(layout) {
+    edits = layout.edits_at(child, index) else panic("the parser checked that the row fits")
+    @apply_block(child.body.children, [Scope { path, edits, layer }] + around)
+  } else {
+    @apply_block(child.body.children, scopes)
+  }
 }
 
 // Applies a template's own statements, and then the chosen block of each of its variants.

@@ -53,7 +53,6 @@ fn uses_in(definition: Definition) -> List<Use> {
 
 fn collect_uses(block: Block, edit uses: List<Use>) {
   for child in block.children {
-    if child.is_repeat { continue }  // It uses just what the first in its row does.
     if child.kind is :use(template) { uses.push(Use { template, location: child.location }) }
     collect_uses(child.body, edit uses)
   }

@@ -5,6 +5,7 @@
 part proofs/meaning
 
 import ./layer { Instance, Layer, Origin }
+import ./row { Index, max_map_size }
 import ./scope { Scope, max_text_size }
 import ./stage { Node, Pick, Stage, Write }
 import ./syntax { Block, Child, Definition, PatternEdit, Target, Variant }
@@ -38,11 +39,12 @@ pub spec fn has_clash(scopes: [Scope], object: Text, name: Text) -> Bool {
 }
 
 // An `object`, a `use` or a `joint`, as it applies to one parent. `around` has the block that it's
-// in and then each stronger one, which are all that can reach it.
+// in and then each stronger one, which are all that can reach it. `index` is its place in its row.
 pub spec data Declaration {
   path: Text,
   parent: Text,
   child: Child,
+  index: Index,
   layer: Frozen<Layer>,
   around: [Scope],
 } where path.size <= max_text_size
@@ -53,6 +55,16 @@ pub spec fn Declaration.origin(self) -> Origin {
 
 pub spec fn Declaration.body(self) -> Scope {
   Scope { path: @path, edits: @child.body.edits, layer: @layer }
+}
+
+// The block as it's applied, which for a copy in a row has that copy's position.
+pub spec fn Declaration.placed_body(self) -> Scope {
+  layout = @child.row else return @body()
+
+  // No scene that compiles takes either of these exits.
+  if @child.body.edits.assignments.size >= max_map_size { return @body() }
+  edits = layout.edits_at(@child, @index) else return @body()
+  Scope { ..@body(), edits }
 }
 
 pub spec fn Declaration.instance(self) -> Instance {
@@ -129,7 +141,7 @@ pub spec fn block_steps(
   scope: Scope,
   stronger: [Scope],
 ) -> [Step] {
-  decreases (room_in(scope.path), 2, 0)
+  decreases (room_in(scope.path), 3, 0)
   claim stay_within(result, scope.path, [scope] + stronger)
 
   children_steps(templates, children, scope, stronger, children.size) + [:apply(scope)]
@@ -143,12 +155,39 @@ pub spec fn children_steps(
   stronger: [Scope],
   count: Int,
 ) -> [Step] {
-  decreases (room_in(scope.path), 1, count)
+  decreases (room_in(scope.path), 2, count)
   claim stay_within(result, scope.path, [scope] + stronger)
 
   child = children.get(count - 1) else return []
   children_steps(templates, children, scope, stronger, count - 1)
-    + child_steps(templates, scope.path, child, scope.layer, [scope] + stronger)
+    + row_steps(templates, scope.path, child, scope.layer, [scope] + stronger, size_of(child))
+}
+
+// A row stands for `count` uses, numbered from 1. Any other child is like a row of one, with no
+// number.
+pub spec fn size_of(child: Child) -> Int {
+  if child.row is some(layout) { layout.count } else { 1 }
+}
+
+pub spec fn path_of(parent: Text, child: Child, index: Int) -> Text {
+  if child.row is none { "{parent}/{child.name}" } else { "{parent}/{child.name}-{index + 1}" }
+}
+
+// The steps of the first `count` in a row.
+pub spec fn row_steps(
+  templates: Templates,
+  parent: Text,
+  child: Child,
+  layer: Frozen<Layer>,
+  around: [Scope],
+  count: Int,
+) -> [Step] {
+  decreases (room_in(parent), 1, count)
+  claim stay_within(result, parent, around)
+
+  if not 1 <= count <= size_of(child) { return [] }
+  row_steps(templates, parent, child, layer, around, count - 1)
+    + child_steps(templates, parent, child, count - 1, layer, around)
 }
 
 // A child is declared, then gets the blocks that it copies, and then its own.
@@ -156,23 +195,24 @@ pub spec fn child_steps(
   templates: Templates,
   parent: Text,
   child: Child,
+  index: Index,
   layer: Frozen<Layer>,
   around: [Scope],
 ) -> [Step] {
   decreases (room_in(parent), 0, 0)
-  claim stay_within(result, "{parent}/{child.name}", around)
+  claim stay_within(result, path_of(parent, child, index), around)
 
-  path = "{parent}/{child.name}"
+  path = path_of(parent, child, index)
   if path.size > max_text_size { return [] }
-  declaration = Declaration { path, parent, child, layer, around }
+  declaration = Declaration { path, parent, child, index, layer, around }
   [:declare(declaration)]
     + copied_steps(templates, declaration, declaration.copied(templates).size)
-    + block_steps(templates, child.body.children, declaration.body(), around)
+    + block_steps(templates, child.body.children, declaration.placed_body(), around)
 }
 
 // The steps of the first `count` blocks that a `use` copies.
 pub spec fn copied_steps(templates: Templates, use: Declaration, count: Int) -> [Step] {
-  decreases (room_in(use.path), 3, count)
+  decreases (room_in(use.path), 4, count)
   claim stay_within(result, use.path, use.around)
 
   copied = use.copied(templates).get(count - 1) else return []
@@ -324,11 +364,15 @@ pub spec fn is_result_of(stage: Stage, templates: Templates, steps: [Step]) -> B
     and patterns_have_targets(templates, steps)
 }
 
-// The two blocks are the same, except for one child, which only has to keep its name.
+// The two blocks are the same, except for one child.
 pub spec fn differ_only_in(a: Block, b: Block, changed: Int) -> Bool {
   0 <= changed < a.children.size
     and b.children.size == a.children.size
-    and b.children[changed].name == a.children[changed].name
     and identical(a.edits, b.edits)
     and every at, child in a.children { at == changed or identical(b.children[at], child) }
+}
+
+// The object isn't one that this child of `parent` adds, and isn't inside one.
+pub spec fn is_outside(object: Text, parent: Text, child: Child) -> Bool {
+  every index in 0..size_of(child) { not is_within(object, path_of(parent, child, index)) }
 }

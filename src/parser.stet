@@ -235,7 +235,7 @@ fn Parser.block(edit self, is_in_use: Bool) -> Block {
 
 fn finished(take block: Draft) -> Block {
   Draft { children, removals, edits } = take block
-  Block { children: Frozen.of(children), edits: Edits { ..edits, removals: Removals.of(removals) } }
+  Block { children, edits: Edits { ..edits, removals: Removals.of(removals) } }
 }
 
 // `is_in_use` is true just for the block of a `use` itself, where every setting is an override.
@@ -291,12 +291,16 @@ fn Parser.use(edit self, edit block: Draft, location: Location) {
   @expect_keyword("as")
   name = @name()
   row = @optional_row()
-  use = Child { kind: :use(template), name, body: @child_block(name, is_in_use: true), location }
-  if row is some(layout) {
-    block.children.append(layout.written_out(use))
-  } else {
-    block.children.push(use)
+  use = Child {
+    kind: :use(template),
+    name,
+    body: @child_block(name, is_in_use: true),
+    location,
+    row,
   }
+
+  if row is some(layout) { layout.check_fits(use) }
+  block.children.push(use)
 }
 
 // A `count` that's followed by `=` is a setting. Without a row, this consumes nothing, not even the

@@ -1,58 +1,66 @@
-// Writes out a row, such as `use bin as b count 3 step [1, 0, 0]`, as the uses that it stands for.
+// Places the copies in a row, such as `use bin as b count 3 step [1, 0, 0]`. A row stays one
+// statement until a scene uses it.
 import vectors { Vec3 }
 import ./pose
 import ./source { Mistake }
 import ./syntax { Assignment, Block, Child, Edits, Target }
+import ./value { Value }
 
 pub const max_count = 10_000
 
 pub type Count = Int where 1 <= it <= max_count
+pub type Index = Int where 0 <= it < max_count
 pub data Row { count: Count, step: Vec3<F64> }
 
-// `use` is the statement as it would be without its count and its step.
-pub fn Row.written_out(self, use: Child) -> List<Child> fails Mistake {
-  claim if succeeds {
-    result.size == @count and every index, child in result {
-      child.name == "{use.name}-{index + 1}" and differs_only_in_position(child, use)
-    }
-  }
+// No Map holds more. meaning.stet calls `edits_at`, so that has to be known to return.
+pub const max_map_size = (1 << 32) - 1
 
-  target = Target { object: "", name: pose.position_property }
-  start = if use.body.edits.assignments.get(target) is some(own) {
-    pose.as_vector(own.new_value) else panic("the parser checked its form")
+const own_position = Target { object: "", name: pose.position_property }
+
+// Returns none if the position doesn't fit in a float. The parser has checked the start's form.
+fn Row.position_at(self, use: Child, index: Int) -> Value? {
+  start = if use.body.edits.assignments.get(own_position) is some(setting) {
+    try pose.as_vector(setting.new_value)
   } else {
     Vec3.zero()
   }
 
-  var copies = List<Child>()
-  for index in 0..@count {
-    name = "{use.name}-{index + 1}"
-    new_value = pose.as_position(start + @step * F64(index)) else fail Mistake {
-      location: use.location,
-      message: "`{name}` is too far away for a 64-bit float",
-    }
-
-    var body = copy use.body
-    body.edits.assignments[target] =
-      Frozen.of(Assignment { new_value, may_create: false, location: use.location })
-    copies.push(Child { kind: use.kind, name, body, location: use.location, is_repeat: index > 0 })
-  }
-
-  copies
+  pose.as_position(start + @step * F64(index))
 }
 
-// It's the same use, but for its name and a position that has the line of the `use`.
-spec fn differs_only_in_position(child: Child, use: Child) -> Bool {
-  (own, others) = (child.body.edits.assignments, use.body.edits.assignments)
+// Returns the edits of the row's block as they apply to one copy, or none if that's too far away.
+pub fn Row.edits_at(self, use: Child, index: Int) -> Edits? {
+  require use.body.edits.assignments.size < max_map_size
+  claim if result is some(edits) { differs_only_in_position(edits, use) }
+
+  new_value = try @position_at(use, index)
+  var edits = copy use.body.edits
+  edits.assignments[own_position] =
+    Frozen.of(Assignment { new_value, may_create: false, location: use.location })
+  edits
+}
+
+// They're the edits of the use, but for a position that has the line of the `use`.
+spec fn differs_only_in_position(edits: Edits, use: Child) -> Bool {
+  (own, others) = (edits.assignments, use.body.edits.assignments)
   position = Target { object: "", name: "position" }
-  child.kind == use.kind
-    and child.location == use.location
-    and identical(child.body, Block {
-      ..use.body,
-      edits: Edits { ..use.body.edits, assignments: own },
-    })
+  identical(edits, Edits { ..use.body.edits, assignments: own })
     and own.get(position)?.location == use.location
     and every target: Target {
       target == position or identical(own.get(target), others.get(target))
     }
+}
+
+pub fn Row.check_fits(self, use: Child) fails Mistake {
+  // The other copies are between the start and the last one.
+  if @position_at(use, @count - 1) is not none { return }
+  for index in 0..@count {
+    if @position_at(use, index) is none {
+      fail Mistake { location: use.location, message: why_too_far(use, index) }
+    }
+  }
+}
+
+fn why_too_far(use: Child, index: Int) -> Text {
+  "`{use.name_at(index)}` is too far away for a 64-bit float"
 }

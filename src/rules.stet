@@ -4,8 +4,8 @@ import ./compose { compose }
 import ./flat { Flat, flatten }
 import ./library { Library }
 import ./meaning {
-  differ_only_in, is_declared, is_present_if_declared, is_removed_in, paths_in,
-  patterns_have_targets, scene_selection_wins, scene_steps, scenes_agree, writes_in,
+  differ_only_in, has_history, is_declared, is_outside, is_present_if_declared, is_removed_in,
+  paths_in, patterns_have_targets, scene_selection_wins, scene_steps, scenes_agree, writes_in,
 }
 import ./stage { Node }
 import ./syntax { Definition, Target }
@@ -44,6 +44,11 @@ pub proof fn histories_are_complete(
       and entry(written, path) is some(node) {
     identical(node.history(name), writes_in(steps, path, name))
   }
+
+  // Without this step, the proof needs the long search.
+  if compose(definitions, scene) returns stage {
+    has_history(stage, definitions.templates, steps, path, name)
+  }
 }
 
 // The weakest value that's aimed at a property is from a declaration or an `add`, unless it's a
@@ -58,6 +63,11 @@ pub proof fn overrides_invent_nothing(
   claim if compose(definitions, scene) returns _
       and writes_in(steps, path, name).first() is some(weakest) {
     weakest.assignment.may_create or name == "position" or name == "rotation"
+  }
+
+  // Without this step, the proof needs the long search.
+  if compose(definitions, scene) returns stage {
+    has_history(stage, definitions.templates, steps, path, name)
   }
 }
 
@@ -129,7 +139,8 @@ pub proof fn changing_one_copy_changes_no_other(
   name: Text,
 ) {
   require a.name == b.name, differ_only_in(a.body, b.body, changed)
-  require not is_within(path, "/{a.name}/{a.body.children[changed].name}")
+  require is_outside(path, "/{a.name}", a.body.children[changed])
+  require is_outside(path, "/{b.name}", b.body.children[changed])
   claim if compose(definitions, a) returns stage
       and flatten(stage) returns written
       and compose(definitions, b) returns other_stage

@@ -1,5 +1,6 @@
 // What a scene file says, before anything is expanded.
 import ./pattern { Pattern }
+import ./row { Row }
 import ./source { Location }
 import ./value { Value }
 
@@ -20,10 +21,7 @@ pub data Definition {
 pub data Variant { default: Text, choices: Map<Text, Block>, location: Location }
 
 // The statements between a pair of braces. They're about one object and what's inside it.
-pub data Block {
-  children: Frozen<List<Child>> = Frozen.of([]),  // The copies in a row share these.
-  edits: Edits = Edits {},
-}
+pub data Block { children: List<Child> = [], edits: Edits = Edits {} }
 
 // What a block says about objects that are already there.
 pub data Edits {
@@ -43,12 +41,13 @@ pub type ChildKind = object | use(template: Text) | joint(Ends)
 // The two parts that a joint connects, from the block that declares it.
 pub data Ends { from: Subpath, to: Subpath } where from != to
 
-pub data Child {
-  kind: ChildKind,
-  name: Name,
-  body: Block,
-  location: Location,
-  is_repeat: Bool = false,  // It's a copy in a row, and not the first.
+pub data Child { kind: ChildKind, name: Name, body: Block, location: Location, row: Row? = none }
+
+// How many objects or joints the statement adds to its block's object.
+pub fn Child.count(self) -> Int { @row?.count else 1 }
+
+pub fn Child.name_at(self, index: Int) -> Name {
+  if @row is none { @name } else { "{@name}-{index + 1}" }
 }
 
 // What to append to a block's own path to reach an object: "/bin/lid", or "" for the block's own

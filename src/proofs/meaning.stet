@@ -218,6 +218,19 @@ pub proof fn is_present_if_declared(stage: Stage, templates: Templates, steps: [
   unfold has_nodes_of(stage, templates, steps)
 }
 
+pub proof fn has_history(
+  stage: Stage,
+  templates: Templates,
+  steps: [Step],
+  path: Text,
+  name: Text,
+) {
+  require is_result_of(stage, templates, steps)
+  claim identical(stage.history(path, name), writes_in(steps, path, name))
+
+  unfold has_histories_of(stage, steps)
+}
+
 // Every node but the scene's own is made by one of the steps.
 pub proof fn is_declared(stage: Stage, templates: Templates, steps: [Step], path: Text) {
   require is_result_of(stage, templates, steps),
@@ -321,7 +334,8 @@ pub proof fn scenes_agree(
   name: Text,
 ) {
   require a.name == b.name, differ_only_in(a.body, b.body, changed)
-  require not is_within(object, "/{a.name}/{a.body.children[changed].name}")
+  require is_outside(object, "/{a.name}", a.body.children[changed])
+  require is_outside(object, "/{b.name}", b.body.children[changed])
   claim agree_on(scene_steps(templates, a), scene_steps(templates, b), object, name)
 
   if "/{a.name}".size <= max_text_size {
@@ -345,7 +359,8 @@ proof fn children_agree(
   object: Text,
 ) {
   require differ_only_in(a, b, changed)
-  require not is_within(object, "{scope.path}/{a.children[changed].name}")
+  require is_outside(object, scope.path, a.children[changed])
+  require is_outside(object, scope.path, b.children[changed])
   require 0 <= count <= a.children.size
   decreases count
   claim identical(
@@ -355,13 +370,23 @@ proof fn children_agree(
 
   if count > 0 {
     children_agree(templates, a, b, scope, count - 1, changed, object)
-    first = child_steps(templates, scope.path, a.children[count - 1], scope.layer, [scope])
-    second = child_steps(templates, scope.path, b.children[count - 1], scope.layer, [scope])
     if count - 1 == changed {
-      path = "{scope.path}/{a.children[changed].name}"
-      reaches_nothing_outside(first, path, [scope], object)
-      reaches_nothing_outside(second, path, [scope], object)
+      row_misses(templates, scope, a.children[changed], size_of(a.children[changed]), object)
+      row_misses(templates, scope, b.children[changed], size_of(b.children[changed]), object)
     }
+  }
+}
+
+proof fn row_misses(templates: Templates, scope: Scope, child: Child, count: Int, object: Text) {
+  require is_outside(object, scope.path, child), 0 <= count <= size_of(child)
+  decreases count
+  claim reaching(row_steps(templates, scope.path, child, scope.layer, [scope], count), object)
+    .is_empty()
+
+  if count > 0 {
+    row_misses(templates, scope, child, count - 1, object)
+    steps = child_steps(templates, scope.path, child, count - 1, scope.layer, [scope])
+    reaches_nothing_outside(steps, path_of(scope.path, child, count - 1), [scope], object)
   }
 }
 
