@@ -571,3 +571,58 @@ test "each command says how paths start just if the missing one starts otherwise
     }
   })
 }
+
+test "a row of lamps hangs where each lamp's template and variant put it" with scenarios {
+  lamp = `
+    template lamp {
+      position = [0, 0, 2]
+      variant mount default wall {
+        wall
+        ceiling { position = [0, 0.5, 3] }
+      }
+    }
+    `
+  text = `
+    scene room {
+      use lamp as r count 4 step [1, 0, 0]
+      select r-2.mount = ceiling
+      r-4.position = [9, 0, 0]
+      use lamp as low count 2 step [1, 0, 0] { position = [0, 0, 1] }
+    }
+    `
+  printed = `
+    {"scene":"room",
+    "objects":[
+    {"path":"/room","parent":null,"world":{"position":[0,0,0],"orientation":[0,0,0,1]},"properties":{}},
+    {"path":"/room/r-1","parent":"/room","template":"lamp","variants":{"mount":{"value":"wall","source":"lamp.scene:3","layer":"template lamp as /room/r-1"}},"world":{"position":[0,0,2],"orientation":[0,0,0,1]},"properties":{"position":{"value":[0,0,2],"source":"room.scene:2","layer":"scene room"}}},
+    {"path":"/room/r-2","parent":"/room","template":"lamp","variants":{"mount":{"value":"ceiling","source":"room.scene:3","layer":"scene room"}},"world":{"position":[1,0.5,3],"orientation":[0,0,0,1]},"properties":{"position":{"value":[1,0.5,3],"source":"room.scene:2","layer":"scene room"}}},
+    {"path":"/room/r-3","parent":"/room","template":"lamp","variants":{"mount":{"value":"wall","source":"lamp.scene:3","layer":"template lamp as /room/r-3"}},"world":{"position":[2,0,2],"orientation":[0,0,0,1]},"properties":{"position":{"value":[2,0,2],"source":"room.scene:2","layer":"scene room"}}},
+    {"path":"/room/r-4","parent":"/room","template":"lamp","variants":{"mount":{"value":"wall","source":"lamp.scene:3","layer":"template lamp as /room/r-4"}},"world":{"position":[9,0,0],"orientation":[0,0,0,1]},"properties":{"position":{"value":[9,0,0],"source":"room.scene:4","layer":"scene room"}}},
+    {"path":"/room/low-1","parent":"/room","template":"lamp","variants":{"mount":{"value":"wall","source":"lamp.scene:3","layer":"template lamp as /room/low-1"}},"world":{"position":[0,0,1],"orientation":[0,0,0,1]},"properties":{"position":{"value":[0,0,1],"source":"room.scene:5","layer":"scene room"}}},
+    {"path":"/room/low-2","parent":"/room","template":"lamp","variants":{"mount":{"value":"wall","source":"lamp.scene:3","layer":"template lamp as /room/low-2"}},"world":{"position":[1,0,1],"orientation":[0,0,0,1]},"properties":{"position":{"value":[1,0,1],"source":"room.scene:5","layer":"scene room"}}}
+    ],
+    "joints":[
+    ]}
+
+    `
+  explained = `
+    /room/r-2
+      declared at room.scene:2
+
+    position = [1, 0.5, 3]
+      1. [0, 0, 2] from lamp.scene:2, in template lamp as /room/r-2
+      2. [0, 0.5, 3] from lamp.scene:5, in template lamp (mount = ceiling) as /room/r-2, chosen at room.scene:3
+      3. [1, 0.5, 3] from room.scene:2, in scene room
+
+    world position [1, 0.5, 3], orientation [0, 0, 0, 1]
+      /room/r-2.position = [1, 0.5, 3] from room.scene:2, in scene room
+
+    `
+  with_tool(() => {
+    write_file("lamp.scene", lamp)
+    write_file("room.scene", text)
+    expect run_command("build lamp.scene room.scene") == CommandResult { stdout: printed }
+    expect run_command("explain /room/r-2.position lamp.scene room.scene")
+      == CommandResult { stdout: explained }
+  })
+}

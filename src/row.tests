@@ -23,8 +23,10 @@ test "a row is its uses written out" {
     == flat_text(scene("object first; {uses}; {around}"))
 }
 
-test "a row starts at zero unless its block has a position, and never at its template's" {
-  expect positions_in(scene(`use bin as b count 2 step [1, 0, 0]`), 2) == ["[0,0,0]", "[1,0,0]"]
+test "a row starts at its block's position, or else at its template's, or else at zero" {
+  expect positions_in(scene(`use bin as b count 2 step [1, 0, 0]`), 2) == ["[9,9,9]", "[10,9,9]"]
+  expect positions_in(`template t {} scene s { use t as b count 2 step [1, 0, 0] }`, 2)
+    == ["[0,0,0]", "[1,0,0]"]
   expect positions_in(scene(`use bin as b count 2 step [1, 0, 0] { add position = [0, 5, 0] }`), 2)
     == ["[0,5,0]", "[1,5,0]"]
 }
