@@ -106,7 +106,7 @@ fn Run.apply(
   edit things: List<Thing>,
   is_of_use: Bool = false,
 ) {
-  for part in body.parts.flat_map(part => copies_of(part)) {
+  for (part, offset) in body.parts.flat_map(part => copies_of(part)) {
     if things.any(thing => thing.path == [part.name]) {
       @is_valid = false
       continue
@@ -118,7 +118,13 @@ fn Run.apply(
     })
 
     there = "{here}/{part.name}"
-    for thing in @expand_part(part, layer, there, inner + @wishes_in(part.body, layer, there)) {
+    for thing in @expand_part(
+      part,
+      offset,
+      layer,
+      there,
+      inner + @wishes_in(part.body, layer, there),
+    ) {
       ends = thing.ends.map(end => [part.name] + end)
       things.push(Thing { ..thing, path: [part.name] + thing.path, ends })
       if thing.path.is_empty() and part.kind is :joint(from, to) {
@@ -132,18 +138,25 @@ fn Run.apply(
   @apply_assigns(body, layer, edit things, is_of_use)
 }
 
-fn copies_of(part: Part) -> List<Part> {
-  row = part.row else return [part]
-  own = part.body.assigns.find_where(assign => assign.path == [] and assign.property == "position")
-  start = own.map(at => part.body.assigns[at].numbers) else [0, 0, 0]
+// A copy in a row comes with how far its steps take it.
+fn copies_of(part: Part) -> List<(Part, [Int; 3]?)> {
+  row = part.row else return [(part, none)]
   List.filled_by(row.count, steps => {
-    var numbers = start
-    for axis in 0..3 { numbers[axis] += steps * row.step[axis] }
-    position = Assign { id: part.id, path: [], property: "position", numbers, says_add: false }
-    var body = copy part.body
-    if own is some(at) { body.assigns[at] = position } else { body.assigns.push(position) }
-    Part { id: part.id, name: "{part.name}-{steps + 1}", kind: part.kind, body }
+    offset: [Int; 3]? = [steps * row.step[0], steps * row.step[1], steps * row.step[2]]
+    (Part { ..part, name: "{part.name}-{steps + 1}", row: none }, offset)
   })
+}
+
+// Returns the block of a copy in a row. `thing` is the copy, as its template and variants leave it.
+fn block_in_row(part: Part, thing: Thing, offset: [Int; 3]) -> Body {
+  own = part.body.assigns.find_where(assign => assign.path == [] and assign.property == "position")
+  given = thing.histories.get("position")?.last()?.numbers else [0, 0, 0]
+  var numbers = own.map(at => part.body.assigns[at].numbers) else given
+  for axis in 0..3 { numbers[axis] += offset[axis] }
+  position = Assign { id: part.id, path: [], property: "position", numbers, says_add: false }
+  var body = copy part.body
+  if own is some(at) { body.assigns[at] = position } else { body.assigns.push(position) }
+  body
 }
 
 pub fn is_pattern(path: Names) -> Bool { path.any(name => name.ends_with("*")) }
@@ -258,7 +271,14 @@ pub fn needs_add(thing: Thing, assign: Assign, is_of_use: Bool) -> Bool {
     and not thing.histories.has(assign.property)
 }
 
-fn Run.expand_part(edit self, part: Part, layer: Layer, here: Text, wishes: [Wish]) -> List<Thing> {
+fn Run.expand_part(
+  edit self,
+  part: Part,
+  offset: [Int; 3]?,
+  layer: Layer,
+  here: Text,
+  wishes: [Wish],
+) -> List<Thing> {
   templates = @templates
   var things: List<Thing> = [Thing { declared: Source { id: part.id, layer } }]
   if part.kind is :use(number) {
@@ -282,7 +302,8 @@ fn Run.expand_part(edit self, part: Part, layer: Layer, here: Text, wishes: [Wis
     for (body, from) in bodies { @apply(body, from, here, all_wishes, edit things) }
   }
 
-  @apply(part.body, layer, here, wishes, edit things, is_of_use: part.kind is :use(_))
+  block = if offset is some(distance) { block_in_row(part, things[0], distance) } else { part.body }
+  @apply(block, layer, here, wishes, edit things, is_of_use: part.kind is :use(_))
   things
 }
 

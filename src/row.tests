@@ -140,3 +140,36 @@ test "a row's mistakes are reported even if the scene doesn't use it" {
   )
   expect mistake_in(scene("") + holder.replace("ROW", row)) == "in:4: {message}"
 }
+
+// Eighths need no rounding.
+fn setting(target: Str, eighths: [i16; 3]?) -> Text {
+  numbers = eighths else return ""
+  "{target} = {numbers.map(number => F64(number) / 8.0)}"
+}
+
+// Every layer that can give a copy a position.
+data Positions { template: [i16; 3]?, choices: [[i16; 3]?; 4], block: [i16; 3]?, scene: [i16; 3]? }
+
+test "a row's first copy stands where a single use would" (positions: Positions, step: [i8; 3]) {
+  choices = positions.choices.map(position => setting("position", position))
+  text = """
+    template t \{
+      {setting("position", positions.template)}
+      object part \{ position = [7, 7, 7] }
+      variant v default a \{ a \{ {choices[0]} } b \{ {choices[1]} } }
+      variant w default a \{ a \{ {choices[2]} } b \{ {choices[3]} } }
+    }
+    scene s \{
+      object o \{ rotation = [0, 0, 90]; USE \{ INNER; {setting("position", positions.block)} } }
+      OUTER; {setting("o/r-1.position", positions.scene)}
+    }
+    """
+  for inner in ["", "select v = b", "select w = b"] {
+    for outer in ["", "select o/r-1.w = a", "select **.v = b"] {
+      chosen = text.replace("INNER", inner).replace("OUTER", outer)
+      row = chosen.replace("USE", "use t as r count 2 step {step}")
+      single = chosen.replace("USE", "use t as r-1")
+      expect field_in(row, "/s/o/r-1", ["world"]) == field_in(single, "/s/o/r-1", ["world"])
+    }
+  }
+}
