@@ -25,6 +25,7 @@ None.
 16. Without `--only`, the whole flat scene is written.
 17. A setting that directly follows a child with no block, on the same line, never changes the
     enclosing object.
+18. A row's first copy stands where a single use with that block would, apart from rounding.
 
 ## Other rules that a user would notice
 - One block can't set the same property, or select the same variant, twice, unless once is by a
@@ -36,7 +37,9 @@ None.
 - If several of a block's `remove` patterns take an object, `explain` blames the one that's written
   first.
 - A row's count may have leading zeros. `count =` is always a setting, and never starts a row.
-- A row whose positions don't fit in a 64-bit float is a syntax error.
+- A row whose positions don't fit in a 64-bit float is a mistake at its `use`, even if a stronger
+  block moves or removes that copy. The k − 1 steps have to fit by themselves too. It's reported in
+  all of the files, unless it takes a template's position to overflow. Then the scene has to use it.
 - An override of a property that isn't there is an error, even if a stronger block overrides the
   value or removes the object. A choice that wasn't chosen gives no property.
 - That error lists the properties that the object has by then, always with `position` and

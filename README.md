@@ -113,9 +113,11 @@ gives no meaning to any other property.
     }
 
 **A row** is its uses written out: here `b-1`, `b-2` and `b-3`, each with that block, and no `b`. The
-count is from 1 to 10000. Copy k's `position` is the block's, or else zero, plus k − 1 steps along
-the parent's axes, rounded to 9 decimal places. It takes the place of the block's own setting, with
-the line of the `use`, so it replaces the template's position and a stronger block replaces it.
+count is from 1 to 10000. Copy k starts from the block's `position`, or else the one that its template
+and its own chosen variants give it, or else zero. Its `position` is that plus k − 1 steps along the
+parent's axes, rounded to 9 decimal places. It has the line of the `use`, and takes the place of the
+block's own setting. So it follows the template's values in the history, and a stronger block
+replaces it whole.
 
 **A pattern** can be the path of a setting, an `add`, a `select` or a `remove`, but not a joint's end
 or a question to `explain`. A name that ends in `*` matches every name that begins with the rest, so
@@ -176,7 +178,8 @@ Proved, at any depth unless it says otherwise:
   they remove is only tested. In a history, a pattern comes before its block's plain statement.
 - **Rows.** A row gives as many uses as its count, numbered in order, each with the row's template
   and block. Each has a position of its own, with the line of the `use`, which takes the place of
-  the block's `position` in the history too. Working out those positions is only tested.
+  the block's `position` in the history too. Working out those positions is only tested, and so is
+  that the first copy stands where a single use would.
 - **Missing objects.** An override, a removal or a selection is an error if its object is missing, or
   a weaker block has removed it. That holds in any block that the scene uses.
 - **Missing properties.** An override never creates a property, other than a position or a rotation,

@@ -11,6 +11,7 @@ import ./library { Library }
 import ./meaning {
   Declaration, Step, after_applying, after_declaring, aims_at_one, block_steps, child_steps,
   children_steps, copied_steps, is_result_of, path_of, row_steps, scene_steps, size_of,
+  strongest_position,
 }
 import ./pose
 import ./row { Index }
@@ -18,7 +19,7 @@ import ./scope { Scope }
 import ./selections
 import ./source { Mistake, max_nesting }
 import ./stage { Node, Stage, Write, ancestors_are_present, no_path_is_empty }
-import ./syntax { Block, Child, Definition, Edits }
+import ./syntax { Assignment, Block, Child, Definition, Edits }
 import ./targets { has_a_target }
 import ./tree { is_child, is_within }
 
@@ -215,7 +216,9 @@ fn Composer.add_child(
     has_the_last_word(
       @stage,
       own_path,
-      Declaration { path: own_path, parent, child, index, layer, around }.placed_body().edits,
+      Declaration { path: own_path, parent, child, index, layer, around }.placed_body(
+        @templates
+      ).edits,
     )
   }
 
@@ -226,14 +229,18 @@ fn Composer.add_child(
   var scopes: List<Scope> = [Scope { path, edits: child.body.edits, layer }]
   scopes.extend(around)
   node = Node { parent, kind: child.kind, origin }
-  match child.kind {
-    :object | :joint(_) => @declare(path, node, proof_only(declaration))
+  copied_position = match child.kind {
+    :object | :joint(_) => {
+      @declare(path, node, proof_only(declaration))
+      none
+    }
     :use(template) =>
       @add_copy(Instance { template, path, used_at: origin }, node, scopes, proof_only(declaration))
   }
 
   if child.row is some(layout) {
-    edits = layout.edits_at(child, index) else panic("the parser checked that the row fits")
+    edits = layout.edits_at(child, index, copied_position)
+      else fail origin.mistake(row.why_too_far(child, index))
     @apply_block(child.body.children, [Scope { path, edits, layer }] + around)
   } else {
     @apply_block(child.body.children, scopes)
@@ -241,14 +248,15 @@ fn Composer.add_child(
 }
 
 // Applies a template's own statements, and then the chosen block of each of its variants.
-// `stronger` has the block of the `use`, and then those around it.
+// `stronger` has the block of the `use`, and then those around it. Returns the position that the
+// copy has by then.
 fn Composer.add_copy(
   edit self,
   instance: Instance,
   take node: Node,
   stronger: [Scope],
   use: ProofOnly<Declaration>,
-) {
+) -> Frozen<Assignment>? {
   proved require use.child.kind == :use(instance.template) and instance == use.instance()
   proved require identical(node, Node {
     parent: use.parent,
@@ -263,6 +271,10 @@ fn Composer.add_copy(
       @steps,
       old @steps + [:declare(use)] + copied_steps(@templates, use, use.copied(@templates).size),
     )
+  }
+
+  claim if succeeds {
+    identical(result, strongest_position(use.copied(@templates)))
   }
 
   claim if succeeds { @is_ready(use.path) }
@@ -308,13 +320,18 @@ fn Composer.add_copy(
     layers.map(entry => Scope { path: instance.path, edits: entry.block.edits, layer: entry.layer })
   scopes.extend(stronger)
   spec started = self
+  var position: Frozen<Assignment>? = none
   for at, entry in layers {
     invariant identical(@steps, started.steps + copied_steps(templates, use, at))
     invariant @is_ready(use.path)
     invariant @only_adds_within(started, use.path)
+    invariant identical(position, strongest_position(copied[..at]))
 
     @apply_block(entry.block.children, scopes[at..])
+    position = row.position_in(entry.block) else position
   }
+
+  position
 }
 
 fn Composer.declare(edit self, path: Text, take node: Node, declaration: ProofOnly<Declaration>) {

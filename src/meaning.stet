@@ -5,10 +5,10 @@
 part proofs/meaning
 
 import ./layer { Instance, Layer, Origin }
-import ./row { Index, max_map_size }
+import ./row { Index, max_map_size, position_in }
 import ./scope { Scope, max_text_size }
 import ./stage { Node, Pick, Stage, Write }
-import ./syntax { Block, Child, Definition, PatternEdit, Target, Variant }
+import ./syntax { Assignment, Block, Child, Definition, PatternEdit, Target, Variant }
 import ./targets { has_a_target, is_target, writes_on }
 import ./tree { is_child, is_within }
 
@@ -58,12 +58,13 @@ pub spec fn Declaration.body(self) -> Scope {
 }
 
 // The block as it's applied, which for a copy in a row has that copy's position.
-pub spec fn Declaration.placed_body(self) -> Scope {
+pub spec fn Declaration.placed_body(self, templates: Templates) -> Scope {
   layout = @child.row else return @body()
 
   // No scene that compiles takes either of these exits.
   if @child.body.edits.assignments.size >= max_map_size { return @body() }
-  edits = layout.edits_at(@child, @index) else return @body()
+  edits =
+    layout.edits_at(@child, @index, strongest_position(@copied(templates))) else return @body()
   Scope { ..@body(), edits }
 }
 
@@ -97,6 +98,12 @@ pub spec fn Declaration.copied(self, templates: Templates) -> [Copied] {
   template = templates.get(name) else return []
   [Copied { block: template.body, layer: Frozen.of(Layer.template(@instance())) }]
     + template.variants.entry_list().map(entry => @chosen(entry))
+}
+
+// The position that these blocks leave their copy with.
+pub spec fn strongest_position(blocks: [Copied]) -> Frozen<Assignment>? {
+  strongest = blocks.last() else return none
+  position_in(strongest.block) else strongest_position(blocks[..blocks.size - 1])
 }
 
 // All the blocks that can reach inside this object, from the weakest to the strongest.
@@ -207,7 +214,7 @@ pub spec fn child_steps(
   declaration = Declaration { path, parent, child, index, layer, around }
   [:declare(declaration)]
     + copied_steps(templates, declaration, declaration.copied(templates).size)
-    + block_steps(templates, child.body.children, declaration.placed_body(), around)
+    + block_steps(templates, child.body.children, declaration.placed_body(templates), around)
 }
 
 // The steps of the first `count` blocks that a `use` copies.

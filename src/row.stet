@@ -17,23 +17,24 @@ pub const max_map_size = (1 << 32) - 1
 
 const own_position = Target { object: "", name: pose.position_property }
 
-// Returns none if the position doesn't fit in a float. The parser has checked the start's form.
-fn Row.position_at(self, use: Child, index: Int) -> Value? {
-  start = if use.body.edits.assignments.get(own_position) is some(setting) {
-    try pose.as_vector(setting.new_value)
-  } else {
-    Vec3.zero()
-  }
+// The position that a block gives its own object.
+pub fn position_in(block: Block) -> Frozen<Assignment>? {
+  block.edits.assignments.get(own_position)
+}
 
-  pose.as_position(start + @step * F64(index))
+// Returns none if the position doesn't fit in a float. The parser has checked the start's form.
+fn Row.position_at(self, start: Frozen<Assignment>?, index: Int) -> Value? {
+  first = if start is some(setting) { try pose.as_vector(setting.new_value) } else { Vec3.zero() }
+  pose.as_position(first + @step * F64(index))
 }
 
 // Returns the edits of the row's block as they apply to one copy, or none if that's too far away.
-pub fn Row.edits_at(self, use: Child, index: Int) -> Edits? {
+// `copied` is the position that the copy gets from its template and its chosen variants.
+pub fn Row.edits_at(self, use: Child, index: Int, copied: Frozen<Assignment>?) -> Edits? {
   require use.body.edits.assignments.size < max_map_size
   claim if result is some(edits) { differs_only_in_position(edits, use) }
 
-  new_value = try @position_at(use, index)
+  new_value = try @position_at(position_in(use.body) else copied, index)
   var edits = copy use.body.edits
   edits.assignments[own_position] =
     Frozen.of(Assignment { new_value, may_create: false, location: use.location })
@@ -51,16 +52,19 @@ spec fn differs_only_in_position(edits: Edits, use: Child) -> Bool {
     }
 }
 
+// Refuses a row that's too long whatever its template says, even if no scene uses it.
 pub fn Row.check_fits(self, use: Child) fails Mistake {
+  start = position_in(use.body)
+
   // The other copies are between the start and the last one.
-  if @position_at(use, @count - 1) is not none { return }
+  if @position_at(start, @count - 1) is not none { return }
   for index in 0..@count {
-    if @position_at(use, index) is none {
+    if @position_at(start, index) is none {
       fail Mistake { location: use.location, message: why_too_far(use, index) }
     }
   }
 }
 
-fn why_too_far(use: Child, index: Int) -> Text {
+pub fn why_too_far(use: Child, index: Int) -> Text {
   "`{use.name_at(index)}` is too far away for a 64-bit float"
 }

@@ -40,7 +40,7 @@ test "a row steps along its parent's axes, and not along its own" {
   text = scene(
     `object o { rotation = [0, 0, 90]; use bin as b count 2 step [1, 0, 0] { rotation = [0, 0, 90] } }`
   )
-  expect field_in(text, "/s/o/b-2", ["world", "position"]) == "[0,1,0]"
+  expect field_in(text, "/s/o/b-2", ["world", "position"]) == "[-9,10,9]"
 }
 
 test "a row's position has the line of the use, and a stronger block replaces it" {
@@ -94,6 +94,24 @@ test "a count needs a step of three numbers" {
 test "a row that leaves the range of a float is refused" {
   expect mistake_in(scene("use bin as b count 3 step [0, 1e308, 0]"))
     == "in:4: `b-3` is too far away for a 64-bit float"
+}
+
+test "a row that its template's position puts out of range is refused at its use" {
+  text = `
+    template t { variant v default near { near; far { position = [0, 1e308, 0] } } }
+    template rack { use t as b count 2 step [0, 1e308, 0] }
+    scene s { use rack as r { HERE } }
+    `
+  expect mistake_in(text.replace("HERE", "select b-1.v = far")) == "no mistake"
+  stronger = each("", "b-2.position = [0, 0, 0]", "remove b-2")
+  expect mistake_in(text.replace("HERE", "select b-2.v = far; {stronger}"))
+    == "in:2: `b-2` is too far away for a 64-bit float\n  in template rack as /s/r, used at in:3"
+}
+
+test "a template's position is rounded only after the steps are added" {
+  text =
+    `template t { position = [4e-10, 1.50, 0] } scene s { use t as b count 2 step [4e-10, 0, 0] }`
+  expect positions_in(text, 2) == ["[0,1.5,0]", "[0.000000001,1.5,0]"]
 }
 
 test "`count` and `step` are still names" {
