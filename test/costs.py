@@ -19,7 +19,7 @@ def build(text):
     pathlib.Path("in.scene").write_text(text)
     start = processor_time()
     printed = subprocess.run([os.environ["PROGRAM"], "build", PARTS, "in.scene", "--scene=s"],
-                             check=True, stdout=subprocess.PIPE).stdout
+                             check=True, stdout=subprocess.PIPE, timeout=60).stdout
     return printed, processor_time() - start
 
 
@@ -49,5 +49,33 @@ for place, holder in UNUSED.items():
         text = holder.replace("ROWS", rows)
         compare(f"rows in an unused {place} {block}".strip(),
                 text.replace("count N", "count 10000"), text.replace("count N", "count 1"))
+
+
+def compare_patterns(holder, shelves, form, ending, parts):
+    """Gives each shelf a line. `shelves` has the way that its pattern names it, and its path."""
+    patterns = [form.format(named + ending) for named, _ in shelves]
+    written_out = ["; ".join(form.format(path + part) for part in parts) for _, path in shelves]
+    compare(patterns[-1], holder.replace("LINES", "\n".join(patterns)),
+            holder.replace("LINES", "\n".join(written_out)))
+
+
+# Each statement's form, how its pattern ends, and what that stands for in a shelf.
+STATEMENTS = [
+    ('{}.color = "red"', "/*/lid", ["/left/lid", "/right/lid"]),
+    ("select {}.size = large", "/*", ["/left", "/right"]),
+    ("remove {}", "/l*", ["/left"]),
+    ('{}.color = "red"', "/**/lid", ["/left/lid", "/right/lid"]),
+    ("add {}.tag = 1", "/*/lid", ["/left/lid", "/right/lid"]),
+]
+
+
+def rows_of_shelves(rows, count):
+    return "".join(f"use shelf as a{n} count {count} step [1, 0, 0]\n" for n in range(rows))
+
+
+paths = [f"a{row}-{n}" for row in range(4) for n in range(1, 7201)]
+for statement in STATEMENTS:
+    compare_patterns(f"scene s {{ {rows_of_shelves(4, 7200)} LINES }}",
+                     [(path, path) for path in paths], *statement)
 
 assert not too_slow, too_slow
