@@ -73,6 +73,20 @@ def rows_of_shelves(rows, count):
     return "".join(f"use shelf as a{n} count {count} step [1, 0, 0]\n" for n in range(rows))
 
 
+# A narrow pattern is quick wherever its narrow part is, and whichever block it's in.
+ROW = rows_of_shelves(1, 7200)
+for holder, named, path in [
+    (f"scene s {{ object hall {{ {ROW} }} LINES }}", "hall/a0-N", "hall/a0-N"),
+    (f"scene s {{ object hall {{ {ROW} }} LINES }}", "h*/a0-N", "hall/a0-N"),
+    (f"template t {{ {ROW} LINES }} scene s {{ use t as x }}", "**/a0-N", "a0-N"),
+    (f"template t {{ {ROW} }} scene s {{ use t as x count 1 step [0, 0, 0] {{ LINES }} }}",
+     "a0-N", "a0-N"),
+    (f"scene s {{ {rows_of_shelves(7201, 1)} LINES }}", "aN-*", "aN-1"),
+]:
+    shelves = [(named.replace("N", str(n)), path.replace("N", str(n))) for n in range(1, 7201)]
+    for statement in STATEMENTS[:3]:
+        compare_patterns(holder, shelves, *statement)
+
 paths = [f"a{row}-{n}" for row in range(4) for n in range(1, 7201)]
 for statement in STATEMENTS:
     compare_patterns(f"scene s {{ {rows_of_shelves(4, 7200)} LINES }}",
