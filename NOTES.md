@@ -70,6 +70,8 @@ None.
 - A property's number is passed on as it was written, and has to fit in a 64-bit float. World
   positions and a row's are rounded to 9 decimal places, and orientations to 12.
 - In a string, half of a surrogate pair, such as `\ud800`, becomes U+FFFD.
+- One narrow pattern for each of thousands of objects takes at most a few times as long as the
+  written-out lines.
 - Only memory limits a scene's size. An unused scene or template costs about the same whatever its
   rows' counts.
 - Objects can nest 1,000 deep, counting the scene, and so can the lists in any one value. SPEC.md

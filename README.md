@@ -137,9 +137,10 @@ that its block or a weaker one has added and that neither removes, but never the
 - A block's `remove` patterns are all matched first, and may overlap. Its plain removals come next,
   and can't remove what a pattern took.
 
-Each pattern looks once at all that's inside its block's object, so a few broad patterns are quicker
-than thousands of narrow ones. A dozen over 14,400 bins build in about 0.2 seconds, much as their
-written-out lines do.
+Patterns take about as long as their written-out lines. A dozen broad ones over 14,400 bins build in
+0.2 seconds, and one for each of 28,800 shelves, such as `a0-17/*/lid.color = "red"`, in under a
+second. In a block with many, each is only tried on the paths that have its most distinctive stretch
+between stars, here `a0-17/`. So thousands that differ only in their property would still be slow.
 
 ## The flat scene
 
@@ -217,6 +218,7 @@ Only tested, by examples and by comparing random scenes with a separate, plain m
   poses, and rounding. These are also compared with textbook rotations at random angles.
 - The text that `build` and `explain` print, with every value, source and layer in it, and which
   statement `explain` blames for a removal.
+- That many narrow patterns, and rows that aren't used, take little time.
 - Reading the command line, and which of the three reasons is given for refusing a path in `--only`.
 - That `--out` can't name an input, and replaces its file whole or not at all.
 

@@ -156,7 +156,7 @@ fn Composer.apply_edits(edit self, scope: Scope) {
   spec cleared = @stage
   targets.check_selections(@stage, scope)
   check_selections(@stage, scope)
-  if not scope.edits.patterns.is_empty() {
+  if not scope.edits.patterns.all.is_empty() {
     settings = targets.settings(@stage, scope)
     apply_assignments(edit @stage, Scope { ..scope, edits: settings })
   }
@@ -363,7 +363,7 @@ fn check_is_free(stage: Stage, path: Text, origin: Origin) {
 }
 
 fn apply_removal_patterns(edit stage: Stage, scope: Scope) {
-  claim succeeds == every statement in scope.edits.patterns {
+  claim succeeds == every statement in scope.edits.patterns.all {
     if statement.action is :remove { has_a_target(old stage, scope, statement) }
   }
 

@@ -333,7 +333,7 @@ pub spec fn patterns_have_targets(templates: Templates, steps: [Step]) -> Bool {
 
 pub spec fn each_has_a_target(templates: Templates, earlier: [Step], scope: Scope) -> Bool {
   opaque
-  every statement in scope.edits.patterns {
+  every statement in scope.edits.patterns.all {
     any object: Text { is_target_in(templates, earlier, scope, statement, object) }
   }
 }

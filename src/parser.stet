@@ -1,6 +1,7 @@
 // Reads the scene language, which README.md describes.
 import json
 import scan
+import ./clues { Patterns }
 import ./pattern { Part, Pattern }
 import ./pose
 import ./row { Count, Row, max_count }
@@ -18,7 +19,12 @@ const string_stops = ascii_set("\"\\\n")
 type Parser { file: Str, input: scan.Scanner, lines: scan.LineIndex }
 
 // A block that's still being read.
-data Draft { children: List<Child> = [], removals: List<Removal> = [], edits: Edits = Edits {} }
+data Draft {
+  children: List<Child> = [],
+  removals: List<Removal> = [],
+  patterns: List<PatternEdit> = [],
+  edits: Edits = Edits {},
+}
 
 pub fn parse(file: Source) -> List<Definition> fails Mistake {
   text = file.text.trim_prefix("\u{feff}")
@@ -234,8 +240,11 @@ fn Parser.block(edit self, is_in_use: Bool) -> Block {
 }
 
 fn finished(take block: Draft) -> Block {
-  Draft { children, removals, edits } = take block
-  Block { children, edits: Edits { ..edits, removals: Removals.of(removals) } }
+  Draft { children, removals, patterns, edits } = take block
+  Block {
+    children,
+    edits: Edits { ..edits, removals: Removals.of(removals), patterns: Patterns.of(patterns) },
+  }
 }
 
 // `is_in_use` is true just for the block of a `use` itself, where every setting is an override.
@@ -336,7 +345,7 @@ fn Parser.assignment(
     }
     :pattern(pattern, name) => {
       assignment = @assigned(name, location, may_create: says_add)
-      block.edits.patterns.push(PatternEdit { pattern, action: :set(name, assignment), location })
+      block.patterns.push(PatternEdit { pattern, action: :set(name, assignment), location })
     }
   }
 }
@@ -381,8 +390,7 @@ fn Parser.joint_end(edit self, keyword: Str) -> Subpath {
 fn Parser.removal(edit self, edit block: Draft, location: Location) {
   match take @word("the path of a child", read_removed) {
     :plain(object) => block.removals.push(Removal { object, location })
-    :pattern(pattern) =>
-      block.edits.patterns.push(PatternEdit { pattern, action: :remove, location })
+    :pattern(pattern) => block.patterns.push(PatternEdit { pattern, action: :remove, location })
   }
 }
 
@@ -396,7 +404,7 @@ fn Parser.selection(edit self, edit block: Draft, location: Location) {
       block.edits.selections[target] = Selection { choice: @chosen(), location }
     }
     :pattern(pattern, name) =>
-      block.edits.patterns.push(PatternEdit { pattern, action: :select(name, @chosen()), location })
+      block.patterns.push(PatternEdit { pattern, action: :select(name, @chosen()), location })
   }
 }
 

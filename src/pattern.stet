@@ -104,3 +104,56 @@ fn Part.fits(self, name: [u8]) -> Bool {
     :any_names => true
   }
 }
+
+// Some text that's in every path that a pattern matches.
+pub type Clue = List<u8>
+
+// The path has this text, starting at one of its slashes.
+pub spec fn has_clue(path: [u8], clue: [u8]) -> Bool {
+  clue.is_empty()
+    or any start in 0..path.size { path[start] == '/' and appears_at(path, clue, start) }
+}
+
+// Every path that the pattern matches has this clue.
+pub spec fn Pattern.implies(self, clue: Clue) -> Bool {
+  opaque
+  every path: Text {
+    if starts_at_name(path) and is_match(@parts, path) { has_clue(path, clue) }
+  }
+}
+
+pub spec fn starts_at_name(path: [u8]) -> Bool { path.is_empty() or path[0] == '/' }
+
+// Returns each stretch of the pattern that has no star, as a path would spell it.
+pub fn Pattern.clues(self) -> List<Clue> {
+  claim every clue in result { @implies(clue) }
+
+  var clues = List<Clue>()
+  for first in 0..@parts.size {
+    invariant every clue in clues { @implies(clue) }
+
+    if first > 0 and @parts[first - 1] is :name(_) { continue }
+    clue = text_before_star(@parts[first..]).into_bytes()
+    proof stem_is_a_clue(self, first, clue)
+    if not clue.is_empty() { clues.push(clue) }
+  }
+
+  clues
+}
+
+fn text_before_star(parts: [Part]) -> Text {
+  claim result == stem(parts)
+
+  var text = ""
+  for at, part in parts {
+    invariant text.bytes + stem(parts[at..]) == stem(parts)
+
+    match part {
+      :name(name) => text.add("/{name}")
+      :prefix(prefix) => return "{text}/{prefix}"
+      :any_names => break
+    }
+  }
+
+  text
+}

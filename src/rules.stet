@@ -47,7 +47,7 @@ pub proof fn histories_are_complete(
 
   // Without this step, the proof needs the long search.
   if compose(definitions, scene) returns stage {
-    has_history(stage, definitions.templates, steps, path, name)
+    has_history(stage, definitions.templates, scene, path, name)
   }
 }
 
@@ -67,7 +67,7 @@ pub proof fn overrides_invent_nothing(
 
   // Without this step, the proof needs the long search.
   if compose(definitions, scene) returns stage {
-    has_history(stage, definitions.templates, steps, path, name)
+    has_history(stage, definitions.templates, scene, path, name)
   }
 }
 

@@ -1,5 +1,6 @@
 // A block's edits, as they apply to one object. The spec functions are part of meaning.stet's
 // account.
+import ./clues { are_indexes_in_order }
 import ./layer { Layer, Origin }
 import ./pattern { Pattern, is_match }
 import ./source { Location }
@@ -28,18 +29,37 @@ pub fn Scope.matches(self, pattern: Pattern, object: Str) -> Bool {
   @subpath(object) is some(subpath) and not subpath.is_empty() and pattern.matches(subpath)
 }
 
+// Returns the indexes of the patterns that may match this object, or one that it's inside.
+pub fn Scope.candidates(self, object: Str) -> List<Int> {
+  claim @are_candidates(result, object) and are_indexes_in_order(result, @edits.patterns.all.size)
+
+  if @edits.patterns.all.is_empty() { return [] }
+  subpath = @subpath(object) else return []
+  @edits.patterns.candidates(subpath)
+}
+
+pub spec fn Scope.are_candidates(self, indexes: [Int], object: Text) -> Bool {
+  every at, statement in @edits.patterns.all {
+    every outer: Text {
+      if is_within(object, outer) and @is_matched(statement.pattern, outer) { indexes.has(at) }
+    }
+  }
+}
+
 // Whether one of the block's removals, plain or not, names this object or one that it's inside.
 pub fn Scope.would_remove(self, object: Str) -> Bool {
   claim result == (@removes(object) or @removes_by_pattern(object))
 
-  has_pattern = @edits.patterns.any(statement => statement.action is :remove)
-  if @edits.removals.sorted.is_empty() and not has_pattern { return false }
+  removers = @candidates(object).filter(at => @edits.patterns.all[at].action is :remove)
+  if @edits.removals.sorted.is_empty() and removers.is_empty() { return false }
   for end in @path.size + 1..object.size + 1 {
     invariant every outer: Text {
       if is_within(object, outer) and outer.size < end { not @names_for_removal(outer) }
     }
 
-    if (end == object.size or object[end] == '/') and @removes_just(object[..end]) { return true }
+    if (end == object.size or object[end] == '/') and @removes_just(object[..end], removers) {
+      return true
+    }
   }
 
   false
@@ -50,14 +70,16 @@ spec fn Scope.names_for_removal(self, object: Text) -> Bool {
     or @has_removal_pattern_for(object)
 }
 
-fn Scope.removes_just(self, object: Str) -> Bool {
+fn Scope.removes_just(self, object: Str, removers: [Int]) -> Bool {
+  proved require every at, statement in @edits.patterns.all {
+    if @is_matched(statement.pattern, object) { removers.has(at) == (statement.action is :remove) }
+  }
+
   claim result == @names_for_removal(object)
 
   subpath = @subpath(object) else return false
   @edits.removals.has(subpath)
-    or @edits.patterns.any(
-      statement => statement.action is :remove and @matches(statement.pattern, object)
-    )
+    or removers.any(at => @matches(@edits.patterns.all[at].pattern, object))
 }
 
 // How the block would have to name a property or a variant of `object`, if that's within its reach.
@@ -105,7 +127,7 @@ pub spec fn Scope.is_matched(self, pattern: Pattern, object: Text) -> Bool {
 }
 
 pub spec fn Scope.has_removal_pattern_for(self, object: Text) -> Bool {
-  any statement in @edits.patterns {
+  any statement in @edits.patterns.all {
     statement.action is :remove and @is_matched(statement.pattern, object)
   }
 }
@@ -123,7 +145,7 @@ pub spec fn Scope.picks_by(self, statement: PatternEdit, object: Text, name: Tex
 }
 
 pub spec fn Scope.pattern_picks(self, object: Text, name: Text) -> [Pick] {
-  @edits.patterns.flat_map(statement => @picks_by(statement, object, name))
+  @edits.patterns.all.flat_map(statement => @picks_by(statement, object, name))
 }
 
 // What one pattern sets on an object that's there. `is_given` says whether a weaker block has given
@@ -141,5 +163,5 @@ pub spec fn Scope.writes_by(
 }
 
 pub spec fn Scope.pattern_writes(self, object: Text, name: Text, is_given: Bool) -> [Write] {
-  @edits.patterns.flat_map(statement => @writes_by(statement, object, name, is_given))
+  @edits.patterns.all.flat_map(statement => @writes_by(statement, object, name, is_given))
 }

@@ -1,4 +1,5 @@
 // Decides which choice of a variant each copy of a template gets.
+import ./clues { are_indexes_in_order }
 import ./layer { Layer, Origin }
 import ./meaning { any_removes, default_pick, has_clash, picks_in }
 import ./scope { Scope }
@@ -47,7 +48,7 @@ fn picks_of(scopes: [Scope], path: Text, name: Text) -> List<Pick> {
 
   // A pattern skips a copy that its block or a weaker one removes. That hasn't happened yet, but it
   // only depends on the copy's path.
-  has_patterns = scopes.any(scope => not scope.edits.patterns.is_empty())
+  has_patterns = scopes.any(scope => not scope.edits.patterns.all.is_empty())
   var picks = List<Pick>(), is_removed = false
   for at, scope in scopes {
     invariant picks == picks_in(scopes[..at], path, name)
@@ -69,10 +70,12 @@ fn pattern_pick(scope: Scope, path: Text, name: Text) -> Pick? {
   claim fails == (scope.pattern_picks(path, name).size > 1)
 
   var found: Pick? = none
-  for at, statement in scope.edits.patterns {
-    invariant scope.edits.patterns[..at].flat_map(done => scope.picks_by(done, path, name))
-      == listed(found)
+  candidates = scope.candidates(path)
+  proof only_candidates_pick(scope, candidates, scope.edits.patterns.all.size, path, name)
+  for count, at in candidates {
+    invariant picks_at(scope, candidates[..count], path, name) == listed(found)
 
+    statement = scope.edits.patterns.all[at]
     :select(variant, choice) = statement.action else continue
     if variant != name or not scope.matches(statement.pattern, path) { continue }
     origin = scope.origin(statement.location)
@@ -98,4 +101,34 @@ fn plain_pick(scope: Scope, path: Text, name: Text) -> Pick? {
 
 spec fn listed(found: Pick?) -> [Pick] {
   if found is some(pick) { [pick] } else { [] }
+}
+
+// What the block's patterns at these indexes select.
+spec fn picks_at(scope: Scope, indexes: [Int], path: Text, name: Text) -> [Pick] {
+  indexes.flat_map(at => if scope.edits.patterns.all.get(at) is some(statement) {
+    scope.picks_by(statement, path, name)
+  } else {
+    []
+  })
+}
+
+// Among the block's first `count` patterns, leaving out some that don't match changes nothing.
+proof fn only_candidates_pick(scope: Scope, candidates: [Int], count: Int, path: Text, name: Text) {
+  spec patterns = scope.edits.patterns.all
+
+  require 0 <= count <= patterns.size, are_indexes_in_order(candidates, count)
+  require every at in 0..count {
+    if scope.is_matched(patterns[at].pattern, path) { candidates.has(at) }
+  }
+
+  decreases count
+
+  claim patterns[..count].flat_map(statement => scope.picks_by(statement, path, name))
+    == picks_at(scope, candidates, path, name)
+
+  if candidates.last() == count - 1 {
+    only_candidates_pick(scope, candidates[..candidates.size - 1], count - 1, path, name)
+  } else if count > 0 {
+    only_candidates_pick(scope, candidates, count - 1, path, name)
+  }
 }

@@ -1,4 +1,5 @@
 // What a scene file says, before anything is expanded.
+import ./clues { Patterns }
 import ./pattern { Pattern }
 import ./row { Row }
 import ./source { Location }
@@ -28,7 +29,7 @@ pub data Edits {
   removals: Removals = Removals.of([]),
   selections: Map<Target, Selection> = Map(),
   assignments: Map<Target, Frozen<Assignment>> = Map(),
-  patterns: List<PatternEdit> = [],  // These are weaker than the plain statements above.
+  patterns: Patterns = Patterns.new(),  // These are weaker than the plain statements above.
 }
 
 // A statement whose path is a pattern.

@@ -1,5 +1,6 @@
 // Finds the targets of a block's patterns on the stage, and writes the patterns out.
 import ./meaning { aims_at_one }
+import ./pattern { Clue }
 import ./pose
 import ./scope { Scope }
 import ./source { Mistake }
@@ -35,7 +36,7 @@ pub spec fn writes_on(
 
 // Returns the removals that the block's patterns stand for, which may overlap.
 pub fn removals(stage: Stage, scope: Scope) -> List<Removal> fails Mistake {
-  claim succeeds == every statement in scope.edits.patterns {
+  claim succeeds == every statement in scope.edits.patterns.all {
     if statement.action is :remove { has_a_target(stage, scope, statement) }
   }
 
@@ -46,16 +47,18 @@ pub fn removals(stage: Stage, scope: Scope) -> List<Removal> fails Mistake {
     }
   }
 
+  if not scope.edits.patterns.all.any(statement => statement.action is :remove) { return [] }
+  places = places_of_clues(stage, scope)
   var written = List<Removal>()
-  for at, statement in scope.edits.patterns {
+  for at, statement in scope.edits.patterns.all {
     invariant every object: Text {
-      names(written, scope, object) == any done in scope.edits.patterns[..at] {
+      names(written, scope, object) == any done in scope.edits.patterns.all[..at] {
         done.action is :remove and is_target(stage, scope, done, object)
       }
     }
 
     if statement.action is not :remove { continue }
-    paths = targets_of(stage, scope, statement)
+    paths = targets_of(stage, scope, at, places)
     spec before = written
     for index, path in paths {
       invariant every object: Text {
@@ -76,18 +79,20 @@ pub spec fn names(written: [Removal], scope: Scope, object: Text) -> Bool {
 
 // The block's `select` patterns acted as each copy was made, and had to have a target.
 pub fn check_selections(stage: Stage, scope: Scope) fails Mistake {
-  claim succeeds == every statement in scope.edits.patterns {
+  claim succeeds == every statement in scope.edits.patterns.all {
     if statement.action is :select(_, _) { has_a_target(stage, scope, statement) }
   }
 
-  for statement in scope.edits.patterns {
-    if statement.action is :select(_, _) { _ = targets_of(stage, scope, statement) }
+  if not scope.edits.patterns.all.any(statement => statement.action is :select(_, _)) { return }
+  places = places_of_clues(stage, scope)
+  for at, statement in scope.edits.patterns.all {
+    if statement.action is :select(_, _) { _ = targets_of(stage, scope, at, places) }
   }
 }
 
 // Returns the settings that the block's patterns stand for.
 pub fn settings(stage: Stage, scope: Scope) -> Edits fails Mistake {
-  spec patterns = scope.edits.patterns
+  spec patterns = scope.edits.patterns.all
   claim if succeeds {
     every statement in patterns {
       if statement.action is :set(_, _) { has_a_target(stage, scope, statement) }
@@ -105,8 +110,13 @@ pub fn settings(stage: Stage, scope: Scope) -> Edits fails Mistake {
     }
   }
 
+  if not scope.edits.patterns.all.any(statement => statement.action is :set(_, _)) {
+    return Edits {}
+  }
+
+  places = places_of_clues(stage, scope)
   var written = Edits {}
-  for at, statement in scope.edits.patterns {
+  for at, statement in scope.edits.patterns.all {
     invariant every object: Text {
       every other: Text {
         identical(
@@ -117,7 +127,7 @@ pub fn settings(stage: Stage, scope: Scope) -> Edits fails Mistake {
     }
 
     :set(name, assignment) = statement.action else continue
-    paths = targets_of(stage, scope, statement)
+    paths = targets_of(stage, scope, at, places)
     spec before = Scope { ..scope, edits: written }
     for index, path in paths {
       invariant every object: Text {
@@ -148,25 +158,78 @@ pub fn settings(stage: Stage, scope: Scope) -> Edits fails Mistake {
   written
 }
 
-// Returns the paths of a pattern's targets. It's a mistake if it has none.
-fn targets_of(stage: Stage, scope: Scope, statement: PatternEdit) -> List<Text> fails Mistake {
-  claim succeeds == has_a_target(stage, scope, statement)
-  claim if succeeds {
-    every object: Text {
-      result.has(object) == is_target(stage, scope, statement, object)
-    }
-  }
+// For each of a block's clues, the positions on the stage of the paths that have it, in order.
+type Places = Map<Clue, List<Int>>
+
+fn places_of_clues(stage: Stage, scope: Scope) -> Places {
+  claim has_every_match(result, stage, scope)
 
   // The block's object is the one being expanded, so only its contents follow it.
   first = stage.nodes.position(scope.path) else panic("a block's object is declared before it")
-  var paths = List<Text>()
+  var places: Places = Map()
   proof contents_follow(stage, first)
   for at in first..stage.nodes.size {
+    invariant every done in 0..at { is_filed(places, stage, scope, done) }
+
+    subpath = scope.subpath(stage.nodes.key_at(at)) else continue
+    clues = scope.edits.patterns.clues_in(subpath)
+    spec before = places
+    for count, clue in clues {
+      invariant every done in clues[..count] { is_listed(places, done, at) }
+      invariant every other: Clue {
+        every place: Int {
+          if is_listed(before, other, place) { is_listed(places, other, place) }
+        }
+      }
+
+      edit positions = places.get_or_insert(clue, [])
+      if positions.last() != at { positions.push(at) }
+    }
+  }
+
+  places
+}
+
+// Each match of each of the block's patterns is listed under that pattern's clue.
+spec fn has_every_match(places: Places, stage: Stage, scope: Scope) -> Bool {
+  every at in 0..stage.nodes.size { is_filed(places, stage, scope, at) }
+}
+
+spec fn is_filed(places: Places, stage: Stage, scope: Scope, at: Int) -> Bool {
+  require 0 <= at < stage.nodes.size
+
+  every index, statement in scope.edits.patterns.all {
+    if scope.is_matched(statement.pattern, stage.nodes.key_at(at)) {
+      scope.edits.patterns.clues.get(index) is some(clue) and is_listed(places, clue, at)
+    }
+  }
+}
+
+spec fn is_listed(places: Places, clue: Clue, at: Int) -> Bool {
+  places.get(clue) is some(positions) and positions.has(at)
+}
+
+// Returns the paths of the targets of the block's pattern at `index`. It's a mistake if it has
+// none.
+fn targets_of(stage: Stage, scope: Scope, index: Int, places: Places) -> List<Text> fails Mistake {
+  require 0 <= index < scope.edits.patterns.all.size
+  proved require has_every_match(places, stage, scope)
+  claim succeeds == has_a_target(stage, scope, scope.edits.patterns.all[index])
+  claim if succeeds {
+    every object: Text {
+      result.has(object) == is_target(stage, scope, scope.edits.patterns.all[index], object)
+    }
+  }
+
+  statement = scope.edits.patterns.all[index]
+  positions = places.get(scope.edits.patterns.clues[index]) else []
+  var paths = List<Text>()
+  for count, at in positions {
     invariant every object: Text {
       paths.has(object)
         == (is_target(stage, scope, statement, object)
           and stage.nodes.position(object) is some(place)
-          and place < at)
+          and positions[..count].has(place))
     }
 
     (path, node) = (stage.nodes.key_at(at), stage.nodes.value_at(at))

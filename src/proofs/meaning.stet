@@ -86,7 +86,7 @@ pub proof fn after_applying(
   require is_result_of(before, templates, steps), scope.has_its_targets(before)
   require after.paths() == before.paths(), after.keeps_nodes(before)
   require not scope.path.is_empty()
-  require every statement in scope.edits.patterns {
+  require every statement in scope.edits.patterns.all {
     has_a_target(if statement.action is :remove { before } else { cleared }, scope, statement)
   }
 
@@ -98,7 +98,7 @@ pub proof fn after_applying(
       identical(
         after.history(object, name),
         before.history(object, name)
-          + writes_on(cleared, scope, scope.edits.patterns, object, name)
+          + writes_on(cleared, scope, scope.edits.patterns.all, object, name)
           + scope.writes(object, name),
       )
     }
@@ -125,7 +125,7 @@ pub proof fn after_applying(
     }
   }
 
-  prove every statement in scope.edits.patterns {
+  prove every statement in scope.edits.patterns.all {
     any object: Text { is_target_in(templates, steps, scope, statement, object) }
   } by {
     targets_agree(before, cleared, templates, steps, scope, statement)
@@ -178,7 +178,7 @@ proof fn writes_follow(
   claim identical(
     writes_in(steps + [:apply(scope)], object, name),
     writes_in(steps, object, name)
-      + writes_on(cleared, scope, scope.edits.patterns, object, name)
+      + writes_on(cleared, scope, scope.edits.patterns.all, object, name)
       + scope.writes(object, name),
   )
 }
@@ -221,11 +221,14 @@ pub proof fn is_present_if_declared(stage: Stage, templates: Templates, steps: [
 pub proof fn has_history(
   stage: Stage,
   templates: Templates,
-  steps: [Step],
+  scene: Definition,
   path: Text,
   name: Text,
 ) {
+  spec steps = scene_steps(templates, scene)
+
   require is_result_of(stage, templates, steps)
+
   claim identical(stage.history(path, name), writes_in(steps, path, name))
 
   unfold has_histories_of(stage, steps)
