@@ -181,11 +181,12 @@ fn Composer.add_row(edit self, parent: Str, child: Child, layer: Frozen<Layer>, 
   claim if succeeds { @only_adds_within(old self, parent) }
 
   for index in 0..child.count() {
+    // The first `index` copies are done.
     invariant identical(
       @steps,
       old @steps + row_steps(@templates, parent, child, layer, around, index),
     )
-    invariant @is_ready(parent)
+    invariant @is_ready(parent)  // The next one can follow them.
     invariant @only_adds_within(old self, parent)
 
     @add_child(parent, child, index, layer, around)

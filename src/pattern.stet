@@ -130,8 +130,6 @@ pub fn Pattern.clues(self) -> List<Clue> {
 
   var clues = List<Clue>()
   for first in 0..@parts.size {
-    invariant every clue in clues { @implies(clue) }
-
     if first > 0 and @parts[first - 1] is :name(_) { continue }
     clue = text_before_star(@parts[first..]).into_bytes()
     proof stem_is_a_clue(self, first, clue)
@@ -145,9 +143,7 @@ fn text_before_star(parts: [Part]) -> Text {
   claim result == stem(parts)
 
   var text = ""
-  for at, part in parts {
-    invariant text.bytes + stem(parts[at..]) == stem(parts)
-
+  for part in parts {
     match part {
       :name(name) => text.add("/{name}")
       :prefix(prefix) => return "{text}/{prefix}"

@@ -51,12 +51,6 @@ pub fn removals(stage: Stage, scope: Scope) -> List<Removal> fails Mistake {
   places = places_of_clues(stage, scope)
   var written = List<Removal>()
   for at, statement in scope.edits.patterns.all {
-    invariant every object: Text {
-      names(written, scope, object) == any done in scope.edits.patterns.all[..at] {
-        done.action is :remove and is_target(stage, scope, done, object)
-      }
-    }
-
     if statement.action is not :remove { continue }
     paths = targets_of(stage, scope, at, places)
     spec before = written

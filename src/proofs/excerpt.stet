@@ -66,7 +66,6 @@ proof fn objects_are_the_needed_ones(
     == any inner in ends { stage.nodes.has(inner) and is_within(inner, path) }
 
   prove every _, joint in excerpt.joints { ends.has(joint.from) and ends.has(joint.to) }
-  prove if is_in_any(path, only) { ends.has(path) }
 }
 
 proof fn nothing_dangles(stage: Stage, whole: Flat, only: [Text], excerpt: Flat) {

@@ -41,7 +41,7 @@ pub proof fn after_declaring(
 
   prove not paths_in(steps).has(path) by { unfold has_nodes_of(before, templates, steps) }
   starts_present(before, steps, path, declaration.parent)
-  prove has_removals_of(after, more) by { unfold has_removals_of(before, steps) }
+  prove has_removals_of(after, more)
 
   keeps_targets(templates, steps, :declare(declaration))
 }
@@ -230,8 +230,6 @@ pub proof fn has_history(
   require is_result_of(stage, templates, steps)
 
   claim identical(stage.history(path, name), writes_in(steps, path, name))
-
-  unfold has_histories_of(stage, steps)
 }
 
 // Every node but the scene's own is made by one of the steps.

@@ -37,10 +37,7 @@ proof fn starts_with_stem(parts: [Part], path: [u8]) {
   decreases parts.size
   claim stem(parts).is_prefix_of(path)
 
-  if parts.first() is some(:name(name)) {
-    prove path == ['/'] + name.bytes + after_name(path)
-    starts_with_stem(parts[1..], after_name(path))
-  }
+  if parts.first() is some(:name(name)) { starts_with_stem(parts[1..], after_name(path)) }
 }
 
 proof fn has_every_stem(parts: [Part], first: Int, path: [u8]) {
@@ -50,27 +47,12 @@ proof fn has_every_stem(parts: [Part], first: Int, path: [u8]) {
 
   if not is_match(parts, path) {
     has_every_stem(parts, first, after_name(path))
-    clue_is_further_on(path, stem(parts[first..]))
   } else if first == 0 {
     starts_with_stem(parts, path)
-    prove appears_at(path, stem(parts), 0)
   } else if parts[0] is :any_names {
     has_every_stem(parts[1..], first - 1, path)
   } else {
     has_every_stem(parts[1..], first - 1, after_name(path))
-    clue_is_further_on(path, stem(parts[first..]))
-  }
-}
-
-proof fn clue_is_further_on(path: [u8], clue: [u8]) {
-  require not path.is_empty(), has_clue(after_name(path), clue)
-  claim has_clue(path, clue)
-
-  skipped = 1 + first_name(path).size
-  prove every start in 0..after_name(path).size {
-    if after_name(path)[start] == '/' and appears_at(after_name(path), clue, start) {
-      path[skipped + start] == '/' and appears_at(path, clue, skipped + start)
-    }
   }
 }
 
