@@ -14,7 +14,7 @@ import ./meaning {
   strongest_position,
 }
 import ./pose
-import ./row { Index }
+import ./row { Index, differs_only_in_position }
 import ./scope { Scope }
 import ./selections
 import ./source { Mistake, max_nesting }
@@ -212,15 +212,12 @@ fn Composer.add_child(
   // Nothing that's said about one copy, by its template or by its use, changes anything else.
   claim if succeeds { @only_adds_within(old self, own_path) }
 
-  // The block of a use beats the template that it copies.
+  // The block of a use beats the template that it copies, and in a row it always has a position.
   claim if succeeds {
-    has_the_last_word(
-      @stage,
-      own_path,
-      Declaration { path: own_path, parent, child, index, layer, around }.placed_body(
-        @templates
-      ).edits,
-    )
+    declared = Declaration { path: own_path, parent, child, index, layer, around }
+    applied = declared.placed_body(@templates).edits
+    has_the_last_word(@stage, own_path, applied)
+      and (child.row is none or differs_only_in_position(applied, child))
   }
 
   path = "{parent}/{child.name_at(index)}"

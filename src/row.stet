@@ -42,7 +42,7 @@ pub fn Row.edits_at(self, use: Child, index: Int, copied: Frozen<Assignment>?) -
 }
 
 // They're the edits of the use, but for a position that has the line of the `use`.
-spec fn differs_only_in_position(edits: Edits, use: Child) -> Bool {
+pub spec fn differs_only_in_position(edits: Edits, use: Child) -> Bool {
   (own, others) = (edits.assignments, use.body.edits.assignments)
   position = Target { object: "", name: "position" }
   identical(edits, Edits { ..use.body.edits, assignments: own })
