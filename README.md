@@ -137,8 +137,8 @@ that its block or a weaker one has added and that neither removes, but never the
 - A block's `remove` patterns are all matched first, and may overlap. Its plain removals come next,
   and can't remove what a pattern took.
 
-Patterns take about as long as their written-out lines. A dozen broad ones over 14,400 bins build in
-0.2 seconds, and one for each of 28,800 shelves, such as `a0-17/*/lid.color = "red"`, in under a
+Most patterns take about as long as their written-out lines. A dozen broad ones over 14,400 bins take
+0.2 seconds, and one for each of 28,800 shelves, such as `a0-17/*/lid.color = "red"`, under a
 second. In a block with many, each is only tried on the paths that have its most distinctive stretch
 between stars, here `a0-17/`. So thousands that differ only in their property would still be slow.
 
@@ -197,7 +197,8 @@ Proved, at any depth unless it says otherwise:
 - **Poses.** An entry's pose in the world is its parent's, combined with its own. The arithmetic is
   only tested.
 - **Output.** `build` doesn't start to write until the whole scene has compiled. Without `--only`, it
-  hands all of the flat scene to the writer. No command writes to a name that ends in `.scene`.
+  hands all of the flat scene to the writer. No command writes to a name that ends in `.scene`,
+  though a link with another name is followed.
 - **One part.** `--only` takes any paths of the flat scene's objects, and no others. It keeps just the
   entries that "Building one part" lists, unchanged and in order. Each one's parent is kept too, and
   so are both ends of each joint. The bullets above are about the whole scene, before it's cut.
@@ -209,7 +210,7 @@ Only tested, by examples and by comparing random scenes with a separate, plain m
 - That a valid scene is accepted, and the words of each error. A compiler that refused more scenes
   could pass the proofs.
 - That two patterns that clash are refused, and that a scene without rows or patterns builds as it
-  did before them.
+  did before them, given any `;` that it needs after a child with no block.
 - Parsing, which includes rows, patterns and each statement's line number. Every form of statement
   is also tried among a variant's choices, and on the line of a child with no block, where it has to
   be refused.
