@@ -347,7 +347,7 @@ pub fn only(things: [Thing], parts: [Names]) -> List<Thing> {
   present.filter(
     thing => parts.any(path => starts_with(thing.path, path) or starts_with(path, thing.path))
       or bolts.any(bolt => bolt.path == thing.path)
-      or ends.any(end => starts_with(end, thing.path))  // This is for NOTES.md's rule 2.
+      or ends.any(end => starts_with(end, thing.path))  // A joint is never written without a part.
   )
 }
 

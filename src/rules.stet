@@ -1,4 +1,6 @@
-// The rules of NOTES.md, from a scene's definitions through to the flat scene that's written out.
+// The claims that run from a scene's definitions through to the flat scene that's written out. A
+// claim about one stage is beside that stage's code, and README.md says what's proved in all.
+//
 // Nothing imports this module. `stet prove` proves it along with the rest of the project.
 import ./compose { compose }
 import ./flat { Flat, flatten }
