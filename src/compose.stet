@@ -1,4 +1,4 @@
-// Expands a scene onto a stage.
+// Expands a scene onto a stage. It adds each block's children, and edits.stet does the rest.
 //
 // A block's children are expanded in full before any of its own statements take effect. So writes
 // reach the stage from the innermost layer to the outermost, and the last one wins. Selections go
@@ -6,22 +6,21 @@
 // are still waiting to be applied.
 //
 // The parameters named `around` and the proof-only values are explained in meaning.stet.
+import ./edits { can_select, has_the_last_word }
 import ./layer { Instance, Layer, Origin }
 import ./library { Library }
 import ./meaning {
-  Declaration, Step, after_applying, after_declaring, aims_at_one, block_steps, child_steps,
-  children_steps, copied_steps, is_result_of, path_of, row_steps, scene_steps, size_of,
-  strongest_position,
+  Declaration, Step, after_declaring, block_steps, child_steps, children_steps, copied_steps,
+  is_result_of, path_of, row_steps, scene_steps, size_of, strongest_position,
 }
-import ./pose
 import ./row { Index, differs_only_in_position }
 import ./scope { Scope }
 import ./selections
 import ./source { Mistake, max_nesting }
-import ./stage { Node, Stage, Write, ancestors_are_present, no_path_is_empty }
-import ./syntax { Assignment, Block, Child, Definition, Edits }
-import ./targets { has_a_target }
-import ./tree { is_child, is_within }
+import ./stage { Node, Stage }
+import ./syntax { Assignment, Block, Child, Definition }
+import ./targets
+import ./tree { is_child }
 
 type Composer {
   templates: read Map<Text, Definition>,
@@ -31,29 +30,6 @@ type Composer {
 
 data LayerBlock { layer: Frozen<Layer>, block: read Block }
 
-// Each of the block's overrides is aimed at an object that's there, and gives it its value.
-spec fn has_the_last_word(stage: Stage, path: Text, edits: Edits) -> Bool {
-  every target, assignment in edits.assignments {
-    stage.obeys(path + target.object, target.name, assignment)
-  }
-}
-
-// Each of the block's selections is aimed at an object that's there, and has that variant.
-spec fn can_select(stage: Stage, path: Text, edits: Edits) -> Bool {
-  every target, _ in edits.selections {
-    stage.has_object(path + target.object)
-      and stage.nodes[path + target.object].variants.has(target.name)
-  }
-}
-
-// Each of the block's settings is aimed at an object that's there, and invents no property.
-spec fn can_assign(stage: Stage, path: Text, edits: Edits) -> Bool {
-  every target, assignment in edits.assignments {
-    stage.has_object(path + target.object)
-      and stage.admits(path + target.object, target.name, assignment)
-  }
-}
-
 spec fn Composer.is_in_step(self) -> Bool { is_result_of(@stage, @templates, @steps) }
 
 // The object can be given children.
@@ -61,12 +37,8 @@ spec fn Composer.is_ready(self, path: Text) -> Bool {
   @is_in_step() and @stage.is_open(path) and @stage.has_object(path)
 }
 
-// All that has happened since `before` is within `path`, and has lost nothing.
 spec fn Composer.only_adds_within(self, before: Composer, path: Text) -> Bool {
-  @stage.differs_only_within(before.stage, path)
-    and @stage.keeps_nodes(before.stage)
-    and @stage.keeps_histories(before.stage)
-    and identical(@templates, before.templates)
+  @stage.only_adds_within(before.stage, path) and identical(@templates, before.templates)
 }
 
 pub fn compose(definitions: Library, scene: Definition) -> Stage fails Mistake {
@@ -133,37 +105,7 @@ fn Composer.apply_block(edit self, children: [Child], around: [Scope]) {
     @add_row(scope.path, child, scope.layer, around)
   }
 
-  @apply_edits(scope)
-}
-
-fn Composer.apply_edits(edit self, scope: Scope) {
-  spec path = scope.path
-  proved require @is_in_step() and @stage.has_object(path)
-  claim if succeeds {
-    identical(@steps, old @steps + [:apply(scope)]) and @is_in_step()
-  }
-
-  claim if succeeds { @only_adds_within(old self, path) }
-  claim if succeeds {
-    has_the_last_word(@stage, path, scope.edits) and can_select(@stage, path, scope.edits)
-  }
-
-  claim if succeeds { @stage.has_object(path) == (old @stage).has_object(path) }
-  claim @stage.last_path() == (old @stage).last_path()
-
-  apply_removal_patterns(edit @stage, scope)
-  apply_removals(edit @stage, scope)
-  spec cleared = @stage
-  targets.check_selections(@stage, scope)
-  check_selections(@stage, scope)
-  if not scope.edits.patterns.all.is_empty() {
-    settings = targets.settings(@stage, scope)
-    apply_assignments(edit @stage, Scope { ..scope, edits: settings })
-  }
-
-  apply_assignments(edit @stage, scope)
-  proof no_path_is_empty(old @stage)
-  proof after_applying(old @stage, cleared, @stage, @templates, @steps, scope)
+  edits.apply(edit @stage, scope, proof_only(@templates), @steps)
   @steps = proof_only(@steps + [:apply(scope)])
 }
 
@@ -237,9 +179,9 @@ fn Composer.add_child(
   }
 
   if child.row is some(layout) {
-    edits = layout.edits_at(child, index, copied_position)
+    placed = layout.edits_at(child, index, copied_position)
       else fail origin.mistake(row.why_too_far(child, index))
-    @apply_block(child.body.children, [Scope { path, edits, layer }] + around)
+    @apply_block(child.body.children, [Scope { path, edits: placed, layer }] + around)
   } else {
     @apply_block(child.body.children, scopes)
   }
@@ -358,187 +300,4 @@ fn check_is_free(stage: Stage, path: Text, origin: Origin) {
   if stage.nodes.get(path) is some(first) {
     fail origin.mistake("{path} is already declared at {first.origin.location}")
   }
-}
-
-fn apply_removal_patterns(edit stage: Stage, scope: Scope) {
-  claim succeeds == every statement in scope.edits.patterns.all {
-    if statement.action is :remove { has_a_target(old stage, scope, statement) }
-  }
-
-  claim if succeeds {
-    every object: Text {
-      stage.has_object(object)
-        == ((old stage).has_object(object) and not scope.removes_by_pattern(object))
-    }
-  }
-
-  claim stage.last_path() == (old stage).last_path() and stage.paths() == (old stage).paths()
-  claim stage.differs_only_within(old stage, scope.path)
-  claim every object: Text {
-    every name: Text {
-      identical(stage.history(object, name), (old stage).history(object, name))
-    }
-  }
-
-  claim stage.keeps_nodes(old stage)
-
-  removals = targets.removals(stage, scope)
-  prove every object: Text {
-    every outer: Text {
-      if stage.has_object(object)
-          and is_within(object, outer)
-          and scope.has_removal_pattern_for(outer) {
-        stage.has_object(outer)
-      }
-    }
-  } by {
-    ancestors_are_present(stage, object, outer)
-  }
-
-  for at, removal in removals {
-    invariant every object: Text {
-      stage.has_object(object)
-        == ((old stage).has_object(object)
-          and not any done in removals[..at] { is_within(object, scope.path + done.object) })
-    }
-
-    invariant every object: Text {
-      every name: Text {
-        identical(stage.history(object, name), (old stage).history(object, name))
-      }
-    }
-
-    invariant stage.keeps_nodes(old stage)
-
-    // An earlier one may have taken it, which is allowed.
-    _ = stage.remove(scope.path + removal.object, scope.origin(removal.location))
-  }
-}
-
-fn apply_removals(edit stage: Stage, scope: Scope) {
-  spec path = scope.path
-  claim if succeeds {
-    every removal in scope.edits.removals.sorted {
-      (old stage).has_object(path + removal.object) and not stage.has_object(path + removal.object)
-    }
-  }
-
-  claim if succeeds {
-    every object: Text {
-      stage.has_object(object) == ((old stage).has_object(object) and not scope.removes(object))
-    }
-  }
-
-  claim stage.last_path() == (old stage).last_path() and stage.paths() == (old stage).paths()
-  claim stage.differs_only_within(old stage, path)
-  claim every object: Text {
-    every name: Text {
-      identical(stage.history(object, name), (old stage).history(object, name))
-    }
-  }
-
-  claim stage.keeps_nodes(old stage)
-
-  for removal in scope.edits.removals.sorted {
-    object = scope.path + removal.object
-    origin = scope.origin(removal.location)
-    if not stage.remove(object, origin) {
-      fail origin.mistake("nothing to remove: {stage.why_missing(object)}")
-    }
-  }
-}
-
-fn check_selections(stage: Stage, scope: Scope) {
-  spec path = scope.path
-  claim succeeds == can_select(stage, path, scope.edits)
-
-  for target, selection in scope.edits.selections {
-    object = scope.path + target.object
-    origin = scope.origin(selection.location)
-    if not stage.is_present(object) {
-      fail origin.mistake("can't select `{target.name}`: {stage.why_missing(object)}")
-    }
-
-    if not stage.nodes[object].variants.has(target.name) {
-      fail origin.mistake("{object} has no variant `{target.name}`")
-    }
-  }
-}
-
-fn apply_assignments(edit stage: Stage, scope: Scope) {
-  spec path = scope.path
-  claim if succeeds { has_the_last_word(stage, path, scope.edits) }
-  claim stage.last_path() == (old stage).last_path() and stage.paths() == (old stage).paths()
-  claim stage.differs_only_within(old stage, path)
-  claim if succeeds {
-    every object: Text {
-      every name: Text {
-        identical(
-          stage.history(object, name),
-          (old stage).history(object, name) + scope.writes(object, name),
-        )
-      }
-    }
-  }
-
-  claim stage.keeps_nodes(old stage)
-  claim every object: Text { stage.has_object(object) == (old stage).has_object(object) }
-  claim succeeds == can_assign(old stage, path, scope.edits)
-
-  for target, assignment in scope.edits.assignments {
-    invariant every other: Text { stage.has_object(other) == (old stage).has_object(other) }
-    invariant every done, written in scope.edits.assignments {
-      _rest.has(done) or stage.obeys(path + done.object, done.name, written)
-    }
-
-    invariant every done, written in scope.edits.assignments {
-      _rest.has(done) or (old stage).admits(path + done.object, done.name, written)
-    }
-
-    invariant every object: Text {
-      every name: Text {
-        identical(
-          stage.history(object, name),
-          if scope.target(object, name) is some(aim) and _rest.has(aim) {
-            (old stage).history(object, name)
-          } else {
-            (old stage).history(object, name) + scope.writes(object, name)
-          },
-        )
-      }
-    }
-
-    proof aims_at_one(scope, target)
-    object = scope.path + target.object
-    prove identical(stage.history(object, target.name), (old stage).history(object, target.name))
-    if not assignment.may_create
-        and stage.nodes.get(object) is some(node)
-        and node.removal is none
-        and not node.has_property(target.name) {
-      origin = scope.origin(assignment.location)
-      fail origin.mistake(why_not_overridden(object, node, target.name))
-    }
-
-    if not stage.set(object, target.name, Write { assignment, layer: scope.layer }) {
-      origin = scope.origin(assignment.location)
-      fail origin.mistake("can't set `{target.name}`: {stage.why_missing(object)}")
-    }
-  }
-}
-
-// Says that the object has no such property, and what its author may have meant.
-fn why_not_overridden(path: Str, node: Node, name: Str) -> Text {
-  var names = node.properties.keys()
-  names.push_unique(pose.position_property)
-  names.push_unique(pose.rotation_property)
-  advice = if node.variants.has(name) {
-    "to choose a variant, use `select` instead; "
-  } else if node.kind is :joint(_) and name is "from" | "to" {
-    "to change a joint's ends, `remove` the joint and declare another; "
-  } else {
-    ""
-  }
-
-  "can't override `{name}`: {path} has no such property, only: {names.join(", ")}; "
-    + "{advice}to make a new property, use `add`"
 }

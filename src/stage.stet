@@ -151,6 +151,11 @@ pub spec fn Stage.keeps_nodes(self, before: Stage) -> Bool {
   }
 }
 
+// All that has happened since `before` is within `path`, and has lost nothing.
+pub spec fn Stage.only_adds_within(self, before: Stage, path: Text) -> Bool {
+  @differs_only_within(before, path) and @keeps_nodes(before) and @keeps_histories(before)
+}
+
 pub fn Stage.why_missing(self, path: Text) -> Text {
   if @nodes.get(path) is some(node) and node.removal is some(removal) {
     return "{path} is removed at {removal.location}"

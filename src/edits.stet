@@ -1,0 +1,247 @@
+// Applies a block's edits to the stage, once the block's children are there.
+import ./meaning { Step, Templates, after_applying, aims_at_one, is_result_of }
+import ./pose
+import ./scope { Scope }
+import ./stage { Node, Stage, Write, ancestors_are_present, no_path_is_empty }
+import ./syntax { Edits }
+import ./targets { has_a_target }
+import ./tree { is_within }
+
+// Each of the block's overrides is aimed at an object that's there, and gives it its value.
+pub spec fn has_the_last_word(stage: Stage, path: Text, edits: Edits) -> Bool {
+  every target, assignment in edits.assignments {
+    stage.obeys(path + target.object, target.name, assignment)
+  }
+}
+
+// Each of the block's selections is aimed at an object that's there, and has that variant.
+pub spec fn can_select(stage: Stage, path: Text, edits: Edits) -> Bool {
+  every target, _ in edits.selections {
+    stage.has_object(path + target.object)
+      and stage.nodes[path + target.object].variants.has(target.name)
+  }
+}
+
+// Each of the block's settings is aimed at an object that's there, and invents no property.
+spec fn can_assign(stage: Stage, path: Text, edits: Edits) -> Bool {
+  every target, assignment in edits.assignments {
+    stage.has_object(path + target.object)
+      and stage.admits(path + target.object, target.name, assignment)
+  }
+}
+
+// `steps` has the steps of the scene that led to this stage.
+pub fn apply(
+  edit stage: Stage,
+  scope: Scope,
+  templates: ProofOnly<Templates>,
+  steps: ProofOnly<[Step]>,
+) {
+  spec path = scope.path
+  proved require is_result_of(stage, templates, steps) and stage.has_object(path)
+  claim if succeeds { is_result_of(stage, templates, steps + [:apply(scope)]) }
+  claim if succeeds { stage.only_adds_within(old stage, path) }
+  claim if succeeds {
+    has_the_last_word(stage, path, scope.edits) and can_select(stage, path, scope.edits)
+  }
+
+  claim if succeeds { stage.has_object(path) }
+  claim stage.last_path() == (old stage).last_path()
+
+  apply_removal_patterns(edit stage, scope)
+  apply_removals(edit stage, scope)
+  spec cleared = stage
+  targets.check_selections(stage, scope)
+  check_selections(stage, scope)
+  if not scope.edits.patterns.all.is_empty() {
+    settings = targets.settings(stage, scope)
+    apply_assignments(edit stage, Scope { ..scope, edits: settings })
+  }
+
+  apply_assignments(edit stage, scope)
+  proof no_path_is_empty(old stage)
+  proof after_applying(old stage, cleared, stage, templates, steps, scope)
+}
+
+fn apply_removal_patterns(edit stage: Stage, scope: Scope) {
+  claim succeeds == every statement in scope.edits.patterns.all {
+    if statement.action is :remove { has_a_target(old stage, scope, statement) }
+  }
+
+  claim if succeeds {
+    every object: Text {
+      stage.has_object(object)
+        == ((old stage).has_object(object) and not scope.removes_by_pattern(object))
+    }
+  }
+
+  claim stage.last_path() == (old stage).last_path() and stage.paths() == (old stage).paths()
+  claim stage.differs_only_within(old stage, scope.path)
+  claim every object: Text {
+    every name: Text {
+      identical(stage.history(object, name), (old stage).history(object, name))
+    }
+  }
+
+  claim stage.keeps_nodes(old stage)
+
+  removals = targets.removals(stage, scope)
+  prove every object: Text {
+    every outer: Text {
+      if stage.has_object(object)
+          and is_within(object, outer)
+          and scope.has_removal_pattern_for(outer) {
+        stage.has_object(outer)
+      }
+    }
+  } by {
+    ancestors_are_present(stage, object, outer)
+  }
+
+  for at, removal in removals {
+    invariant every object: Text {
+      stage.has_object(object)
+        == ((old stage).has_object(object)
+          and not any done in removals[..at] { is_within(object, scope.path + done.object) })
+    }
+
+    invariant every object: Text {
+      every name: Text {
+        identical(stage.history(object, name), (old stage).history(object, name))
+      }
+    }
+
+    invariant stage.keeps_nodes(old stage)
+
+    // An earlier one may have taken it, which is allowed.
+    _ = stage.remove(scope.path + removal.object, scope.origin(removal.location))
+  }
+}
+
+fn apply_removals(edit stage: Stage, scope: Scope) {
+  spec path = scope.path
+  claim if succeeds {
+    every removal in scope.edits.removals.sorted {
+      (old stage).has_object(path + removal.object) and not stage.has_object(path + removal.object)
+    }
+  }
+
+  claim if succeeds {
+    every object: Text {
+      stage.has_object(object) == ((old stage).has_object(object) and not scope.removes(object))
+    }
+  }
+
+  claim stage.last_path() == (old stage).last_path() and stage.paths() == (old stage).paths()
+  claim stage.differs_only_within(old stage, path)
+  claim every object: Text {
+    every name: Text {
+      identical(stage.history(object, name), (old stage).history(object, name))
+    }
+  }
+
+  claim stage.keeps_nodes(old stage)
+
+  for removal in scope.edits.removals.sorted {
+    object = scope.path + removal.object
+    origin = scope.origin(removal.location)
+    if not stage.remove(object, origin) {
+      fail origin.mistake("nothing to remove: {stage.why_missing(object)}")
+    }
+  }
+}
+
+fn check_selections(stage: Stage, scope: Scope) {
+  spec path = scope.path
+  claim succeeds == can_select(stage, path, scope.edits)
+
+  for target, selection in scope.edits.selections {
+    object = scope.path + target.object
+    origin = scope.origin(selection.location)
+    if not stage.is_present(object) {
+      fail origin.mistake("can't select `{target.name}`: {stage.why_missing(object)}")
+    }
+
+    if not stage.nodes[object].variants.has(target.name) {
+      fail origin.mistake("{object} has no variant `{target.name}`")
+    }
+  }
+}
+
+fn apply_assignments(edit stage: Stage, scope: Scope) {
+  spec path = scope.path
+  claim if succeeds { has_the_last_word(stage, path, scope.edits) }
+  claim stage.last_path() == (old stage).last_path() and stage.paths() == (old stage).paths()
+  claim stage.differs_only_within(old stage, path)
+  claim if succeeds {
+    every object: Text {
+      every name: Text {
+        identical(
+          stage.history(object, name),
+          (old stage).history(object, name) + scope.writes(object, name),
+        )
+      }
+    }
+  }
+
+  claim stage.keeps_nodes(old stage)
+  claim every object: Text { stage.has_object(object) == (old stage).has_object(object) }
+  claim succeeds == can_assign(old stage, path, scope.edits)
+
+  for target, assignment in scope.edits.assignments {
+    invariant every other: Text { stage.has_object(other) == (old stage).has_object(other) }
+    invariant every done, written in scope.edits.assignments {
+      _rest.has(done) or stage.obeys(path + done.object, done.name, written)
+    }
+
+    invariant every done, written in scope.edits.assignments {
+      _rest.has(done) or (old stage).admits(path + done.object, done.name, written)
+    }
+
+    invariant every object: Text {
+      every name: Text {
+        identical(
+          stage.history(object, name),
+          if scope.target(object, name) is some(aim) and _rest.has(aim) {
+            (old stage).history(object, name)
+          } else {
+            (old stage).history(object, name) + scope.writes(object, name)
+          },
+        )
+      }
+    }
+
+    proof aims_at_one(scope, target)
+    object = scope.path + target.object
+    prove identical(stage.history(object, target.name), (old stage).history(object, target.name))
+    if not assignment.may_create
+        and stage.nodes.get(object) is some(node)
+        and node.removal is none
+        and not node.has_property(target.name) {
+      origin = scope.origin(assignment.location)
+      fail origin.mistake(why_not_overridden(object, node, target.name))
+    }
+
+    if not stage.set(object, target.name, Write { assignment, layer: scope.layer }) {
+      origin = scope.origin(assignment.location)
+      fail origin.mistake("can't set `{target.name}`: {stage.why_missing(object)}")
+    }
+  }
+}
+
+// Says that the object has no such property, and what its author may have meant.
+fn why_not_overridden(path: Str, node: Node, name: Str) -> Text {
+  var names = node.properties.keys()
+  names.push_unique(pose.position_property)
+  names.push_unique(pose.rotation_property)
+  advice = if node.variants.has(name) {
+    "to choose a variant, use `select` instead; "
+  } else if node.kind is :joint(_) and name is "from" | "to" {
+    "to change a joint's ends, `remove` the joint and declare another; "
+  } else {
+    ""
+  }
+
+  "can't override `{name}`: {path} has no such property, only: {names.join(", ")}; "
+    + "{advice}to make a new property, use `add`"
+}
