@@ -19,7 +19,6 @@ import ./selections
 import ./source { Mistake, max_nesting }
 import ./stage { Node, Stage }
 import ./syntax { Assignment, Block, Child, Definition }
-import ./targets
 import ./tree { is_child }
 
 type Composer {
@@ -42,7 +41,10 @@ spec fn Composer.only_adds_within(self, before: Composer, path: Text) -> Bool {
 }
 
 pub fn compose(definitions: Library, scene: Definition) -> Stage fails Mistake {
-  claim if succeeds { has_the_last_word(result, "/{scene.name}", scene.body.edits) }
+  claim if succeeds {
+    has_the_last_word(result, "/{scene.name}", scene.body.edits.assignments)
+  }
+
   claim if succeeds { can_select(result, "/{scene.name}", scene.body.edits) }
 
   // The stage starts with the scene itself, and holds just what the scene's steps call for.
@@ -89,7 +91,8 @@ fn Composer.apply_block(edit self, children: [Child], around: [Scope]) {
 
   // This holds whatever the templates inside the block, and their variants, have set.
   claim if succeeds {
-    has_the_last_word(@stage, path, around[0].edits) and can_select(@stage, path, around[0].edits)
+    has_the_last_word(@stage, path, around[0].edits.assignments)
+      and can_select(@stage, path, around[0].edits)
   }
 
   scope = around[0]
@@ -158,7 +161,7 @@ fn Composer.add_child(
   claim if succeeds {
     declared = Declaration { path: own_path, parent, child, index, layer, around }
     applied = declared.placed_body(@templates).edits
-    has_the_last_word(@stage, own_path, applied)
+    has_the_last_word(@stage, own_path, applied.assignments)
       and (child.row is none or differs_only_in_position(applied, child))
   }
 

@@ -1,15 +1,16 @@
-// Applies a block's edits to the stage, once the block's children are there.
+// Applies a block's edits to the stage, once the block's children are there. Removals come first,
+// then selections and then settings, and of each kind, the patterns come before the plain ones.
 import ./meaning { Step, Templates, after_applying, aims_at_one, is_result_of }
 import ./pose
 import ./scope { Scope }
 import ./stage { Node, Stage, Write, ancestors_are_present, no_path_is_empty }
-import ./syntax { Edits }
-import ./targets { has_a_target }
+import ./syntax { Edits, Removal, Settings, Target }
+import ./targets { Places, has_a_target, has_every_match, targets_of, writes_on }
 import ./tree { is_within }
 
-// Each of the block's overrides is aimed at an object that's there, and gives it its value.
-pub spec fn has_the_last_word(stage: Stage, path: Text, edits: Edits) -> Bool {
-  every target, assignment in edits.assignments {
+// Each of the settings is aimed at an object that's there, and gives it its value.
+pub spec fn has_the_last_word(stage: Stage, path: Text, settings: Settings) -> Bool {
+  every target, assignment in settings {
     stage.obeys(path + target.object, target.name, assignment)
   }
 }
@@ -22,9 +23,9 @@ pub spec fn can_select(stage: Stage, path: Text, edits: Edits) -> Bool {
   }
 }
 
-// Each of the block's settings is aimed at an object that's there, and invents no property.
-spec fn can_assign(stage: Stage, path: Text, edits: Edits) -> Bool {
-  every target, assignment in edits.assignments {
+// Each of the settings is aimed at an object that's there, and invents no property.
+spec fn can_assign(stage: Stage, path: Text, settings: Settings) -> Bool {
+  every target, assignment in settings {
     stage.has_object(path + target.object)
       and stage.admits(path + target.object, target.name, assignment)
   }
@@ -42,28 +43,27 @@ pub fn apply(
   claim if succeeds { is_result_of(stage, templates, steps + [:apply(scope)]) }
   claim if succeeds { stage.only_adds_within(old stage, path) }
   claim if succeeds {
-    has_the_last_word(stage, path, scope.edits) and can_select(stage, path, scope.edits)
+    has_the_last_word(stage, path, scope.edits.assignments) and can_select(stage, path, scope.edits)
   }
 
   claim if succeeds { stage.has_object(path) }
   claim stage.last_path() == (old stage).last_path()
 
-  apply_removal_patterns(edit stage, scope)
-  apply_removals(edit stage, scope)
+  places = targets.places_of_clues(stage, scope)
+  apply_removal_patterns(edit stage, scope, places)
+  apply_plain_removals(edit stage, scope)
   spec cleared = stage
-  targets.check_selections(stage, scope)
-  check_selections(stage, scope)
-  if not scope.edits.patterns.all.is_empty() {
-    settings = targets.settings(stage, scope)
-    apply_assignments(edit stage, Scope { ..scope, edits: settings })
-  }
-
-  apply_assignments(edit stage, scope)
+  check_selection_patterns(stage, scope, places)
+  check_plain_selections(stage, scope)
+  by_patterns = settings_of_patterns(stage, scope, places)
+  apply_settings(edit stage, scope, by_patterns)
+  apply_settings(edit stage, scope, scope.edits.assignments)
   proof no_path_is_empty(old stage)
   proof after_applying(old stage, cleared, stage, templates, steps, scope)
 }
 
-fn apply_removal_patterns(edit stage: Stage, scope: Scope) {
+fn apply_removal_patterns(edit stage: Stage, scope: Scope, places: Places) {
+  proved require has_every_match(places, stage.paths(), scope)
   claim succeeds == every statement in scope.edits.patterns.all {
     if statement.action is :remove { has_a_target(old stage, scope, statement) }
   }
@@ -85,7 +85,7 @@ fn apply_removal_patterns(edit stage: Stage, scope: Scope) {
 
   claim stage.keeps_nodes(old stage)
 
-  removals = targets.removals(stage, scope)
+  removals = removals_of_patterns(stage, scope, places)
   prove every object: Text {
     every outer: Text {
       if stage.has_object(object)
@@ -118,7 +118,43 @@ fn apply_removal_patterns(edit stage: Stage, scope: Scope) {
   }
 }
 
-fn apply_removals(edit stage: Stage, scope: Scope) {
+// Returns the plain removals that the block's patterns stand for, which may overlap.
+fn removals_of_patterns(stage: Stage, scope: Scope, places: Places) -> List<Removal> {
+  proved require has_every_match(places, stage.paths(), scope)
+  claim succeeds == every statement in scope.edits.patterns.all {
+    if statement.action is :remove { has_a_target(stage, scope, statement) }
+  }
+
+  claim if succeeds {
+    every object: Text {
+      names(result, scope, object)
+        == (stage.has_object(object) and scope.has_removal_pattern_for(object))
+    }
+  }
+
+  var written = List<Removal>()
+  for at, statement in scope.edits.patterns.all {
+    if statement.action is not :remove { continue }
+    paths = targets_of(stage, scope, at, places)
+    spec before = written
+    for index, path in paths {
+      invariant every object: Text {
+        names(written, scope, object)
+          == (names(before, scope, object) or paths[..index].has(object))
+      }
+
+      written.push(Removal { object: path[scope.path.size..], location: statement.location })
+    }
+  }
+
+  written
+}
+
+spec fn names(written: [Removal], scope: Scope, object: Text) -> Bool {
+  any removal in written { object == scope.path + removal.object }
+}
+
+fn apply_plain_removals(edit stage: Stage, scope: Scope) {
   spec path = scope.path
   claim if succeeds {
     every removal in scope.edits.removals.sorted {
@@ -151,7 +187,19 @@ fn apply_removals(edit stage: Stage, scope: Scope) {
   }
 }
 
-fn check_selections(stage: Stage, scope: Scope) {
+// The block's `select` patterns acted as each copy was made, and had to have a target.
+fn check_selection_patterns(stage: Stage, scope: Scope, places: Places) {
+  proved require has_every_match(places, stage.paths(), scope)
+  claim succeeds == every statement in scope.edits.patterns.all {
+    if statement.action is :select(_, _) { has_a_target(stage, scope, statement) }
+  }
+
+  for at, statement in scope.edits.patterns.all {
+    if statement.action is :select(_, _) { _ = targets_of(stage, scope, at, places) }
+  }
+}
+
+fn check_plain_selections(stage: Stage, scope: Scope) {
   spec path = scope.path
   claim succeeds == can_select(stage, path, scope.edits)
 
@@ -168,9 +216,74 @@ fn check_selections(stage: Stage, scope: Scope) {
   }
 }
 
-fn apply_assignments(edit stage: Stage, scope: Scope) {
+// Returns the plain settings that the block's patterns stand for.
+fn settings_of_patterns(stage: Stage, scope: Scope, places: Places) -> Settings {
+  spec patterns = scope.edits.patterns.all
+  proved require has_every_match(places, stage.paths(), scope)
+  claim if succeeds {
+    every statement in patterns {
+      if statement.action is :set(_, _) { has_a_target(stage, scope, statement) }
+    }
+  }
+
+  claim if succeeds {
+    every object: Text {
+      every name: Text {
+        identical(
+          scope.writes_of(result, object, name),
+          writes_on(stage, scope, patterns, object, name),
+        )
+      }
+    }
+  }
+
+  var written: Settings = Map()
+  for at, statement in scope.edits.patterns.all {
+    invariant every object: Text {
+      every other: Text {
+        identical(
+          scope.writes_of(written, object, other),
+          writes_on(stage, scope, patterns[..at], object, other),
+        )
+      }
+    }
+
+    :set(name, assignment) = statement.action else continue
+    paths = targets_of(stage, scope, at, places)
+    spec before = written
+    for index, path in paths {
+      invariant every object: Text {
+        every other: Text {
+          identical(
+            scope.writes_of(written, object, other),
+            scope.writes_of(before, object, other)
+              + if other == name and paths[..index].has(object) {
+                [Write { assignment, layer: scope.layer }]
+              } else {
+                []
+              },
+          )
+        }
+      }
+
+      target = Target { object: path[scope.path.size..], name }
+      proof aims_at_one(scope, target)
+      if written.get(target) is some(first) {
+        message = "this block's pattern at {first.location} already sets `{name}` of {path}"
+        fail scope.origin(statement.location).mistake(message)
+      }
+
+      written[target] = assignment
+    }
+  }
+
+  written
+}
+
+// `settings` are the block's plain ones, or those that its patterns stand for.
+fn apply_settings(edit stage: Stage, scope: Scope, settings: Settings) {
   spec path = scope.path
-  claim if succeeds { has_the_last_word(stage, path, scope.edits) }
+  claim if succeeds { has_the_last_word(stage, path, settings) }
   claim stage.last_path() == (old stage).last_path() and stage.paths() == (old stage).paths()
   claim stage.differs_only_within(old stage, path)
   claim if succeeds {
@@ -178,7 +291,7 @@ fn apply_assignments(edit stage: Stage, scope: Scope) {
       every name: Text {
         identical(
           stage.history(object, name),
-          (old stage).history(object, name) + scope.writes(object, name),
+          (old stage).history(object, name) + scope.writes_of(settings, object, name),
         )
       }
     }
@@ -186,15 +299,15 @@ fn apply_assignments(edit stage: Stage, scope: Scope) {
 
   claim stage.keeps_nodes(old stage)
   claim every object: Text { stage.has_object(object) == (old stage).has_object(object) }
-  claim succeeds == can_assign(old stage, path, scope.edits)
+  claim succeeds == can_assign(old stage, path, settings)
 
-  for target, assignment in scope.edits.assignments {
+  for target, assignment in settings {
     invariant every other: Text { stage.has_object(other) == (old stage).has_object(other) }
-    invariant every done, written in scope.edits.assignments {
+    invariant every done, written in settings {
       _rest.has(done) or stage.obeys(path + done.object, done.name, written)
     }
 
-    invariant every done, written in scope.edits.assignments {
+    invariant every done, written in settings {
       _rest.has(done) or (old stage).admits(path + done.object, done.name, written)
     }
 
@@ -205,7 +318,7 @@ fn apply_assignments(edit stage: Stage, scope: Scope) {
           if scope.target(object, name) is some(aim) and _rest.has(aim) {
             (old stage).history(object, name)
           } else {
-            (old stage).history(object, name) + scope.writes(object, name)
+            (old stage).history(object, name) + scope.writes_of(settings, object, name)
           },
         )
       }

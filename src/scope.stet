@@ -5,7 +5,7 @@ import ./layer { Layer, Origin }
 import ./pattern { Pattern, is_match }
 import ./source { Location }
 import ./stage { Pick, Stage, Write }
-import ./syntax { Edits, PatternEdit, Target }
+import ./syntax { Edits, PatternEdit, Settings, Target }
 import ./tree { is_inside, is_within }
 
 // No text of a running program is longer. This is what ends the expansion of a template that
@@ -116,8 +116,13 @@ pub spec fn Scope.has_its_targets(self, stage: Stage) -> Bool {
 
 // The block's plain setting of this property, if it has one.
 pub spec fn Scope.writes(self, object: Text, name: Text) -> [Write] {
+  @writes_of(@edits.assignments, object, name)
+}
+
+// What these settings, made in this block, give this property.
+pub spec fn Scope.writes_of(self, settings: Settings, object: Text, name: Text) -> [Write] {
   target = @target(object, name) else return []
-  assignment = @edits.assignments.get(target) else return []
+  assignment = settings.get(target) else return []
   [Write { assignment, layer: @layer }]
 }
 

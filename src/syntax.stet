@@ -28,9 +28,11 @@ pub data Block { children: List<Child> = [], edits: Edits = Edits {} }
 pub data Edits {
   removals: Removals = Removals.of([]),
   selections: Map<Target, Selection> = Map(),
-  assignments: Map<Target, Frozen<Assignment>> = Map(),
+  assignments: Settings = Map(),
   patterns: Patterns = Patterns.new(),  // These are weaker than the plain statements above.
 }
+
+pub type Settings = Map<Target, Frozen<Assignment>>
 
 // A statement whose path is a pattern.
 pub data PatternEdit { pattern: Pattern, action: Action, location: Location }

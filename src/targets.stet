@@ -1,11 +1,10 @@
-// Finds the targets of a block's patterns on the stage, and writes the patterns out.
-import ./meaning { aims_at_one }
+// Finds a pattern's targets on the stage.
 import ./pattern { Clue }
 import ./pose
 import ./scope { Scope }
 import ./source { Mistake }
 import ./stage { Node, Stage, Write, contents_follow }
-import ./syntax { Action, Edits, PatternEdit, Removal, Target }
+import ./syntax { Action, PatternEdit }
 
 pub spec fn is_target(stage: Stage, scope: Scope, statement: PatternEdit, object: Text) -> Bool {
   scope.is_matched(statement.pattern, object)
@@ -34,136 +33,20 @@ pub spec fn writes_on(
   patterns.flat_map(statement => scope.writes_by(statement, object, name, is_given))
 }
 
-// Returns the removals that the block's patterns stand for, which may overlap.
-pub fn removals(stage: Stage, scope: Scope) -> List<Removal> fails Mistake {
-  claim succeeds == every statement in scope.edits.patterns.all {
-    if statement.action is :remove { has_a_target(stage, scope, statement) }
-  }
-
-  claim if succeeds {
-    every object: Text {
-      names(result, scope, object)
-        == (stage.has_object(object) and scope.has_removal_pattern_for(object))
-    }
-  }
-
-  if not scope.edits.patterns.all.any(statement => statement.action is :remove) { return [] }
-  places = places_of_clues(stage, scope)
-  var written = List<Removal>()
-  for at, statement in scope.edits.patterns.all {
-    if statement.action is not :remove { continue }
-    paths = targets_of(stage, scope, at, places)
-    spec before = written
-    for index, path in paths {
-      invariant every object: Text {
-        names(written, scope, object)
-          == (names(before, scope, object) or paths[..index].has(object))
-      }
-
-      written.push(Removal { object: path[scope.path.size..], location: statement.location })
-    }
-  }
-
-  written
-}
-
-pub spec fn names(written: [Removal], scope: Scope, object: Text) -> Bool {
-  any removal in written { object == scope.path + removal.object }
-}
-
-// The block's `select` patterns acted as each copy was made, and had to have a target.
-pub fn check_selections(stage: Stage, scope: Scope) fails Mistake {
-  claim succeeds == every statement in scope.edits.patterns.all {
-    if statement.action is :select(_, _) { has_a_target(stage, scope, statement) }
-  }
-
-  if not scope.edits.patterns.all.any(statement => statement.action is :select(_, _)) { return }
-  places = places_of_clues(stage, scope)
-  for at, statement in scope.edits.patterns.all {
-    if statement.action is :select(_, _) { _ = targets_of(stage, scope, at, places) }
-  }
-}
-
-// Returns the settings that the block's patterns stand for.
-pub fn settings(stage: Stage, scope: Scope) -> Edits fails Mistake {
-  spec patterns = scope.edits.patterns.all
-  claim if succeeds {
-    every statement in patterns {
-      if statement.action is :set(_, _) { has_a_target(stage, scope, statement) }
-    }
-  }
-
-  claim if succeeds {
-    every object: Text {
-      every name: Text {
-        identical(
-          Scope { ..scope, edits: result }.writes(object, name),
-          writes_on(stage, scope, patterns, object, name),
-        )
-      }
-    }
-  }
-
-  if not scope.edits.patterns.all.any(statement => statement.action is :set(_, _)) {
-    return Edits {}
-  }
-
-  places = places_of_clues(stage, scope)
-  var written = Edits {}
-  for at, statement in scope.edits.patterns.all {
-    invariant every object: Text {
-      every other: Text {
-        identical(
-          Scope { ..scope, edits: written }.writes(object, other),
-          writes_on(stage, scope, patterns[..at], object, other),
-        )
-      }
-    }
-
-    :set(name, assignment) = statement.action else continue
-    paths = targets_of(stage, scope, at, places)
-    spec before = Scope { ..scope, edits: written }
-    for index, path in paths {
-      invariant every object: Text {
-        every other: Text {
-          identical(
-            Scope { ..scope, edits: written }.writes(object, other),
-            before.writes(object, other)
-              + if other == name and paths[..index].has(object) {
-                [Write { assignment, layer: scope.layer }]
-              } else {
-                []
-              },
-          )
-        }
-      }
-
-      target = Target { object: path[scope.path.size..], name }
-      proof aims_at_one(scope, target)
-      if written.assignments.get(target) is some(first) {
-        message = "this block's pattern at {first.location} already sets `{name}` of {path}"
-        fail scope.origin(statement.location).mistake(message)
-      }
-
-      written.assignments[target] = assignment
-    }
-  }
-
-  written
-}
-
 // For each of a block's clues, the positions on the stage of the paths that have it, in order.
-type Places = Map<Clue, List<Int>>
+pub type Places = Map<Clue, List<Int>>
 
-fn places_of_clues(stage: Stage, scope: Scope) -> Places {
-  claim has_every_match(result, stage, scope)
+pub fn places_of_clues(stage: Stage, scope: Scope) -> Places {
+  claim has_every_match(result, stage.paths(), scope)
+
+  if scope.edits.patterns.all.is_empty() { return Map() }
 
   // The block's object is the one being expanded, so only its contents follow it.
   first = stage.nodes.position(scope.path) else panic("a block's object is declared before it")
   var places: Places = Map()
   proof contents_follow(stage, first)
   for at in first..stage.nodes.size {
-    invariant every done in 0..at { is_filed(places, stage, scope, done) }
+    invariant every done in 0..at { is_filed(places, scope, stage.nodes.key_at(done), done) }
 
     subpath = scope.subpath(stage.nodes.key_at(at)) else continue
     clues = scope.edits.patterns.clues_in(subpath)
@@ -185,15 +68,13 @@ fn places_of_clues(stage: Stage, scope: Scope) -> Places {
 }
 
 // Each match of each of the block's patterns is listed under that pattern's clue.
-spec fn has_every_match(places: Places, stage: Stage, scope: Scope) -> Bool {
-  every at in 0..stage.nodes.size { is_filed(places, stage, scope, at) }
+pub spec fn has_every_match(places: Places, paths: [Text], scope: Scope) -> Bool {
+  every at, path in paths { is_filed(places, scope, path, at) }
 }
 
-spec fn is_filed(places: Places, stage: Stage, scope: Scope, at: Int) -> Bool {
-  require 0 <= at < stage.nodes.size
-
+spec fn is_filed(places: Places, scope: Scope, path: Text, at: Int) -> Bool {
   every index, statement in scope.edits.patterns.all {
-    if scope.is_matched(statement.pattern, stage.nodes.key_at(at)) {
+    if scope.is_matched(statement.pattern, path) {
       scope.edits.patterns.clues.get(index) is some(clue) and is_listed(places, clue, at)
     }
   }
@@ -205,9 +86,10 @@ spec fn is_listed(places: Places, clue: Clue, at: Int) -> Bool {
 
 // Returns the paths of the targets of the block's pattern at `index`. It's a mistake if it has
 // none.
-fn targets_of(stage: Stage, scope: Scope, index: Int, places: Places) -> List<Text> fails Mistake {
+pub fn targets_of(stage: Stage, scope: Scope, index: Int, places: Places) -> List<Text>
+    fails Mistake {
   require 0 <= index < scope.edits.patterns.all.size
-  proved require has_every_match(places, stage, scope)
+  proved require has_every_match(places, stage.paths(), scope)
   claim succeeds == has_a_target(stage, scope, scope.edits.patterns.all[index])
   claim if succeeds {
     every object: Text {
