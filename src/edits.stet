@@ -1,11 +1,12 @@
 // Applies a block's edits to the stage, once the block's children are there. Removals come first,
 // then selections and then settings, and of each kind, the patterns come before the plain ones.
+import ./clues { Places, has_every_match }
 import ./meaning { Step, Templates, after_applying, aims_at_one, is_result_of }
 import ./pose
 import ./scope { Scope }
 import ./stage { Node, Stage, Write, ancestors_are_present, no_path_is_empty }
 import ./syntax { Edits, Removal, Settings, Target }
-import ./targets { Places, has_a_target, has_every_match, targets_of, writes_on }
+import ./targets { has_a_target, targets_of, writes_on }
 import ./tree { is_within }
 
 // Each of the settings is aimed at an object that's there, and gives it its value.
@@ -49,7 +50,7 @@ pub fn apply(
   claim if succeeds { stage.has_object(path) }
   claim stage.last_path() == (old stage).last_path()
 
-  places = targets.places_of_clues(stage, scope)
+  places = clues.places_on(stage, scope)
   apply_removal_patterns(edit stage, scope, places)
   apply_plain_removals(edit stage, scope)
   spec cleared = stage
@@ -133,9 +134,9 @@ fn removals_of_patterns(stage: Stage, scope: Scope, places: Places) -> List<Remo
   }
 
   var written = List<Removal>()
-  for at, statement in scope.edits.patterns.all {
+  for statement in scope.edits.patterns.all {
     if statement.action is not :remove { continue }
-    paths = targets_of(stage, scope, at, places)
+    paths = targets_of(stage, scope, statement, places)
     spec before = written
     for index, path in paths {
       invariant every object: Text {
@@ -194,8 +195,8 @@ fn check_selection_patterns(stage: Stage, scope: Scope, places: Places) {
     if statement.action is :select(_, _) { has_a_target(stage, scope, statement) }
   }
 
-  for at, statement in scope.edits.patterns.all {
-    if statement.action is :select(_, _) { _ = targets_of(stage, scope, at, places) }
+  for statement in scope.edits.patterns.all {
+    if statement.action is :select(_, _) { _ = targets_of(stage, scope, statement, places) }
   }
 }
 
@@ -249,7 +250,7 @@ fn settings_of_patterns(stage: Stage, scope: Scope, places: Places) -> Settings 
     }
 
     :set(name, assignment) = statement.action else continue
-    paths = targets_of(stage, scope, at, places)
+    paths = targets_of(stage, scope, statement, places)
     spec before = written
     for index, path in paths {
       invariant every object: Text {

@@ -35,7 +35,7 @@ pub spec fn is_match(parts: [Part], path: [u8]) -> Bool {
 }
 
 // The parts match what's left of the path after some of its names, or none.
-spec fn is_match_after_some(parts: [Part], path: [u8]) -> Bool {
+pub spec fn is_match_after_some(parts: [Part], path: [u8]) -> Bool {
   decreases (parts.size, 1 + path.size)
 
   is_match(parts, path) or (not path.is_empty() and is_match_after_some(parts, after_name(path)))
@@ -47,7 +47,7 @@ spec fn first_name(path: [u8]) -> [u8] {
   path[1..][..path[1..].find_or_end('/')]
 }
 
-spec fn after_name(path: [u8]) -> [u8] {
+pub spec fn after_name(path: [u8]) -> [u8] {
   require not path.is_empty()
 
   path[1 + first_name(path).size..]
@@ -103,53 +103,4 @@ fn Part.fits(self, name: [u8]) -> Bool {
     :prefix(prefix) => name.starts_with(prefix)
     :any_names => true
   }
-}
-
-// Some text that's in every path that a pattern matches.
-pub type Clue = List<u8>
-
-// The path has this text, starting at one of its slashes.
-pub spec fn has_clue(path: [u8], clue: [u8]) -> Bool {
-  clue.is_empty()
-    or any start in 0..path.size { path[start] == '/' and appears_at(path, clue, start) }
-}
-
-// Every path that the pattern matches has this clue.
-pub spec fn Pattern.implies(self, clue: Clue) -> Bool {
-  opaque
-  every path: Text {
-    if starts_at_name(path) and is_match(@parts, path) { has_clue(path, clue) }
-  }
-}
-
-pub spec fn starts_at_name(path: [u8]) -> Bool { path.is_empty() or path[0] == '/' }
-
-// Returns each stretch of the pattern that has no star, as a path would spell it.
-pub fn Pattern.clues(self) -> List<Clue> {
-  claim every clue in result { @implies(clue) }
-
-  var clues = List<Clue>()
-  for first in 0..@parts.size {
-    if first > 0 and @parts[first - 1] is :name(_) { continue }
-    clue = text_before_star(@parts[first..]).into_bytes()
-    proof stem_is_a_clue(self, first, clue)
-    if not clue.is_empty() { clues.push(clue) }
-  }
-
-  clues
-}
-
-fn text_before_star(parts: [Part]) -> Text {
-  claim result == stem(parts)
-
-  var text = ""
-  for part in parts {
-    match part {
-      :name(name) => text.add("/{name}")
-      :prefix(prefix) => return "{text}/{prefix}"
-      :any_names => break
-    }
-  }
-
-  text
 }

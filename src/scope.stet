@@ -1,6 +1,6 @@
 // A block's edits, as they apply to one object. The spec functions are part of meaning.stet's
 // account.
-import ./clues { are_indexes_in_order }
+import ./clues
 import ./layer { Layer, Origin }
 import ./pattern { Pattern, is_match }
 import ./source { Location }
@@ -29,28 +29,11 @@ pub fn Scope.matches(self, pattern: Pattern, object: Str) -> Bool {
   @subpath(object) is some(subpath) and not subpath.is_empty() and pattern.matches(subpath)
 }
 
-// Returns the indexes of the patterns that may match this object, or one that it's inside.
-pub fn Scope.candidates(self, object: Str) -> List<Int> {
-  claim @are_candidates(result, object) and are_indexes_in_order(result, @edits.patterns.all.size)
-
-  if @edits.patterns.all.is_empty() { return [] }
-  subpath = @subpath(object) else return []
-  @edits.patterns.candidates(subpath)
-}
-
-pub spec fn Scope.are_candidates(self, indexes: [Int], object: Text) -> Bool {
-  every at, statement in @edits.patterns.all {
-    every outer: Text {
-      if is_within(object, outer) and @is_matched(statement.pattern, outer) { indexes.has(at) }
-    }
-  }
-}
-
 // Whether one of the block's removals, plain or not, names this object or one that it's inside.
 pub fn Scope.would_remove(self, object: Str) -> Bool {
   claim result == (@removes(object) or @removes_by_pattern(object))
 
-  removers = @candidates(object).filter(at => @edits.patterns.all[at].action is :remove)
+  removers = clues.candidates(self, object).filter(at => @edits.patterns.all[at].action is :remove)
   if @edits.removals.sorted.is_empty() and removers.is_empty() { return false }
   for end in @path.size + 1..object.size + 1 {
     invariant every outer: Text {

@@ -70,7 +70,7 @@ fn pattern_pick(scope: Scope, path: Text, name: Text) -> Pick? {
   claim fails == (scope.pattern_picks(path, name).size > 1)
 
   var found: Pick? = none
-  candidates = scope.candidates(path)
+  candidates = clues.candidates(scope, path)
   proof only_candidates_pick(scope, candidates, scope.edits.patterns.all.size, path, name)
   for count, at in candidates {
     invariant picks_at(scope, candidates[..count], path, name) == listed(found)

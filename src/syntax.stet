@@ -1,5 +1,5 @@
 // What a scene file says, before anything is expanded.
-import ./clues { Patterns }
+import ./clues { Clue, Patterns }
 import ./pattern { Pattern }
 import ./row { Row }
 import ./source { Location }
@@ -35,7 +35,12 @@ pub data Edits {
 pub type Settings = Map<Target, Frozen<Assignment>>
 
 // A statement whose path is a pattern.
-pub data PatternEdit { pattern: Pattern, action: Action, location: Location }
+pub data PatternEdit {
+  pattern: Pattern,
+  action: Action,
+  location: Location,
+  clue: Clue = [],  // `Patterns.of` chooses it, once the whole block has been read.
+}
 
 pub type Action = set(name: Text, Frozen<Assignment>) | remove | select(name: Text, choice: Text)
 

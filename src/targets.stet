@@ -1,9 +1,9 @@
 // Finds a pattern's targets on the stage.
-import ./pattern { Clue }
+import ./clues { Places, has_every_match }
 import ./pose
 import ./scope { Scope }
 import ./source { Mistake }
-import ./stage { Node, Stage, Write, contents_follow }
+import ./stage { Node, Stage, Write }
 import ./syntax { Action, PatternEdit }
 
 pub spec fn is_target(stage: Stage, scope: Scope, statement: PatternEdit, object: Text) -> Bool {
@@ -33,72 +33,19 @@ pub spec fn writes_on(
   patterns.flat_map(statement => scope.writes_by(statement, object, name, is_given))
 }
 
-// For each of a block's clues, the positions on the stage of the paths that have it, in order.
-pub type Places = Map<Clue, List<Int>>
-
-pub fn places_of_clues(stage: Stage, scope: Scope) -> Places {
-  claim has_every_match(result, stage.paths(), scope)
-
-  if scope.edits.patterns.all.is_empty() { return Map() }
-
-  // The block's object is the one being expanded, so only its contents follow it.
-  first = stage.nodes.position(scope.path) else panic("a block's object is declared before it")
-  var places: Places = Map()
-  proof contents_follow(stage, first)
-  for at in first..stage.nodes.size {
-    invariant every done in 0..at { is_filed(places, scope, stage.nodes.key_at(done), done) }
-
-    subpath = scope.subpath(stage.nodes.key_at(at)) else continue
-    clues = scope.edits.patterns.clues_in(subpath)
-    spec before = places
-    for count, clue in clues {
-      invariant every done in clues[..count] { is_listed(places, done, at) }
-      invariant every other: Clue {
-        every place: Int {
-          if is_listed(before, other, place) { is_listed(places, other, place) }
-        }
-      }
-
-      edit positions = places.get_or_insert(clue, [])
-      if positions.last() != at { positions.push(at) }
-    }
-  }
-
-  places
-}
-
-// Each match of each of the block's patterns is listed under that pattern's clue.
-pub spec fn has_every_match(places: Places, paths: [Text], scope: Scope) -> Bool {
-  every at, path in paths { is_filed(places, scope, path, at) }
-}
-
-spec fn is_filed(places: Places, scope: Scope, path: Text, at: Int) -> Bool {
-  every index, statement in scope.edits.patterns.all {
-    if scope.is_matched(statement.pattern, path) {
-      scope.edits.patterns.clues.get(index) is some(clue) and is_listed(places, clue, at)
-    }
-  }
-}
-
-spec fn is_listed(places: Places, clue: Clue, at: Int) -> Bool {
-  places.get(clue) is some(positions) and positions.has(at)
-}
-
-// Returns the paths of the targets of the block's pattern at `index`. It's a mistake if it has
-// none.
-pub fn targets_of(stage: Stage, scope: Scope, index: Int, places: Places) -> List<Text>
+// Returns the paths of the targets of one of the block's patterns. It's a mistake if it has none.
+pub fn targets_of(stage: Stage, scope: Scope, statement: PatternEdit, places: Places) -> List<Text>
     fails Mistake {
-  require 0 <= index < scope.edits.patterns.all.size
+  proved require any own in scope.edits.patterns.all { identical(own, statement) }
   proved require has_every_match(places, stage.paths(), scope)
-  claim succeeds == has_a_target(stage, scope, scope.edits.patterns.all[index])
+  claim succeeds == has_a_target(stage, scope, statement)
   claim if succeeds {
     every object: Text {
-      result.has(object) == is_target(stage, scope, scope.edits.patterns.all[index], object)
+      result.has(object) == is_target(stage, scope, statement, object)
     }
   }
 
-  statement = scope.edits.patterns.all[index]
-  positions = places.get(scope.edits.patterns.clues[index]) else []
+  positions = places.get(statement.clue) else []
   var paths = List<Text>()
   for count, at in positions {
     invariant every object: Text {
