@@ -72,7 +72,7 @@ fn apply_removal_patterns(edit stage: Stage, scope: Scope, places: Places) {
   claim if succeeds {
     every object: Text {
       stage.has_object(object)
-        == ((old stage).has_object(object) and not scope.removes_by_pattern(object))
+        == ((old stage).has_object(object) and not scope.removal_pattern_covers(object))
     }
   }
 
@@ -91,7 +91,7 @@ fn apply_removal_patterns(edit stage: Stage, scope: Scope, places: Places) {
     every outer: Text {
       if stage.has_object(object)
           and is_within(object, outer)
-          and scope.has_removal_pattern_for(outer) {
+          and scope.removal_pattern_matches(outer) {
         stage.has_object(outer)
       }
     }
@@ -129,7 +129,7 @@ fn removals_of_patterns(stage: Stage, scope: Scope, places: Places) -> List<Remo
   claim if succeeds {
     every object: Text {
       names(result, scope, object)
-        == (stage.has_object(object) and scope.has_removal_pattern_for(object))
+        == (stage.has_object(object) and scope.removal_pattern_matches(object))
     }
   }
 
@@ -165,7 +165,8 @@ fn apply_plain_removals(edit stage: Stage, scope: Scope) {
 
   claim if succeeds {
     every object: Text {
-      stage.has_object(object) == ((old stage).has_object(object) and not scope.removes(object))
+      stage.has_object(object)
+        == ((old stage).has_object(object) and not scope.plain_removal_covers(object))
     }
   }
 

@@ -28,7 +28,9 @@ pub spec fn picks_in(scopes: [Scope], object: Text, name: Text) -> [Pick] {
 }
 
 pub spec fn any_removes(scopes: [Scope], object: Text) -> Bool {
-  any scope in scopes { scope.removes(object) or scope.removes_by_pattern(object) }
+  any scope in scopes {
+    scope.plain_removal_covers(object) or scope.removal_pattern_covers(object)
+  }
 }
 
 // Two patterns of one of these blocks select the variant.
@@ -339,7 +341,7 @@ pub spec fn each_has_a_target(templates: Templates, earlier: [Step], scope: Scop
 }
 
 pub spec fn is_removed_in(steps: [Step], object: Text) -> Bool {
-  (any step in steps { step is :apply(scope) and scope.removes(object) })
+  (any step in steps { step is :apply(scope) and scope.plain_removal_covers(object) })
     or is_removed_by_pattern_in(steps, object)
 }
 
@@ -351,7 +353,7 @@ pub spec fn is_removed_by_pattern_in(steps: [Step], object: Text) -> Bool {
   earlier = steps[..steps.size - 1]
   is_removed_by_pattern_in(earlier, object)
     or (step is :apply(scope)
-      and scope.removes_by_pattern(object)
+      and scope.removal_pattern_covers(object)
       and paths_in(earlier).has(object))
 }
 

@@ -5,6 +5,7 @@ import ./meaning { any_removes, default_pick, has_clash, picks_in }
 import ./scope { Scope }
 import ./stage { Decision, Pick }
 import ./syntax { Target, Variant }
+import ./tree { is_within }
 
 // `scopes` has the blocks that can reach the copy at `path`, from the weakest to the strongest.
 // `layer` is the template's, which is where the default comes from.
@@ -55,7 +56,7 @@ fn picks_of(scopes: [Scope], path: Text, name: Text) -> List<Pick> {
     invariant if has_patterns { is_removed == any_removes(scopes[..at], path) }
 
     if has_patterns and not is_removed {
-      is_removed = scope.would_remove(path)
+      is_removed = will_remove(scope, path)
       if not is_removed and pattern_pick(scope, path, name) is some(pick) { picks.push(pick) }
     }
 
@@ -63,6 +64,32 @@ fn picks_of(scopes: [Scope], path: Text, name: Text) -> List<Pick> {
   }
 
   picks
+}
+
+// Whether the block will remove this object, or one that it's inside, once it's applied.
+fn will_remove(scope: Scope, path: Str) -> Bool {
+  claim result == (scope.plain_removal_covers(path) or scope.removal_pattern_covers(path))
+
+  (plain, patterns) = (scope.edits.removals, scope.edits.patterns.all)
+  removers = clues.candidates(scope, path).filter(at => patterns[at].action is :remove)
+  if plain.sorted.is_empty() and removers.is_empty() { return false }
+  for end in scope.path.size + 1..path.size + 1 {
+    invariant every outer: Text {
+      if is_within(path, outer) and outer.size < end {
+        not scope.removal_pattern_matches(outer)
+          and every removal in plain.sorted { outer != scope.path + removal.object }
+      }
+    }
+
+    if end < path.size and path[end] != '/' { continue }
+    outer = path[..end]
+    subpath = scope.subpath(outer) else continue
+    if plain.has(subpath) or removers.any(at => scope.matches(patterns[at].pattern, outer)) {
+      return true
+    }
+  }
+
+  false
 }
 
 fn pattern_pick(scope: Scope, path: Text, name: Text) -> Pick? {

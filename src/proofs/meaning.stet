@@ -67,8 +67,8 @@ spec fn is_cleared(before: Stage, cleared: Stage, scope: Scope) -> Bool {
   cleared.keeps_nodes(before) and every object: Text {
     cleared.has_object(object)
         == (before.has_object(object)
-          and not scope.removes(object)
-          and not scope.removes_by_pattern(object))
+          and not scope.plain_removal_covers(object)
+          and not scope.removal_pattern_covers(object))
       and every name: Text {
         identical(cleared.history(object, name), before.history(object, name))
       }
