@@ -6,14 +6,14 @@
 // are still waiting to be applied.
 //
 // The parameters named `around` and the proof-only values are explained in meaning.stet.
-import ./edits { can_select, has_the_last_word }
+import ./edits { can_select, has_the_last_word, obeys_all }
 import ./layer { Instance, Layer, Origin }
 import ./library { Library }
 import ./meaning {
   Declaration, Step, after_declaring, block_steps, child_steps, children_steps, copied_steps,
   is_result_of, path_of, row_steps, scene_steps, size_of, strongest_position,
 }
-import ./row { Index, differs_only_in_position }
+import ./row { Index }
 import ./scope { Scope }
 import ./selections
 import ./source { Mistake, max_nesting }
@@ -42,7 +42,7 @@ spec fn Composer.only_adds_within(self, before: Composer, path: Text) -> Bool {
 
 pub fn compose(definitions: Library, scene: Definition) -> Stage fails Mistake {
   claim if succeeds {
-    has_the_last_word(result, "/{scene.name}", scene.body.edits.assignments)
+    obeys_all(result, "/{scene.name}", scene.body.edits.assignments)
   }
 
   claim if succeeds { can_select(result, "/{scene.name}", scene.body.edits) }
@@ -91,8 +91,7 @@ fn Composer.apply_block(edit self, children: [Child], around: [Scope]) {
 
   // This holds whatever the templates inside the block, and their variants, have set.
   claim if succeeds {
-    has_the_last_word(@stage, path, around[0].edits.assignments)
-      and can_select(@stage, path, around[0].edits)
+    has_the_last_word(@stage, around[0]) and can_select(@stage, path, around[0].edits)
   }
 
   scope = around[0]
@@ -160,9 +159,9 @@ fn Composer.add_child(
   // The block of a use beats the template that it copies, and in a row it always has a position.
   claim if succeeds {
     declared = Declaration { path: own_path, parent, child, index, layer, around }
-    applied = declared.placed_body(@templates).edits
-    has_the_last_word(@stage, own_path, applied.assignments)
-      and (child.row is none or differs_only_in_position(applied, child))
+    applied = declared.placed_body(@templates)
+    has_the_last_word(@stage, applied)
+      and (child.row is none or applied.row_position?.location == child.location)
   }
 
   path = "{parent}/{child.name_at(index)}"
@@ -181,13 +180,15 @@ fn Composer.add_child(
       @add_copy(Instance { template, path, used_at: origin }, node, scopes, proof_only(declaration))
   }
 
-  if child.row is some(layout) {
-    placed = layout.edits_at(child, index, copied_position)
+  row_position: Frozen<Assignment>? = if child.row is some(layout) {
+    layout.setting_at(child, index, copied_position)
       else fail origin.mistake(row.why_too_far(child, index))
-    @apply_block(child.body.children, [Scope { path, edits: placed, layer }] + around)
   } else {
-    @apply_block(child.body.children, scopes)
+    none
   }
+
+  scopes[0].row_position = row_position
+  @apply_block(child.body.children, scopes)
 }
 
 // Applies a template's own statements, and then the chosen block of each of its variants.

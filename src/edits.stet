@@ -3,6 +3,7 @@
 import ./clues { Places, has_every_match }
 import ./meaning { Step, Templates, after_applying, aims_at_one, is_result_of }
 import ./pose
+import ./row
 import ./scope { Scope }
 import ./stage { Node, Stage, Write, ancestors_are_present, no_path_is_empty }
 import ./syntax { Edits, Removal, Settings, Target }
@@ -10,9 +11,18 @@ import ./targets { has_a_target, targets_of, writes_on }
 import ./tree { is_within }
 
 // Each of the settings is aimed at an object that's there, and gives it its value.
-pub spec fn has_the_last_word(stage: Stage, path: Text, settings: Settings) -> Bool {
+pub spec fn obeys_all(stage: Stage, path: Text, settings: Settings) -> Bool {
   every target, assignment in settings {
     stage.obeys(path + target.object, target.name, assignment)
+  }
+}
+
+// The same goes for each of the block's plain settings, which in a row include the copy's position.
+pub spec fn has_the_last_word(stage: Stage, scope: Scope) -> Bool {
+  every target: Target {
+    if scope.setting(target) is some(assignment) {
+      stage.obeys(scope.path + target.object, target.name, assignment)
+    }
   }
 }
 
@@ -44,7 +54,7 @@ pub fn apply(
   claim if succeeds { is_result_of(stage, templates, steps + [:apply(scope)]) }
   claim if succeeds { stage.only_adds_within(old stage, path) }
   claim if succeeds {
-    has_the_last_word(stage, path, scope.edits.assignments) and can_select(stage, path, scope.edits)
+    has_the_last_word(stage, scope) and can_select(stage, path, scope.edits)
   }
 
   claim if succeeds { stage.has_object(path) }
@@ -58,7 +68,12 @@ pub fn apply(
   check_plain_selections(stage, scope)
   by_patterns = settings_of_patterns(stage, scope, places)
   apply_settings(edit stage, scope, by_patterns)
-  apply_settings(edit stage, scope, scope.edits.assignments)
+  if scope.row_position is some(position) {
+    apply_settings(edit stage, scope, row.with_position(scope.edits.assignments, position))
+  } else {
+    apply_settings(edit stage, scope, scope.edits.assignments)
+  }
+
   proof no_path_is_empty(old stage)
   proof after_applying(old stage, cleared, stage, templates, steps, scope)
 }
@@ -285,7 +300,7 @@ fn settings_of_patterns(stage: Stage, scope: Scope, places: Places) -> Settings 
 // `settings` are the block's plain ones, or those that its patterns stand for.
 fn apply_settings(edit stage: Stage, scope: Scope, settings: Settings) {
   spec path = scope.path
-  claim if succeeds { has_the_last_word(stage, path, settings) }
+  claim if succeeds { obeys_all(stage, path, settings) }
   claim stage.last_path() == (old stage).last_path() and stage.paths() == (old stage).paths()
   claim stage.differs_only_within(old stage, path)
   claim if succeeds {

@@ -5,7 +5,7 @@
 part proofs/meaning
 
 import ./layer { Instance, Layer, Origin }
-import ./row { Index, max_map_size, position_in }
+import ./row { Index, position_in }
 import ./scope { Scope, max_text_size }
 import ./stage { Node, Pick, Stage, Write }
 import ./syntax { Assignment, Block, Child, Definition, PatternEdit, Target, Variant }
@@ -63,11 +63,8 @@ pub spec fn Declaration.body(self) -> Scope {
 pub spec fn Declaration.placed_body(self, templates: Templates) -> Scope {
   layout = @child.row else return @body()
 
-  // No scene that compiles takes either of these exits.
-  if @child.body.edits.assignments.size >= max_map_size { return @body() }
-  edits =
-    layout.edits_at(@child, @index, strongest_position(@copied(templates))) else return @body()
-  Scope { ..@body(), edits }
+  copied_position = strongest_position(@copied(templates))
+  Scope { ..@body(), row_position: layout.setting_at(@child, @index, copied_position) }
 }
 
 pub spec fn Declaration.instance(self) -> Instance {

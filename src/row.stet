@@ -3,7 +3,7 @@
 import vectors { Vec3 }
 import ./pose
 import ./source { Mistake }
-import ./syntax { Assignment, Block, Child, Edits, Target }
+import ./syntax { Assignment, Block, Child, Settings, Target }
 import ./value { Value }
 
 pub const max_count = 10_000
@@ -11,9 +11,6 @@ pub const max_count = 10_000
 pub type Count = Int where 1 <= it <= max_count
 pub type Index = Int where 0 <= it < max_count
 pub data Row { count: Count, step: Vec3<F64> }
-
-// No Map holds more. meaning.stet calls `edits_at`, so that has to be known to return.
-pub const max_map_size = (1 << 32) - 1
 
 const own_position = Target { object: "", name: pose.position_property }
 
@@ -28,28 +25,25 @@ fn Row.position_at(self, start: Frozen<Assignment>?, index: Int) -> Value? {
   pose.as_position(first + @step * F64(index))
 }
 
-// Returns the edits of the row's block as they apply to one copy, or none if that's too far away.
-// `copied` is the position that the copy gets from its template and its chosen variants.
-pub fn Row.edits_at(self, use: Child, index: Int, copied: Frozen<Assignment>?) -> Edits? {
-  require use.body.edits.assignments.size < max_map_size
-  claim if result is some(edits) { differs_only_in_position(edits, use) }
+// Returns the setting that places one copy, or none if that's too far away. `copied` is the
+// position that the copy gets from its template and its chosen variants.
+pub fn Row.setting_at(
+  self,
+  use: Child,
+  index: Int,
+  copied: Frozen<Assignment>?,
+) -> Frozen<Assignment>? {
+  claim if result is some(setting) { setting.location == use.location }
 
   new_value = try @position_at(position_in(use.body) else copied, index)
-  var edits = copy use.body.edits
-  edits.assignments[own_position] =
-    Frozen.of(Assignment { new_value, may_create: false, location: use.location })
-  edits
+  Frozen.of(Assignment { new_value, may_create: false, location: use.location })
 }
 
-// They're the edits of the use, but for a position that has the line of the `use`.
-pub spec fn differs_only_in_position(edits: Edits, use: Child) -> Bool {
-  (own, others) = (edits.assignments, use.body.edits.assignments)
-  position = Target { object: "", name: "position" }
-  identical(edits, Edits { ..use.body.edits, assignments: own })
-    and own.get(position)?.location == use.location
-    and every target: Target {
-      target == position or identical(own.get(target), others.get(target))
-    }
+// The copy's position stands where the block's own does, since that decides the order in which the
+// copy's properties are printed.
+pub fn with_position(take settings: Settings, position: Frozen<Assignment>) -> Settings {
+  settings[own_position] = position
+  settings
 }
 
 // Refuses a row that's too long whatever its template says, even if no scene uses it.

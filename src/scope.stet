@@ -5,10 +5,17 @@ import ./layer { Layer, Origin }
 import ./pattern { Pattern, is_match }
 import ./source { Location }
 import ./stage { Pick, Stage, Write }
-import ./syntax { Edits, PatternEdit, Settings, Target }
+import ./syntax { Assignment, Edits, PatternEdit, Settings, Target }
 import ./tree { is_inside, is_within }
 
-pub data Scope { path: Str, edits: read Edits, layer: read Frozen<Layer> }
+pub data Scope {
+  path: Str,
+  edits: read Edits,
+  layer: read Frozen<Layer>,
+
+  // The copies in a row share a block, and each has this in place of the block's own `position`.
+  row_position: read Frozen<Assignment>? = none,
+}
 
 pub fn Scope.origin(self, location: Location) -> Origin { Origin { location, layer: @layer } }
 

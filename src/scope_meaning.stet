@@ -26,15 +26,27 @@ pub spec fn Scope.picks(self, object: Text, name: Text) -> [Pick] {
 // Each of the block's plain overrides, removals and selections names something that was declared.
 pub spec fn Scope.has_its_targets(self, stage: Stage) -> Bool {
   (every target, _ in @edits.assignments { stage.nodes.has(@path + target.object) })
+    and (@row_position is none or stage.nodes.has(@path))
     and (every removal in @edits.removals.sorted { stage.nodes.has(@path + removal.object) })
     and every target, _ in @edits.selections {
       stage.nodes.get(@path + target.object) is some(node) and node.variants.has(target.name)
     }
 }
 
-// The block's plain setting of this property, if it has one.
+// The block's plain setting of this target, if it has one.
+pub spec fn Scope.setting(self, target: Target) -> Frozen<Assignment>? {
+  if target.object == "" and target.name == "position" and @row_position is some(position) {
+    return position
+  }
+
+  @edits.assignments.get(target)
+}
+
+// What the block's plain setting gives this property.
 pub spec fn Scope.writes(self, object: Text, name: Text) -> [Write] {
-  @writes_of(@edits.assignments, object, name)
+  target = @target(object, name) else return []
+  assignment = @setting(target) else return []
+  [Write { assignment, layer: @layer }]
 }
 
 // What these settings, made in this block, give this property.
