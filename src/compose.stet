@@ -6,19 +6,19 @@
 // are still waiting to be applied.
 //
 // The parameters named `around` and the proof-only values are explained in meaning.stet.
+import ./copies { LayerBlock, Settled, are_copied }
 import ./edits { can_select, has_the_last_word, obeys_all }
 import ./layer { Instance, Layer, Origin }
 import ./library { Library }
 import ./meaning {
   Declaration, Step, after_declaring, block_steps, child_steps, children_steps, copied_steps,
-  is_result_of, path_of, row_steps, scene_steps, size_of, strongest_position,
+  is_result_of, node_steps, path_of, scene_steps, size_of,
 }
 import ./row { Index }
 import ./scope { Scope }
-import ./selections
 import ./source { Mistake, max_nesting }
 import ./stage { Node, Stage }
-import ./syntax { Assignment, Block, Child, Definition }
+import ./syntax { Child, Definition }
 import ./tree { is_child }
 
 type Composer {
@@ -26,8 +26,6 @@ type Composer {
   stage: Stage,
   steps: ProofOnly<[Step]>,  // The steps of the scene that have been taken so far.
 }
-
-data LayerBlock { layer: Frozen<Layer>, block: read Block }
 
 spec fn Composer.is_in_step(self) -> Bool { is_result_of(@stage, @templates, @steps) }
 
@@ -104,20 +102,20 @@ fn Composer.apply_block(edit self, children: [Child], around: [Scope]) {
     invariant @is_ready(path)  // The next one can follow them.
     invariant @only_adds_within(old self, path)
 
-    @add_row(scope.path, child, scope.layer, around)
+    @add_child(scope.path, child, scope.layer, around)
   }
 
   edits.apply(edit @stage, scope, proof_only(@templates), @steps)
   @steps = proof_only(@steps + [:apply(scope)])
 }
 
-// Adds each copy in a row, or else the one child.
-fn Composer.add_row(edit self, parent: Str, child: Child, layer: Frozen<Layer>, around: [Scope]) {
+// Adds all that an `object`, a `use` or a `joint` stands for, which is one node unless it's a row.
+fn Composer.add_child(edit self, parent: Str, child: Child, layer: Frozen<Layer>, around: [Scope]) {
   proved require @is_ready(parent)
   claim if succeeds {
     identical(
       @steps,
-      old @steps + row_steps(@templates, parent, child, layer, around, size_of(child)),
+      old @steps + child_steps(@templates, parent, child, layer, around, size_of(child)),
     )
   }
 
@@ -125,19 +123,20 @@ fn Composer.add_row(edit self, parent: Str, child: Child, layer: Frozen<Layer>, 
   claim if succeeds { @only_adds_within(old self, parent) }
 
   for index in 0..child.count() {
-    // The first `index` copies are done.
+    // The first `index` nodes are done.
     invariant identical(
       @steps,
-      old @steps + row_steps(@templates, parent, child, layer, around, index),
+      old @steps + child_steps(@templates, parent, child, layer, around, index),
     )
     invariant @is_ready(parent)  // The next one can follow them.
     invariant @only_adds_within(old self, parent)
 
-    @add_child(parent, child, index, layer, around)
+    @add_node(parent, child, index, layer, around)
   }
 }
 
-fn Composer.add_child(
+// Adds one of a child's nodes, and all that's inside it.
+fn Composer.add_node(
   edit self,
   parent: Str,
   child: Child,
@@ -148,7 +147,7 @@ fn Composer.add_child(
   spec own_path = path_of(parent, child, index)
   proved require @is_ready(parent)
   claim if succeeds {
-    identical(@steps, old @steps + child_steps(@templates, parent, child, index, layer, around))
+    identical(@steps, old @steps + node_steps(@templates, parent, child, index, layer, around))
   }
 
   claim if succeeds { @is_ready(parent) }
@@ -170,112 +169,53 @@ fn Composer.add_child(
   prove is_child(path, parent)
   var scopes: List<Scope> = [Scope { path, edits: child.body.edits, layer }]
   scopes.extend(around)
-  node = Node { parent, kind: child.kind, origin }
-  copied_position = match child.kind {
-    :object | :joint(_) => {
-      @declare(path, node, proof_only(declaration))
-      none
+  templates = @templates
+  Settled { variants, layers } = take match child.kind {
+    :object | :joint(_) => Settled {}
+    :use(template) => {
+      // Otherwise a selection that's meant for the first to have this path could be blamed.
+      check_is_free(@stage, path, origin)
+      instance = Instance { template, path, used_at: origin }
+      copies.settle(templates, instance, scopes, proof_only(declaration))
     }
-    :use(template) =>
-      @add_copy(Instance { template, path, used_at: origin }, node, scopes, proof_only(declaration))
   }
 
-  row_position: Frozen<Assignment>? = if child.row is some(layout) {
-    layout.setting_at(child, index, copied_position)
-      else fail origin.mistake(row.why_too_far(child, index))
-  } else {
-    none
-  }
-
-  scopes[0].row_position = row_position
+  @declare(path, Node { parent, kind: child.kind, origin, variants }, proof_only(declaration))
+  @apply_layers(path, layers, scopes, proof_only(declaration))
+  position =
+    copies.position_in_row(child, index, origin, layers, proof_only(declaration.copied(templates)))
+  scopes[0].row_position = position
   @apply_block(child.body.children, scopes)
 }
 
-// Applies a template's own statements, and then the chosen block of each of its variants.
-// `stronger` has the block of the `use`, and then those around it. Returns the position that the
-// copy has by then.
-fn Composer.add_copy(
+// Applies the blocks that a `use` copies. `stronger` has its own block, and then those around it.
+fn Composer.apply_layers(
   edit self,
-  instance: Instance,
-  take node: Node,
+  path: Str,
+  layers: [LayerBlock],
   stronger: [Scope],
   use: ProofOnly<Declaration>,
-) -> Frozen<Assignment>? {
-  proved require use.child.kind == :use(instance.template) and instance == use.instance()
-  proved require identical(node, Node {
-    parent: use.parent,
-    kind: use.child.kind,
-    origin: use.origin(),
-  })
-
-  proved require @stage.has_room_for(use.path, use.parent) and @is_in_step()
+) {
+  proved require path == use.path and @is_ready(path)
+  proved require are_copied(layers, use.copied(@templates))
   proved require identical(stronger, [use.body()] + use.around)
   claim if succeeds {
-    identical(
-      @steps,
-      old @steps + [:declare(use)] + copied_steps(@templates, use, use.copied(@templates).size),
-    )
+    identical(@steps, old @steps + copied_steps(@templates, use, layers.size))
   }
 
-  claim if succeeds {
-    identical(result, strongest_position(use.copied(@templates)))
-  }
+  claim if succeeds { @is_ready(path) }
+  claim if succeeds { @only_adds_within(old self, path) }
 
-  claim if succeeds { @is_ready(use.path) }
-  claim if succeeds { @only_adds_within(old self, use.path) }
-
-  // Otherwise a selection that's meant for the first to have this path could be blamed.
-  check_is_free(@stage, instance.path, node.origin)
-
-  templates = @templates
-  template = templates.get(instance.template) else panic("the library checked every use")
-  var layers: List<LayerBlock> = [
-    LayerBlock { layer: Frozen.of(Layer.template(instance)), block: template.body },
-  ]
-
-  spec copied = use.copied(templates)
-  for name, variant in template.variants {
-    invariant layers.size >= 1 and layers.size + _rest.size() == copied.size
-    invariant every at in 0..template.variants.size {
-      _rest.has(template.variants.key_at(at)) == (at >= layers.size - 1)
-    }
-
-    invariant every at, entry in layers {
-      identical(entry.block, copied[at].block) and identical(entry.layer, copied[at].layer)
-    }
-
-    invariant every other: Text {
-      node.variants.has(other) == (template.variants.has(other) and not _rest.has(other))
-    }
-
-    invariant every other, made in node.variants {
-      made.history() == use.picks(other, template.variants[other])
-    }
-
-    decision = selections.decide(stronger, instance.path, name, variant, layers[0].layer)
-    choice = decision.winner.choice
-    layer = Frozen.of(Layer.choice(instance, name, choice))
-    layers.push(LayerBlock { layer, block: variant.choices[choice] })
-    node.variants[name] = decision
-  }
-
-  @declare(instance.path, node, use)
-  var scopes =
-    layers.map(entry => Scope { path: instance.path, edits: entry.block.edits, layer: entry.layer })
+  if layers.is_empty() { return }
+  var scopes = layers.map(entry => Scope { path, edits: entry.block.edits, layer: entry.layer })
   scopes.extend(stronger)
-  spec started = self
-  var position: Frozen<Assignment>? = none
   for at, entry in layers {
-    invariant identical(@steps, started.steps + copied_steps(templates, use, at))
-    invariant @is_ready(use.path)
-    invariant @only_adds_within(started, use.path)
-    invariant identical(position, strongest_position(copied[..at]))
+    invariant identical(@steps, old @steps + copied_steps(@templates, use, at))
+    invariant @is_ready(path)
+    invariant @only_adds_within(old self, path)
 
     @apply_block(entry.block.children, scopes[at..])
-    position = row.position_in(entry.block) else position
   }
-
-  position
 }
 
 fn Composer.declare(edit self, path: Text, take node: Node, declaration: ProofOnly<Declaration>) {

@@ -7,7 +7,7 @@ part proofs/meaning
 import ./layer { Instance, Layer, Origin }
 import ./row { Index, position_in }
 import ./scope { Scope, max_text_size }
-import ./stage { Node, Pick, Stage, Write }
+import ./stage { Decision, Node, Pick, Stage, Write }
 import ./syntax { Assignment, Block, Child, Definition, PatternEdit, Target, Variant }
 import ./targets { has_a_target, is_target, writes_on }
 import ./tree { is_child, is_within }
@@ -119,22 +119,28 @@ pub spec fn Declaration.has_variant(self, templates: Templates, name: Text) -> B
     and definition.variants.has(name)
 }
 
-// The node is what this statement makes. A copy has each of its template's variants and no others.
+// The node is what this statement makes.
 pub spec fn Declaration.describes(self, templates: Templates, node: Node) -> Bool {
   node.parent == @parent
     and node.kind == @child.kind
     and node.origin == @origin()
-    and if @child.kind is :use(template) {
-      templates.get(template) is some(definition) and every name: Text {
-        if definition.variants.get(name) is some(variant) {
-          node.variants.get(name) is some(decision) and decision.history() == @picks(name, variant)
-        } else {
-          not node.variants.has(name)
-        }
-      }
+    and @has_decisions(templates, node.variants)
+}
+
+// A copy has each of its template's variants and no others, each with its whole history.
+pub spec fn Declaration.has_decisions(
+  self,
+  templates: Templates,
+  variants: Map<Text, Decision>,
+) -> Bool {
+  :use(template) = @child.kind else return variants.is_empty()
+  templates.get(template) is some(definition) and every name: Text {
+    if definition.variants.get(name) is some(variant) {
+      variants.get(name) is some(decision) and decision.history() == @picks(name, variant)
     } else {
-      node.variants.is_empty()
+      not variants.has(name)
     }
+  }
 }
 
 // Expanding a scene declares objects and applies blocks, with the weakest block first.
@@ -166,7 +172,7 @@ pub spec fn children_steps(
 
   child = children.get(count - 1) else return []
   children_steps(templates, children, scope, stronger, count - 1)
-    + row_steps(templates, scope.path, child, scope.layer, [scope] + stronger, size_of(child))
+    + child_steps(templates, scope.path, child, scope.layer, [scope] + stronger, size_of(child))
 }
 
 // A row stands for `count` uses, numbered from 1. Any other child is like a row of one, with no
@@ -179,8 +185,8 @@ pub spec fn path_of(parent: Text, child: Child, index: Int) -> Text {
   if child.row is none { "{parent}/{child.name}" } else { "{parent}/{child.name}-{index + 1}" }
 }
 
-// The steps of the first `count` in a row.
-pub spec fn row_steps(
+// The steps of the first `count` of the nodes that a child stands for.
+pub spec fn child_steps(
   templates: Templates,
   parent: Text,
   child: Child,
@@ -192,12 +198,12 @@ pub spec fn row_steps(
   claim stay_within(result, parent, around)
 
   if not 1 <= count <= size_of(child) { return [] }
-  row_steps(templates, parent, child, layer, around, count - 1)
-    + child_steps(templates, parent, child, count - 1, layer, around)
+  child_steps(templates, parent, child, layer, around, count - 1)
+    + node_steps(templates, parent, child, count - 1, layer, around)
 }
 
-// A child is declared, then gets the blocks that it copies, and then its own.
-pub spec fn child_steps(
+// A node is declared, then gets the blocks that it copies, and then its own.
+pub spec fn node_steps(
   templates: Templates,
   parent: Text,
   child: Child,

@@ -372,21 +372,21 @@ proof fn children_agree(
   if count > 0 {
     children_agree(templates, a, b, scope, count - 1, changed, object)
     if count - 1 == changed {
-      row_misses(templates, scope, a.children[changed], size_of(a.children[changed]), object)
-      row_misses(templates, scope, b.children[changed], size_of(b.children[changed]), object)
+      child_misses(templates, scope, a.children[changed], size_of(a.children[changed]), object)
+      child_misses(templates, scope, b.children[changed], size_of(b.children[changed]), object)
     }
   }
 }
 
-proof fn row_misses(templates: Templates, scope: Scope, child: Child, count: Int, object: Text) {
+proof fn child_misses(templates: Templates, scope: Scope, child: Child, count: Int, object: Text) {
   require is_outside(object, scope.path, child), 0 <= count <= size_of(child)
   decreases count
-  claim reaching(row_steps(templates, scope.path, child, scope.layer, [scope], count), object)
+  claim reaching(child_steps(templates, scope.path, child, scope.layer, [scope], count), object)
     .is_empty()
 
   if count > 0 {
-    row_misses(templates, scope, child, count - 1, object)
-    steps = child_steps(templates, scope.path, child, count - 1, scope.layer, [scope])
+    child_misses(templates, scope, child, count - 1, object)
+    steps = node_steps(templates, scope.path, child, count - 1, scope.layer, [scope])
     reaches_nothing_outside(steps, path_of(scope.path, child, count - 1), [scope], object)
   }
 }
