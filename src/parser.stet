@@ -8,7 +8,7 @@ import ./row { Count, Row, max_count }
 import ./source { Location, Mistake, Source, max_nesting }
 import ./syntax {
   Assignment, Block, Child, Definition, DefinitionKind, Edits, Ends, Name, PatternEdit, Removal,
-  Removals, Selection, Subpath, Target, Variant,
+  Removals, Selection, Settings, Subpath, Target, Variant,
 }
 import ./value { Value }
 
@@ -22,8 +22,9 @@ type Parser { file: Str, input: scan.Scanner, lines: scan.LineIndex }
 data Draft {
   children: List<Child> = [],
   removals: List<Removal> = [],
+  selections: Map<Target, Selection> = Map(),
+  assignments: Settings = Map(),
   patterns: List<PatternEdit> = [],
-  edits: Edits = Edits {},
 }
 
 pub fn parse(file: Source) -> List<Definition> fails Mistake {
@@ -154,7 +155,7 @@ fn Parser.definition(edit self) -> Definition {
     }
   }
 
-  refuse_own_selection(body.edits)
+  refuse_own_selection(body.selections)
   Definition { kind, name, body: finished(body), variants, location }
 }
 
@@ -186,7 +187,7 @@ fn Parser.variant(edit self, edit variants: Map<Text, Variant>) {
     }
 
     choices[choice] = @optional_block()
-    refuse_own_selection(choices[choice].edits)
+    refuse_own_selection(choices[choice].edits.selections)
   }
 
   if not choices.has(default) {
@@ -204,8 +205,8 @@ fn Parser.starts_statement(edit self, word: Str) -> Bool {
 }
 
 // A copy's choices are settled before any of its template's statements take effect.
-fn refuse_own_selection(edits: Edits) {
-  for target, selection in edits.selections {
+fn refuse_own_selection(selections: Map<Target, Selection>) {
+  for target, selection in selections {
     if target.object.is_empty() {
       message = "`{target.name}` can only be selected where its template is used"
       fail Mistake { location: selection.location, message }
@@ -240,11 +241,15 @@ fn Parser.block(edit self, is_in_use: Bool) -> Block {
 }
 
 fn finished(take block: Draft) -> Block {
-  Draft { children, removals, patterns, edits } = take block
-  Block {
-    children,
-    edits: Edits { ..edits, removals: Removals.of(removals), patterns: Patterns.of(patterns) },
+  Draft { children, removals, selections, assignments, patterns } = take block
+  edits = Edits {
+    removals: Removals.of(removals),
+    selections,
+    assignments,
+    patterns: Patterns.of(patterns),
   }
+
+  Block { children, edits }
 }
 
 // `is_in_use` is true just for the block of a `use` itself, where every setting is an override.
@@ -335,13 +340,13 @@ fn Parser.assignment(
 ) {
   match take @word("a property, such as `mass` or `bin/lid.mass`", read_aim) {
     :plain(target) => {
-      if block.edits.assignments.get(target) is some(first) {
+      if block.assignments.get(target) is some(first) {
         fail Mistake { location, message: "this block already sets that at {first.location}" }
       }
 
       is_override = is_in_use or not target.object.is_empty()
       assignment = @assigned(target.name, location, may_create: says_add or not is_override)
-      block.edits.assignments[target] = assignment
+      block.assignments[target] = assignment
     }
     :pattern(pattern, name) => {
       assignment = @assigned(name, location, may_create: says_add)
@@ -397,11 +402,11 @@ fn Parser.removal(edit self, edit block: Draft, location: Location) {
 fn Parser.selection(edit self, edit block: Draft, location: Location) {
   match take @word("a variant, such as `size` or `shelf/bin.size`", read_aim) {
     :plain(target) => {
-      if block.edits.selections.get(target) is some(first) {
+      if block.selections.get(target) is some(first) {
         fail Mistake { location, message: "this block already selects that at {first.location}" }
       }
 
-      block.edits.selections[target] = Selection { choice: @chosen(), location }
+      block.selections[target] = Selection { choice: @chosen(), location }
     }
     :pattern(pattern, name) =>
       block.patterns.push(PatternEdit { pattern, action: :select(name, @chosen()), location })

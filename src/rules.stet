@@ -11,7 +11,7 @@ import ./meaning {
 }
 import ./stage { Node }
 import ./syntax { Definition, Target }
-import ./tree { is_within }
+import ./tree
 
 spec fn entry(scene: Flat, path: Text) -> Node? {
   if scene.joints.get(path) is some(joint) { return joint.placed.node }

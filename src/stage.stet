@@ -4,7 +4,7 @@ part proofs/stage
 import ./layer { Layer, Origin }
 import ./pose
 import ./syntax { Assignment, ChildKind }
-import ./tree { ancestors_of_child, is_child, is_inside, is_within, within_is_transitive }
+import ./tree { is_child, is_inside, is_within, within_is_transitive }
 
 pub data Write { assignment: Frozen<Assignment>, layer: Frozen<Layer> }
 

@@ -22,8 +22,3 @@ pub proof fn within_is_transitive(inner: Str, middle: Str, outer: Str) {
   require is_within(inner, middle), is_within(middle, outer)
   claim is_within(inner, outer)
 }
-
-pub proof fn ancestors_of_child(path: Str, parent: Str, ancestor: Str) {
-  require is_child(path, parent)
-  claim is_within(path, ancestor) == (ancestor == path or is_within(parent, ancestor))
-}
