@@ -18,7 +18,7 @@ import ./row { Index }
 import ./scope { Scope }
 import ./source { Mistake, max_nesting }
 import ./stage { Node, Stage }
-import ./syntax { Child, Definition }
+import ./syntax { Assignment, Child, Definition }
 import ./tree { is_child }
 
 type Composer {
@@ -75,11 +75,16 @@ pub fn compose(definitions: Library, scene: Definition) -> Stage fails Mistake {
 }
 
 // `around` starts with the block that has these children.
-fn Composer.apply_block(edit self, children: [Child], around: [Scope]) {
+fn Composer.apply_block(
+  edit self,
+  children: [Child],
+  around: [Scope],
+  row_position: Frozen<Assignment>? = none,
+) {
   require not around.is_empty()
   max_depth max_nesting
   spec path = around[0].path
-  proved require @is_ready(path)
+  proved require @is_ready(path) and identical(around[0].row_position, row_position)
   claim if succeeds {
     identical(@steps, old @steps + block_steps(@templates, children, around[0], around[1..]))
   }
@@ -105,7 +110,7 @@ fn Composer.apply_block(edit self, children: [Child], around: [Scope]) {
     @add_child(scope.path, child, scope.layer, around)
   }
 
-  edits.apply(edit @stage, scope, proof_only(@templates), @steps)
+  edits.apply(edit @stage, scope, row_position, proof_only(@templates), @steps)
   @steps = proof_only(@steps + [:apply(scope)])
 }
 
@@ -184,8 +189,8 @@ fn Composer.add_node(
   @apply_layers(path, layers, scopes, proof_only(declaration))
   position =
     copies.position_in_row(child, index, origin, layers, proof_only(declaration.copied(templates)))
-  scopes[0].row_position = position
-  @apply_block(child.body.children, scopes)
+  scopes[0].row_position = proof_only(position)
+  @apply_block(child.body.children, scopes, position)
 }
 
 // Applies the blocks that a `use` copies. `stronger` has its own block, and then those around it.

@@ -6,7 +6,7 @@ import ./pose
 import ./row
 import ./scope { Scope }
 import ./stage { Node, Stage, Write, ancestors_are_present, no_path_is_empty }
-import ./syntax { Edits, Removal, Settings, Target }
+import ./syntax { Assignment, Edits, Removal, Settings, Target }
 import ./targets { has_a_target, targets_of, writes_on }
 import ./tree { is_within }
 
@@ -46,11 +46,13 @@ spec fn can_assign(stage: Stage, path: Text, settings: Settings) -> Bool {
 pub fn apply(
   edit stage: Stage,
   scope: Scope,
+  row_position: Frozen<Assignment>?,
   templates: ProofOnly<Templates>,
   steps: ProofOnly<[Step]>,
 ) {
   spec path = scope.path
   proved require is_result_of(stage, templates, steps) and stage.has_object(path)
+  proved require identical(scope.row_position, row_position)
   claim if succeeds { is_result_of(stage, templates, steps + [:apply(scope)]) }
   claim if succeeds { stage.only_adds_within(old stage, path) }
   claim if succeeds {
@@ -66,9 +68,12 @@ pub fn apply(
   spec cleared = stage
   check_selection_patterns(stage, scope, places)
   check_plain_selections(stage, scope)
-  by_patterns = settings_of_patterns(stage, scope, places)
-  apply_settings(edit stage, scope, by_patterns)
-  if scope.row_position is some(position) {
+  if not scope.edits.patterns.all.is_empty() {
+    by_patterns = settings_of_patterns(stage, scope, places)
+    apply_settings(edit stage, scope, by_patterns)
+  }
+
+  if row_position is some(position) {
     apply_settings(edit stage, scope, row.with_position(scope.edits.assignments, position))
   } else {
     apply_settings(edit stage, scope, scope.edits.assignments)

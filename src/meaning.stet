@@ -64,7 +64,7 @@ pub spec fn Declaration.placed_body(self, templates: Templates) -> Scope {
   layout = @child.row else return @body()
 
   copied_position = strongest_position(@copied(templates))
-  Scope { ..@body(), row_position: layout.setting_at(@child, @index, copied_position) }
+  Scope { ..@body(), row_position: proof_only(layout.setting_at(@child, @index, copied_position)) }
 }
 
 pub spec fn Declaration.instance(self) -> Instance {

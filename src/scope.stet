@@ -14,7 +14,8 @@ pub data Scope {
   layer: read Frozen<Layer>,
 
   // The copies in a row share a block, and each has this in place of the block's own `position`.
-  row_position: read Frozen<Assignment>? = none,
+  // The code passes it beside the scope, since every node copies the scopes around it.
+  row_position: ProofOnly<Frozen<Assignment>?> = proof_only(none),
 }
 
 pub fn Scope.origin(self, location: Location) -> Origin { Origin { location, layer: @layer } }
