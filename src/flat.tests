@@ -1,4 +1,4 @@
-import ./helpers { field_in, mistake_in, stage_of, value_in }
+import ./helpers { field_in, mistake_in, scene, stage_of, value_in }
 
 // A test's own scene is on line 5.
 const bin = `
@@ -8,10 +8,8 @@ const bin = `
   }
   `
 
-fn scene(body: Str) -> Text { "{bin}\nscene s \{ {body} }" }
-
 fn joints_in(body: Str) -> List<Text> {
-  stage = stage_of(scene(body))
+  stage = stage_of(scene(bin, body))
   flatten(stage).joints.map((path, joint) => "{path}: {joint.from} {joint.to}")
 }
 
@@ -26,7 +24,7 @@ test "a joint further out can connect two copies" {
 }
 
 test "a joint has a pose, and properties that can be overridden" {
-  text = scene(`use bin as a { position = [2, 0, 0]; hinge.limit = 45 }`)
+  text = scene(bin, `use bin as a { position = [2, 0, 0]; hinge.limit = 45 }`)
   expect value_in(text, "/s/a/hinge", "limit") == "45"
   expect field_in(text, "/s/a/hinge", ["world", "position"]) == "[2,1,0]"
   expect field_in(text, "/s/a/hinge", ["from"]) == `"/s/a"`
@@ -34,30 +32,30 @@ test "a joint has a pose, and properties that can be overridden" {
 }
 
 test "a joint never borrows a missing part from outside its copy" {
-  expect mistake_in(scene(`object lid; use bin as a; use bin as b { select top = open }`))
+  expect mistake_in(scene(bin, `object lid; use bin as a; use bin as b { select top = open }`))
     == "in:2: joint /s/b/hinge is missing a part: there's no /s/b/lid\n"
       + "  in template bin as /s/b, used at in:5"
-  expect mistake_in(scene(`object a { joint j from . to ../b }; object b`))
+  expect mistake_in(scene(bin, `object a { joint j from . to ../b }; object b`))
     == "in:5: expected the path of a part inside this block, or `.`, but found `../b`"
 }
 
 test "a part can only be removed along with its joints" {
-  expect mistake_in(scene(`use bin as a { remove lid }`))
+  expect mistake_in(scene(bin, `use bin as a { remove lid }`))
     .starts_with("in:2: joint /s/a/hinge is missing a part: /s/a/lid is removed at in:5")
   expect joints_in(each(`use bin as a { remove lid; remove hinge }`, `use bin as a; remove a`))
     == []
 }
 
 test "a joint connects two different objects, and has no children" {
-  expect mistake_in(scene(`use bin as a; joint j from a to a`))
+  expect mistake_in(scene(bin, `use bin as a; joint j from a to a`))
     == "in:5: joint `j` connects a part to itself"
-  expect mistake_in(scene(`use bin as a; joint j from . to a/hinge`))
+  expect mistake_in(scene(bin, `use bin as a; joint j from . to a/hinge`))
     == "in:5: joint /s/j can't connect /s/a/hinge, which is a joint"
-  expect mistake_in(scene(`object a; joint j from . to a { object b }`))
+  expect mistake_in(scene(bin, `object a; joint j from . to a { object b }`))
     == "in:5: a joint can't have children"
 }
 
 test "a joint and an object can't share a path" {
-  expect mistake_in(scene(`use bin as a { object hinge }`))
+  expect mistake_in(scene(bin, `use bin as a { object hinge }`))
     == "in:5: /s/a/hinge is already declared at in:2"
 }

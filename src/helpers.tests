@@ -3,29 +3,30 @@ import json
 import ./compose
 import ./excerpt
 import ./explain
-import ./flat
+import ./flat { Flat }
 import ./library
 import ./output
 import ./source { Source }
 import ./stage { Stage }
+
+// Returns a file that has the templates, and on the next line the scene `s` with this body.
+pub fn scene(templates: Str, body: Str) -> Text { "{templates}\nscene s \{ {body} }" }
 
 pub fn stage_of(text: Str) -> Stage {
   definitions = library.load([Source { name: "in", text }])
   compose.compose(definitions, definitions.scenes.value_at(0))
 }
 
-pub fn flat_text(text: Str) -> Text {
-  stage = stage_of(text)
-  var written = ""
-  output.write("s", flat.flatten(stage), piece => written.add(piece))
-  written
-}
+pub fn flat_text(text: Str) -> Text { printed(flat.flatten(stage_of(text))) }
 
 pub fn excerpt_text(text: Str, only: [Text]) -> Text {
   stage = stage_of(text)
-  whole = flat.flatten(stage)
+  printed(excerpt.cut(stage, flat.flatten(stage), only))
+}
+
+fn printed(entries: Flat) -> Text {
   var written = ""
-  output.write("s", excerpt.cut(stage, whole, only), piece => written.add(piece))
+  output.write("s", entries, piece => written.add(piece))
   written
 }
 
@@ -40,8 +41,8 @@ pub fn paths_in(text: Str) -> List<Text> {
 
 // Returns the JSON at `keys` in the flat scene's entry for `path`.
 pub fn field_in(text: Str, path: Str, keys: [Str]) -> Text {
-  scene = json.parse(flat_text(text))
-  entries = scene.at("objects").items().list() + scene.at("joints").items().list()
+  whole = json.parse(flat_text(text))
+  entries = whole.at("objects").items().list() + whole.at("joints").items().list()
   var field =
     entries.first_where(entry => entry.at("path").as_text() == path) else panic("there's no {path}")
   for key in keys { field = field.at(key) }

@@ -1,6 +1,7 @@
 fn parse_text(text: Str) -> List<Definition> { parse(Source { name: "in", text }) }
 
-fn mistake_in(text: Str) -> Text {
+// This only parses, so a text needn't define what it names, as it must for `helpers.mistake_in`.
+fn syntax_error_in(text: Str) -> Text {
   _ = parse_text(text) catch mistake { return mistake.report() }
   "no mistake"
 }
@@ -40,19 +41,19 @@ test "any text can be a value" (text: Text) {
 }
 
 test "a syntax error says where it is and what was expected" {
-  expect mistake_in("\nroom \{}") == "in:2: expected `template` or `scene`, but found `room`"
-  expect mistake_in("scene") == "in:1: expected a name, but found the end of the file"
-  expect mistake_in("scene s \{\nobject a/b }") == "in:2: expected a name, but found `a/b`"
-  expect mistake_in("scene s \{\nobject a \{}\n") == "in:1: this `\{` isn't closed"
-  expect mistake_in("scene s (") == "in:1: expected `\{`, but found `(`"
-  expect mistake_in(`scene s { use t x }`) == "in:1: expected `as`, but found `x`"
-  expect mistake_in(`scene s { mass 1 }`)
+  expect syntax_error_in("\nroom \{}") == "in:2: expected `template` or `scene`, but found `room`"
+  expect syntax_error_in("scene") == "in:1: expected a name, but found the end of the file"
+  expect syntax_error_in("scene s \{\nobject a/b }") == "in:2: expected a name, but found `a/b`"
+  expect syntax_error_in("scene s \{\nobject a \{}\n") == "in:1: this `\{` isn't closed"
+  expect syntax_error_in("scene s (") == "in:1: expected `\{`, but found `(`"
+  expect syntax_error_in(`scene s { use t x }`) == "in:1: expected `as`, but found `x`"
+  expect syntax_error_in(`scene s { mass 1 }`)
     == "in:1: expected `object`, `use`, `joint`, `remove`, `select`, `add`, or a property and `=`, but found `mass`"
-  expect mistake_in("scene s \{ x = [1 2] }") == "in:1: expected `,` or `]`, but found `2`"
-  expect mistake_in("scene s \{ x = \"a\n\" }") == "in:1: this string isn't closed"
-  expect mistake_in(`scene s { x = "\q" }`)
+  expect syntax_error_in("scene s \{ x = [1 2] }") == "in:1: expected `,` or `]`, but found `2`"
+  expect syntax_error_in("scene s \{ x = \"a\n\" }") == "in:1: this string isn't closed"
+  expect syntax_error_in(`scene s { x = "\q" }`)
     == "in:1: this string has a bad escape or a control character"
-  expect mistake_in("scene s \{ x = red }")
+  expect syntax_error_in("scene s \{ x = red }")
     == "in:1: expected a number, a quoted string, true, false or a list, but found `red`"
 }
 
@@ -62,20 +63,21 @@ test "a list that's as deep as is allowed can hold a number" {
 }
 
 test "nesting that would overflow the stack is refused" {
-  expect mistake_in("scene s \{ " + each("object a \{".repeat(2000), "x = " + "[".repeat(2000)))
-    == "in:1: this is nested more than 1000 deep"
+  expect syntax_error_in(
+    "scene s \{ " + each("object a \{".repeat(2000), "x = " + "[".repeat(2000))
+  ) == "in:1: this is nested more than 1000 deep"
 }
 
-expect mistake_in("scene s \{ x = 1\nx = 2 }") == "in:2: this block already sets that at in:1"
+expect syntax_error_in("scene s \{ x = 1\nx = 2 }") == "in:2: this block already sets that at in:1"
 
 test "`add` is checked like any setting" {
   (first, second) = (each("", "add "), each("", "add "))
-  expect mistake_in("scene s \{ {first}a.x = 1\n{second}a.x = 2 }")
+  expect syntax_error_in("scene s \{ {first}a.x = 1\n{second}a.x = 2 }")
     == "in:2: this block already sets that at in:1"
-  expect mistake_in(`scene s { add position = 1 }`)
+  expect syntax_error_in(`scene s { add position = 1 }`)
     == "in:1: `position` has to be a list of three numbers"
-  expect mistake_in(`scene s { add x 1 }`) == "in:1: expected `=`, but found `1`"
-  expect mistake_in(`scene s { add }`)
+  expect syntax_error_in(`scene s { add x 1 }`) == "in:1: expected `=`, but found `1`"
+  expect syntax_error_in(`scene s { add }`)
     == "in:1: expected a property, such as `mass` or `bin/lid.mass`, but found `}`"
 }
 
@@ -87,31 +89,31 @@ test "a path can't lead out of its block" {
 }
 
 test "a variant has distinct choices, and one of them is its default" {
-  expect mistake_in(`template t { variant v default c { a; b } }`)
+  expect syntax_error_in(`template t { variant v default c { a; b } }`)
     == "in:1: the default `c` isn't one of the choices"
-  expect mistake_in(`template t { variant v default a { a; a } }`)
+  expect syntax_error_in(`template t { variant v default a { a; a } }`)
     == "in:1: `v` already has a choice `a`"
-  expect mistake_in(`template t { variant v default a { a } variant v default a { a } }`)
+  expect syntax_error_in(`template t { variant v default a { a } variant v default a { a } }`)
     == "in:1: variant `v` is already declared at in:1"
-  expect mistake_in(each(`scene s { variant v`, `template t { object o { variant v`))
+  expect syntax_error_in(each(`scene s { variant v`, `template t { object o { variant v`))
     == "in:1: a variant has to be directly inside a template"
 }
 
 test "a selection is made once in a block, and from outside its template" {
-  expect mistake_in(`scene s { select a.v = x; select a.v = y }`)
+  expect syntax_error_in(`scene s { select a.v = x; select a.v = y }`)
     == "in:1: this block already selects that at in:1"
   own = each(
     `template t { select v = a }`,
     `template t { variant w default a { a { select v = a } } }`,
   )
-  expect mistake_in(own) == "in:1: `v` can only be selected where its template is used"
+  expect syntax_error_in(own) == "in:1: `v` can only be selected where its template is used"
 }
 
 const misplaced = "a statement belongs inside a choice or outside the variant"
 
 test "a statement that's one line too high doesn't vanish among the choices" {
   (word, rest) = each(("object", `handle { mass = 0.1 }`), ("remove", "lid"))
-  expect mistake_in("""
+  expect syntax_error_in("""
     template bin \{
       variant size default small \{
         small \{ mass = 0.4 }
@@ -155,9 +157,9 @@ fn variant_with(choices: Str) -> Text { "template t \{ variant v default c \{{ch
 test "no statement is taken for choices, whatever it names and whatever is around it" {
   (before, after) = each(("", " c"), ("c", ""), ("c;", ";"), ("c \{}", "\nd \{}"), ("use;", "; c"))
   for statement in words.flat_map(word => statements_about(word)) {
-    expect mistake_in(variant_with("{before}\n{statement}{after}")).starts_with("in:2: ")
+    expect syntax_error_in(variant_with("{before}\n{statement}{after}")).starts_with("in:2: ")
     spread = statement.replace(" ", " # A comment.\n")
-    expect mistake_in(variant_with("{before}\n{spread}{after}")) != "no mistake"
+    expect syntax_error_in(variant_with("{before}\n{spread}{after}")) != "no mistake"
   }
 }
 
@@ -166,7 +168,7 @@ test "any word can name a choice, though one that starts a statement needs a bra
   (next, more) = each(("", 0), (";", 0), ("\{ mass = 1 }", 0), ("; d", 1), ("d", 1), ("d \{}", 1))
   text = variant_with("c\n{word}{gap}{next}")
   if word is "object" | "use" | "joint" | "remove" | "variant" and next.starts_with("d") {
-    expect mistake_in(text) == "in:2: `{word}` is among the choices of `v`, but {misplaced}"
+    expect syntax_error_in(text) == "in:2: `{word}` is among the choices of `v`, but {misplaced}"
   } else {
     expect parse_text(text)[0].variants["v"].choices.keys() == ["c", word, "d"][..2 + more]
   }
@@ -175,9 +177,9 @@ test "any word can name a choice, though one that starts a statement needs a bra
 test "a star ends a name in a path, or is one of a name's only two" {
   statement = each("PATH.x = 1", "add PATH.x = 1", "remove PATH", "select PATH.v = a")
   good = each("*", "a*", "**", "**/**", "a-*/**/b/*")
-  expect mistake_in("scene s \{ {statement.replace("PATH", good)} }") == "no mistake"
+  expect syntax_error_in("scene s \{ {statement.replace("PATH", good)} }") == "no mistake"
   for bad in ["*a", "a*b", "a**", "**a", "***", "*a*", "*/", "/*", "*//a", "../*", "a+*"] {
-    report = mistake_in("scene s \{\n{statement.replace("PATH", bad)} }")
+    report = syntax_error_in("scene s \{\n{statement.replace("PATH", bad)} }")
     expect report.starts_with("in:2: expected ") and report.contains("but found `{bad}")
   }
 }
@@ -198,10 +200,10 @@ test "a star can't be anywhere else" {
     "select a.v = *",
     "variant v default a \{ a; b* }",
   )
-  expect mistake_in("template t \{\n{statement} }").starts_with("in:2: expected ")
+  expect syntax_error_in("template t \{\n{statement} }").starts_with("in:2: expected ")
 }
 
-expect mistake_in(`scene s { *.position = 1 }`)
+expect syntax_error_in(`scene s { *.position = 1 }`)
   == "in:1: `position` has to be a list of three numbers"
 
 // Every form of child, without its block.
@@ -227,7 +229,7 @@ test "no statement can follow a child with no block, on the line where that ends
   heading = each(headings).replace(" ", inside)
   for gap in [" ", "\t", " \r "] {
     for statement in (words + ["count", "step"]).flat_map(word => statements_about(word)) {
-      report = mistake_in(holder.replace("HERE", "{heading}{gap}{statement}"))
+      report = syntax_error_in(holder.replace("HERE", "{heading}{gap}{statement}"))
       expect report.starts_with("in:{heading.lines().size}: ") and report.contains("braces")
     }
   }
@@ -239,7 +241,7 @@ test "a statement can follow a child's block, a semicolon or the end of its line
   for statement in statements_about("count") {
     // Some of them don't belong in this holder, whatever comes before them.
     alone = "\n".repeat(gap.count("\n")) + statement
-    expect mistake_in(holder.replace("HERE", "{heading}{gap}{statement}"))
-      == mistake_in(holder.replace("HERE", alone))
+    expect syntax_error_in(holder.replace("HERE", "{heading}{gap}{statement}"))
+      == syntax_error_in(holder.replace("HERE", alone))
   }
 }

@@ -1,4 +1,4 @@
-import ./helpers { field_in, flat_text, mistake_in, paths_in, value_in }
+import ./helpers { field_in, flat_text, mistake_in, paths_in, scene, value_in }
 
 // Lines 1 to 3. A test's own scene is on line 4.
 const bin = `
@@ -6,8 +6,6 @@ const bin = `
     joint hinge from . to lid
     variant size default small { small { mass = 1 } large { mass = 2 } } }
   `
-
-fn scene(body: Str) -> Text { "{bin}\nscene s \{ {body} }" }
 
 fn positions_in(text: Str, count: Int) -> List<Text> {
   List.filled_by(count, index => value_in(text, "/s/b-{index + 1}", "position"))
@@ -19,33 +17,38 @@ test "a row is its uses written out" {
   uses = "use bin as b-1 \{ position = [1, 2, 3]; {block} }"
     + "use bin as b-2 \{ position = [1.4, 2, 2]; {block} }"
   around = `object last; joint tie from b-1/tag to b-2/lid; b-2.mass = 5`
-  expect flat_text(scene("object first; {row}; {around}"))
-    == flat_text(scene("object first; {uses}; {around}"))
+  expect flat_text(scene(bin, "object first; {row}; {around}"))
+    == flat_text(scene(bin, "object first; {uses}; {around}"))
 }
 
 test "a row starts at its block's position, or else at its template's, or else at zero" {
-  expect positions_in(scene(`use bin as b count 2 step [1, 0, 0]`), 2) == ["[9,9,9]", "[10,9,9]"]
+  expect positions_in(scene(bin, `use bin as b count 2 step [1, 0, 0]`), 2)
+    == ["[9,9,9]", "[10,9,9]"]
   expect positions_in(`template t {} scene s { use t as b count 2 step [1, 0, 0] }`, 2)
     == ["[0,0,0]", "[1,0,0]"]
-  expect positions_in(scene(`use bin as b count 2 step [1, 0, 0] { add position = [0, 5, 0] }`), 2)
-    == ["[0,5,0]", "[1,5,0]"]
+  expect positions_in(
+    scene(bin, `use bin as b count 2 step [1, 0, 0] { add position = [0, 5, 0] }`),
+    2,
+  ) == ["[0,5,0]", "[1,5,0]"]
 }
 
 test "a row's positions are rounded and printed as world positions are" {
-  text = scene(`use bin as b count 3 step [0.1, -4e-10, 1e2] { position = [0.1, -0.0, 1.50] }`)
+  text = scene(bin, `use bin as b count 3 step [0.1, -4e-10, 1e2] { position = [0.1, -0.0, 1.50] }`)
   expect positions_in(text, 3) == ["[0.1,0,1.5]", "[0.2,0,101.5]", "[0.3,-0.000000001,201.5]"]
 }
 
 test "a row steps along its parent's axes, and not along its own" {
   text = scene(
-    `object o { rotation = [0, 0, 90]; use bin as b count 2 step [1, 0, 0] { rotation = [0, 0, 90] } }`
+    bin,
+    `object o { rotation = [0, 0, 90]; use bin as b count 2 step [1, 0, 0] { rotation = [0, 0, 90] } }`,
   )
   expect field_in(text, "/s/o/b-2", ["world", "position"]) == "[-9,10,9]"
 }
 
 test "a row's position has the line of the use, and a stronger block replaces it" {
   text = scene(
-    "use bin as b\ncount 2 step [1, 0, 0] \{\nposition = [0, 0, 1] }\nb-2.position = [5, 0, 0]"
+    bin,
+    "use bin as b\ncount 2 step [1, 0, 0] \{\nposition = [0, 0, 1] }\nb-2.position = [5, 0, 0]",
   )
   expect field_in(text, "/s/b-1", ["properties", "position"])
     == `{"value":[0,0,1],"source":"in:4","layer":"scene s"}`
@@ -58,14 +61,14 @@ test "a row's position has the line of the use, and a stronger block replaces it
 
 test "a row's names clash as any do, and its own name is free" {
   row = `use bin as b count 3 step [1, 0, 0]`
-  expect mistake_in(scene("object b-2\n{row}")) == "in:5: /s/b-2 is already declared at in:4"
-  expect mistake_in(scene("{row}; b.mass = 1")) == "in:4: can't set `mass`: there's no /s/b"
-  expect mistake_in(scene("{row}; object b; object b-0; object b-4")) == "no mistake"
+  expect mistake_in(scene(bin, "object b-2\n{row}")) == "in:5: /s/b-2 is already declared at in:4"
+  expect mistake_in(scene(bin, "{row}; b.mass = 1")) == "in:4: can't set `mass`: there's no /s/b"
+  expect mistake_in(scene(bin, "{row}; object b; object b-0; object b-4")) == "no mistake"
 }
 
 test "a count is digits, from 1 to 10000" {
   count = each("0", "10001", "-1", "+1", "1.0", "1e1", "1_0", "many", "99999999999999999999")
-  expect mistake_in(scene("use bin as b count {count} step [1, 0, 0]"))
+  expect mistake_in(scene(bin, "use bin as b count {count} step [1, 0, 0]"))
     == "in:4: expected a count from 1 to 10000, but found `{count}`"
 }
 
@@ -77,22 +80,22 @@ test "a row can have one copy, or 10000" {
 
 test "a count needs a step of three numbers" {
   step = each("1", "[1, 0]", "[1, 0, 0, 0]", `[1, 0, "0"]`, "[[1, 0, 0]]")
-  expect mistake_in(scene("use bin as b count 2 step {step}"))
+  expect mistake_in(scene(bin, "use bin as b count 2 step {step}"))
     == "in:4: `step` has to be a list of three numbers"
-  expect mistake_in(scene("use bin as b count 2")) == "in:4: expected `step`, but found `}`"
+  expect mistake_in(scene(bin, "use bin as b count 2")) == "in:4: expected `step`, but found `}`"
   (misplaced, found) = each(
     ("use bin as b step [1, 0, 0]", "step"),
     ("use bin as b step [1, 0, 0] count 2", "step"),
     ("object b count 2 step [1, 0, 0]", "count"),
   )
-  expect mistake_in(scene(misplaced))
+  expect mistake_in(scene(bin, misplaced))
     == "in:4: expected `;`, a new line or a block in braces for `b`, but found `{found}`"
-  expect mistake_in(scene("use bin as b \{} count 2 step [1, 0, 0]"))
+  expect mistake_in(scene(bin, "use bin as b \{} count 2 step [1, 0, 0]"))
     .starts_with("in:4: expected `object`, `use`, ")
 }
 
 test "a row that leaves the range of a float is refused" {
-  expect mistake_in(scene("use bin as b count 3 step [0, 1e308, 0]"))
+  expect mistake_in(scene(bin, "use bin as b count 3 step [0, 1e308, 0]"))
     == "in:4: `b-3` is too far away for a 64-bit float"
 }
 
@@ -156,7 +159,7 @@ test "a row's mistakes are reported even if the scene doesn't use it" {
     (`use box as b count 2 step [1, 0, 0]`, "there's no template `box`"),
     (`joint j from . to a { use bin as b count 2 step [1, 0, 0] }`, "a joint can't have children"),
   )
-  expect mistake_in(scene("") + holder.replace("ROW", row)) == "in:4: {message}"
+  expect mistake_in(scene(bin, "") + holder.replace("ROW", row)) == "in:4: {message}"
 }
 
 // Eighths need no rounding.

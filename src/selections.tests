@@ -1,4 +1,4 @@
-import ./helpers { field_in, history_in, mistake_in, paths_in, value_in }
+import ./helpers { field_in, history_in, mistake_in, paths_in, scene, value_in }
 
 // A test's own scene is on line 6.
 const templates = `
@@ -9,10 +9,8 @@ const templates = `
     variant duty default heavy { heavy; light { select a.size = small } } }
   `
 
-fn scene(body: Str) -> Text { "{templates}\nscene s \{ {body} }" }
-
 test "a copy gets the default choice unless another is selected" {
-  text = scene(`use bin as x; use bin as y { select size = large }`)
+  text = scene(templates, `use bin as x; use bin as y { select size = large }`)
   expect paths_in(text) == ["/s", "/s/x", "/s/x/lid", "/s/y", "/s/y/tray"]
   expect field_in(text, "/s/x", ["variants", "size"])
     == `{"value":"small","source":"in:2","layer":"template bin as /s/x"}`
@@ -22,12 +20,12 @@ test "a copy gets the default choice unless another is selected" {
 
 test "a later variant beats an earlier one, and the use beats both" {
   both = "select make = steel; select size = large"
-  expect value_in(scene("use bin as x \{ {both} }"), "/s/x", "mass") == "9"
-  expect value_in(scene("use bin as x \{ mass = 5; {both} }"), "/s/x", "mass") == "5"
+  expect value_in(scene(templates, "use bin as x \{ {both} }"), "/s/x", "mass") == "9"
+  expect value_in(scene(templates, "use bin as x \{ mass = 5; {both} }"), "/s/x", "mass") == "5"
 }
 
 fn size_in(body: Str) -> Text {
-  field_in(scene(body), "/s/x/a", ["variants", "size", "value"])
+  field_in(scene(templates, body), "/s/x/a", ["variants", "size", "value"])
 }
 
 test "the outermost selection wins" {
@@ -38,18 +36,18 @@ test "the outermost selection wins" {
 }
 
 test "a choice that lost leaves nothing behind" {
-  expect mistake_in(scene(`use shelf as x { select a.size = small; a/tray.mass = 1 }`))
+  expect mistake_in(scene(templates, `use shelf as x { select a.size = small; a/tray.mass = 1 }`))
     == "in:6: can't set `mass`: there's no /s/x/a/tray"
 }
 
 test "a selection has to name an object, a variant and a choice that exist" {
-  expect mistake_in(scene(`use shelf as x { select b.size = small }`))
+  expect mistake_in(scene(templates, `use shelf as x { select b.size = small }`))
     == "in:6: can't select `size`: there's no /s/x/b"
-  expect mistake_in(scene(`use shelf as x { remove a }; select x/a.size = small`))
+  expect mistake_in(scene(templates, `use shelf as x { remove a }; select x/a.size = small`))
     == "in:6: can't select `size`: /s/x/a is removed at in:6"
-  expect mistake_in(scene(`use bin as x { select sise = small }`))
+  expect mistake_in(scene(templates, `use bin as x { select sise = small }`))
     == "in:6: /s/x has no variant `sise`"
-  expect mistake_in(scene(`use bin as x { select size = huge }; select x.size = small`))
+  expect mistake_in(scene(templates, `use bin as x { select size = huge }; select x.size = small`))
     == "in:6: `size` of /s/x has no choice `huge`, only: small, large"
 }
 
@@ -65,7 +63,7 @@ test "an unknown template is refused even in a choice that isn't chosen" {
 }
 
 fn sizes_in(body: Str, path: Str) -> List<Text> {
-  history_in(scene(body), "{path}.size").map(step => Text(step.cut(',').0))
+  history_in(scene(templates, body), "{path}.size").map(step => Text(step.cut(',').0))
 }
 
 test "a pattern selects in each copy that has the variant, even one that its own choice brings" {
@@ -119,8 +117,8 @@ test "such a copy needn't have the choice, and two patterns can't clash over it"
     == "in:5: `size` of /s/o has no choice `large`, only: one"
   both = "object x \{ use bin as b; use bin as c }; object y \{ use bin as b }; "
     + "select x/*.size = large; select */b.size = small"
-  expect mistake_in(scene("{both}; remove x/b")) == "no mistake"
-  expect mistake_in(scene(both)).ends_with("already selects `size` of /s/x/b")
+  expect mistake_in(scene(templates, "{both}; remove x/b")) == "no mistake"
+  expect mistake_in(scene(templates, both)).ends_with("already selects `size` of /s/x/b")
 }
 
 test "a removal doesn't hide a copy from a weaker block's pattern, or one that's added later" {
@@ -134,14 +132,15 @@ test "a removal doesn't hide a copy from a weaker block's pattern, or one that's
 
 test "a selection's pattern needs a target" {
   body = each("object o", "use bin as b; remove b", "use shelf as x")
-  expect mistake_in(scene("{body}; select *.size = large"))
+  expect mistake_in(scene(templates, "{body}; select *.size = large"))
     == "in:6: can't select `*.size`: the pattern matches nothing that has that variant"
 }
 
 test "two patterns in a block can't select the same variant of one target" {
   second = each("large", "small")
-  expect mistake_in(scene("use shelf as x; select **.size = large\nselect x/*.size = {second}"))
-    == "in:7: this block's pattern at in:6 already selects `size` of /s/x/a"
+  expect mistake_in(
+    scene(templates, "use shelf as x; select **.size = large\nselect x/*.size = {second}")
+  ) == "in:7: this block's pattern at in:6 already selects `size` of /s/x/a"
 }
 
 test "a name that's used twice is reported, and not a selection that only suits the first" {
