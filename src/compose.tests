@@ -168,12 +168,6 @@ test "unknown and circular templates are refused, even if the scene doesn't use 
     == "in:1: template `a` contains itself: a uses b uses c uses a"
 }
 
-test "a chain of templates that would overflow the stack is refused" {
-  var text = `scene s { use t0 as x } template t1000 {}`
-  for n in 0..1000 { text.add(" template t{n} \{ use t{n + 1} as x }") }
-  expect mistake_in(text) == "in:1: this scene's objects are nested more than 1000 deep"
-}
-
 test "a removal takes all that's inside the child, and nothing else" {
   expect paths_in(scene(shelves, `use shelf as x { remove b; object b2 }; object y`))
     == ["/s", "/s/x", "/s/x/a", "/s/x/a/lid", "/s/x/b2", "/s/y"]

@@ -57,17 +57,6 @@ test "a syntax error says where it is and what was expected" {
     == "in:1: expected a number, a quoted string, true, false or a list, but found `red`"
 }
 
-test "a list that's as deep as is allowed can hold a number" {
-  written = "[".repeat(1000) + "1" + "]".repeat(1000)
-  expect value_as_json(written) == written
-}
-
-test "nesting that would overflow the stack is refused" {
-  expect syntax_error_in(
-    "scene s \{ " + each("object a \{".repeat(2000), "x = " + "[".repeat(2000))
-  ) == "in:1: this is nested more than 1000 deep"
-}
-
 expect syntax_error_in("scene s \{ x = 1\nx = 2 }") == "in:2: this block already sets that at in:1"
 
 test "`add` is checked like any setting" {

@@ -1,5 +1,5 @@
 // The limit on nesting is exact, however a scene nests and whatever is innermost.
-import ./helpers { mistake_in }
+import ./helpers { mistake_in, stage_of }
 
 const limit = 1000  // This is from NOTES.md, and not from the code.
 
@@ -48,4 +48,20 @@ test "objects are refused just if they nest past the limit, which lists don't co
     } else {
       "in:1: this scene's objects are nested more than 1000 deep"
     }
+}
+
+test "a list that's as deep as is allowed can hold a number" {
+  list = nested_list(limit, "1")
+  expect stage_of("scene s \{ x = {list} }").nodes["/s"].properties["x"].winner.json() == list
+}
+
+test "nesting that would overflow the stack is refused" {
+  expect mistake_in("scene s \{ " + each("object a \{".repeat(2000), "x = " + "[".repeat(2000)))
+    == "in:1: this is nested more than 1000 deep"
+}
+
+test "a chain of templates that would overflow the stack is refused" {
+  var text = `scene s { use t0 as x } template t1000 {}`
+  for n in 0..1000 { text.add(" template t{n} \{ use t{n + 1} as x }") }
+  expect mistake_in(text) == "in:1: this scene's objects are nested more than 1000 deep"
 }

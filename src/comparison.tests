@@ -1,9 +1,11 @@
 // Compares all that the compiler prints with the model, on random scenes.
+import json
 import random
 import vectors { vec3 }
 import extra/space
 import ./excerpt { NotAnObject }
 import ./explain
+import ./flat
 import ./helpers { excerpt_text, flat_text, mistake_in, stage_of }
 import ./model { Invalid, Names, Source, Thing }
 import ./samples
