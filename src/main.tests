@@ -20,9 +20,31 @@ const flat_room = """
 
   """
 
+const bin = `
+  template bin {
+    object lid { color = "gray" }
+    joint hinge from . to lid
+    variant size default small {
+      small { mass = 1 }
+      large { mass = 2 }
+    }
+  }
+  `
+
 fn with_tool(steps: fn()) {
-  files = [("room.scene", room), ("hall.scene", "scene hall \{}"), ("empty.scene", "")]
+  files = [
+    ("room.scene", room),
+    ("hall.scene", "scene hall \{}"),
+    ("empty.scene", ""),
+    ("bin.scene", bin),
+  ]
   scenarios.run(main, autostart: false, files: files.map(x => (x.0, x.1.bytes)), steps)
+}
+
+// Runs a command on the bin and this text, which becomes room.scene.
+fn run_on(command: Str, text: Str) -> CommandResult {
+  write_file("room.scene", text)
+  run_command("{command} bin.scene room.scene")
 }
 
 fn refusal(message: Str) -> CommandResult {
@@ -153,21 +175,6 @@ test "whatever fails, the output file is the old one or the new one" with scenar
   })
 }
 
-const bin_body = `
-  object lid { color = "gray" }
-  joint hinge from . to lid
-  variant size default small {
-    small { mass = 1 }
-    large { mass = 2 }
-  }
-  `
-
-fn run_on(command: Str, text: Str, bin_start: Str = "") -> CommandResult {
-  write_file("bin.scene", "template bin \{\n{bin_start}{bin_body}\n}\n")
-  write_file("room.scene", text)
-  run_command("{command} bin.scene room.scene")
-}
-
 test "a row's copies are placed a step apart" with scenarios {
   text = `
     scene room {
@@ -197,8 +204,8 @@ test "a row's copies are placed a step apart" with scenarios {
 
     `
   with_tool(() => {
-    expect run_on("build", text, bin_start: "position = [9, 9, 9]\n")
-      == CommandResult { stdout: printed }
+    write_file("bin.scene", bin.replace("object lid", "position = [9, 9, 9]\nobject lid"))
+    expect run_on("build", text) == CommandResult { stdout: printed }
   })
 }
 
@@ -346,27 +353,13 @@ const two_scenes = `
   }
   `
 
-fn build_with(options: Str, text: Str) -> CommandResult {
-  write_file(
-    "bin.scene",
-    `
-      template bin {
-        object lid { color = "gray" }
-        joint hinge from . to lid
-      }
-      `,
-  )
-  write_file("room.scene", text)
-  run_command("build bin.scene room.scene {options}")
-}
-
 test "--only prints or saves an object, what's in and around it, and its joints" with scenarios {
   printed = `
     {"scene":"room",
     "objects":[
     {"path":"/room","parent":null,"world":{"position":[0,0,0],"orientation":[0,0,0,1]},"properties":{}},
     {"path":"/room/rack","parent":"/room","world":{"position":[5,0,0],"orientation":[0,0,1,0]},"properties":{"position":{"value":[5,0,0],"source":"room.scene:4","layer":"scene room"},"rotation":{"value":[0,0,180],"source":"room.scene:5","layer":"scene room"}}},
-    {"path":"/room/rack/b-1","parent":"/room/rack","template":"bin","world":{"position":[5,0,0],"orientation":[0,0,1,0]},"properties":{"position":{"value":[0,0,0],"source":"room.scene:6","layer":"scene room"}}},
+    {"path":"/room/rack/b-1","parent":"/room/rack","template":"bin","variants":{"size":{"value":"small","source":"bin.scene:4","layer":"template bin as /room/rack/b-1"}},"world":{"position":[5,0,0],"orientation":[0,0,1,0]},"properties":{"mass":{"value":1,"source":"bin.scene:5","layer":"template bin (size = small) as /room/rack/b-1"},"position":{"value":[0,0,0],"source":"room.scene:6","layer":"scene room"}}},
     {"path":"/room/rack/b-1/lid","parent":"/room/rack/b-1","world":{"position":[5,0,0],"orientation":[0,0,1,0]},"properties":{"color":{"value":"red","source":"room.scene:12","layer":"scene room"}}}
     ],
     "joints":[
@@ -376,8 +369,8 @@ test "--only prints or saves an object, what's in and around it, and its joints"
 
     `
   with_tool(() => {
-    expect build_with("--only /room/rack/b-1", racked_room) == CommandResult { stdout: printed }
-    expect build_with("--only /room/rack/b-1 -o flat.json", racked_room) == CommandResult {}
+    expect run_on("build --only /room/rack/b-1", racked_room) == CommandResult { stdout: printed }
+    expect run_on("build --only /room/rack/b-1 -o flat.json", racked_room) == CommandResult {}
     expect read_file("flat.json") == printed
   })
 }
@@ -390,9 +383,9 @@ test "--only can be repeated, and its parts can overlap" with scenarios {
     "objects":[
     {"path":"/room","parent":null,"world":{"position":[0,0,0],"orientation":[0,0,0,1]},"properties":{}},
     {"path":"/room/rack","parent":"/room","world":{"position":[5,0,0],"orientation":[0,0,1,0]},"properties":{"position":{"value":[5,0,0],"source":"room.scene:4","layer":"scene room"},"rotation":{"value":[0,0,180],"source":"room.scene:5","layer":"scene room"}}},
-    {"path":"/room/rack/b-2","parent":"/room/rack","template":"bin","world":{"position":[4,0,0],"orientation":[0,0,1,0]},"properties":{"position":{"value":[1,0,0],"source":"room.scene:6","layer":"scene room"}}},
+    {"path":"/room/rack/b-2","parent":"/room/rack","template":"bin","variants":{"size":{"value":"small","source":"bin.scene:4","layer":"template bin as /room/rack/b-2"}},"world":{"position":[4,0,0],"orientation":[0,0,1,0]},"properties":{"mass":{"value":1,"source":"bin.scene:5","layer":"template bin (size = small) as /room/rack/b-2"},"position":{"value":[1,0,0],"source":"room.scene:6","layer":"scene room"}}},
     {"path":"/room/rack/b-2/lid","parent":"/room/rack/b-2","world":{"position":[4,0,0],"orientation":[0,0,1,0]},"properties":{"color":{"value":"red","source":"room.scene:12","layer":"scene room"}}},
-    {"path":"/room/rack/b-3","parent":"/room/rack","template":"bin","world":{"position":[3,0,0],"orientation":[0,0,1,0]},"properties":{"position":{"value":[2,0,0],"source":"room.scene:6","layer":"scene room"}}},
+    {"path":"/room/rack/b-3","parent":"/room/rack","template":"bin","variants":{"size":{"value":"small","source":"bin.scene:4","layer":"template bin as /room/rack/b-3"}},"world":{"position":[3,0,0],"orientation":[0,0,1,0]},"properties":{"mass":{"value":1,"source":"bin.scene:5","layer":"template bin (size = small) as /room/rack/b-3"},"position":{"value":[2,0,0],"source":"room.scene:6","layer":"scene room"}}},
     {"path":"/room/rack/b-3/lid","parent":"/room/rack/b-3","world":{"position":[3,0,0],"orientation":[0,0,1,0]},"properties":{"color":{"value":"red","source":"room.scene:12","layer":"scene room"}}}
     ],
     "joints":[
@@ -403,7 +396,7 @@ test "--only can be repeated, and its parts can overlap" with scenarios {
 
     `
   with_tool(() => {
-    expect build_with(options, racked_room) == CommandResult { stdout: printed }
+    expect run_on("build {options}", racked_room) == CommandResult { stdout: printed }
   })
 }
 
@@ -423,7 +416,7 @@ test "--only is about the scene that's chosen, and can name all of it" with scen
     "objects":[
     {"path":"/room","parent":null,"world":{"position":[0,0,0],"orientation":[0,0,0,1]},"properties":{}},
     {"path":"/room/floor","parent":"/room","world":{"position":[0,0,0],"orientation":[0,0,0,1]},"properties":{}},
-    {"path":"/room/b","parent":"/room","template":"bin","world":{"position":[0,0,0],"orientation":[0,0,0,1]},"properties":{}},
+    {"path":"/room/b","parent":"/room","template":"bin","variants":{"size":{"value":"small","source":"bin.scene:4","layer":"template bin as /room/b"}},"world":{"position":[0,0,0],"orientation":[0,0,0,1]},"properties":{"mass":{"value":1,"source":"bin.scene:5","layer":"template bin (size = small) as /room/b"}}},
     {"path":"/room/b/lid","parent":"/room/b","world":{"position":[0,0,0],"orientation":[0,0,0,1]},"properties":{"color":{"value":"gray","source":"bin.scene:2","layer":"template bin as /room/b"}}}
     ],
     "joints":[
@@ -433,11 +426,11 @@ test "--only is about the scene that's chosen, and can name all of it" with scen
 
     `
   with_tool(() => {
-    expect build_with("--scene hall --only /hall/door", two_scenes)
+    expect run_on("build --scene hall --only /hall/door", two_scenes)
       == CommandResult { stdout: door }
-    expect build_with("--scene room --only /room", two_scenes) == CommandResult { stdout: whole }
-    expect build_with("--scene room", two_scenes) == CommandResult { stdout: whole }
-    expect build_with("--scene room --only /hall/door", two_scenes)
+    expect run_on("build --scene room --only /room", two_scenes) == CommandResult { stdout: whole }
+    expect run_on("build --scene room", two_scenes) == CommandResult { stdout: whole }
+    expect run_on("build --scene room --only /hall/door", two_scenes)
       == refusal("--only `/hall/door` names nothing; every path starts with /room")
   })
 }
@@ -453,8 +446,8 @@ test "--only with no object's path exits with 2, and writes nothing" with scenar
   )
   with_tool(() => {
     write_file("flat.json", "good")
-    expect build_with(options, racked_room) == refusal("--only {message}")
-    expect build_with("{options} -o flat.json", racked_room) == refusal("--only {message}")
+    expect run_on("build {options}", racked_room) == refusal("--only {message}")
+    expect run_on("build {options} -o flat.json", racked_room) == refusal("--only {message}")
     expect read_file("flat.json") == "good"
   })
 }
@@ -467,7 +460,7 @@ test "--only reports a mistake anywhere in the scene first" with scenarios {
     }
     `
   with_tool(() => {
-    expect build_with(each("--only /room/a", "--only /nothing"), text) == CommandResult {
+    expect run_on("build --only {each("/room/a", "/nothing")}", text) == CommandResult {
       exit_code: 1,
       stderr: "bin.scene:3: joint /room/b/hinge is missing a part: "
         + "/room/b/lid is removed at room.scene:3\n"
@@ -484,7 +477,7 @@ test "forgetting a child's braces is a mistake" with scenarios {
     ("object floor\nuse bin as b\njoint bolt from floor\n  to b type = \"fixed\"", 5),
   )
   with_tool(() => {
-    outcome = build_with("", "scene room \{\n{body}\n}\n")
+    outcome = run_on("build", "scene room \{\n{body}\n}\n")
     expect outcome.exit_code == 1 and outcome.stdout == ""
     expect outcome.stderr.starts_with("room.scene:{line}: ") and outcome.stderr.contains("braces")
   })
@@ -514,13 +507,12 @@ test "a semicolon or a new line ends a child, though its block can still follow"
 
     `
   with_tool(() => {
-    expect build_with("", text) == CommandResult { stdout: printed }
+    expect run_on("build", text) == CommandResult { stdout: printed }
   })
 }
 
 test "leaving out the output's name doesn't cost a scene file" with scenarios {
   with_tool(() => {
-    write_file("bin.scene", "template bin \{\n  object lid \{ color = \"gray\" }\n}\n")
     write_file("day1.scene", `scene day1 { use bin as b }`)
     write_file("day2.scene", `scene day2 { use bin as c }`)
     expect run_command("build -o day1.scene day2.scene bin.scene")
