@@ -164,6 +164,8 @@ test "a file that can't be read exits with 2" with scenarios {
 
 test "each command says how paths start just if the missing one starts otherwise" with scenarios {
   with_tool(() => {
+    expect run_command("explain /roomy/floor room.scene")
+      == refusal("there's no /roomy/floor; every path starts with /room")
     for start in ["/room", "room", "/roomy", "/roo", "/Room", "//room", "/hall/room", ""] {
       hint = if start == "/room" { "" } else { "; every path starts with /room" }
       for rest in ["/", "/nope", "/floor/", "/floor/nope", "/*"] {

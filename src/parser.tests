@@ -163,6 +163,12 @@ test "any word can name a choice, though one that starts a statement needs a bra
   }
 }
 
+test "a misspelled statement among the choices, or a choice of two words, is two choices" {
+  (first, second) = each(("objet", "handle"), ("extra", "large"))
+  variant = parse_text(variant_with("c; {first} {second} \{ mass = 1 }"))[0].variants["v"]
+  expect variant.choices.keys() == ["c", first, second]
+}
+
 test "a star ends a name in a path, or is one of a name's only two" {
   statement = each("PATH.x = 1", "add PATH.x = 1", "remove PATH", "select PATH.v = a")
   good = each("*", "a*", "**", "**/**", "a-*/**/b/*")

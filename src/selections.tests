@@ -35,6 +35,12 @@ test "the outermost selection wins" {
   expect size_in(`use shelf as x { select a.size = large }; select x/a.size = small`) == `"small"`
 }
 
+test "an `add` with a variant's name makes a property, and selects nothing" {
+  text = scene(templates, `use bin as x { add size = "large" }`)
+  expect value_in(text, "/s/x", "size") == `"large"`
+  expect field_in(text, "/s/x", ["variants", "size", "value"]) == `"small"`
+}
+
 test "a choice that lost leaves nothing behind" {
   expect mistake_in(scene(templates, `use shelf as x { select a.size = small; a/tray.mass = 1 }`))
     == "in:6: can't set `mass`: there's no /s/x/a/tray"
@@ -109,7 +115,14 @@ test "a pattern doesn't select in a copy that its block or a weaker one removes"
     == ["small from in:2", "large from in:4"]
 }
 
-test "such a copy needn't have the choice, and two patterns can't clash over it" {
+test "removing a copy can break its row's override of what a pattern would have chosen" {
+  row = `use bin as r count 3 step [1, 0, 0] { add tray.mass = 5 }; select r-*.size = large`
+  expect mistake_in(scene(templates, row)) == "no mistake"
+  expect mistake_in(scene(templates, "{row}; remove r-2"))
+    == "in:6: can't set `mass`: there's no /s/r-2/tray"
+}
+
+test "a removed copy needn't have the choice, and two patterns can't clash over it" {
   odd = `template odd { variant size default one { one } }`
   text = templates + odd + `scene s { use bin as b; use odd as o; select *.size = large; REST }`
   expect mistake_in(text.replace("REST", "remove o")) == "no mistake"

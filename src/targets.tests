@@ -30,6 +30,12 @@ test "an `add`, a position and a rotation act on every match, joints included" {
   expect are_same("use bin as b; {add} b/*.{name} = [1, 0, 0]", "use bin as b; {written}")
 }
 
+test "a position that a pattern sets at each depth adds up" {
+  text = scene(templates, `use bin as b; b/**.position = [1, 0, 0]`)
+  expect ["b", "b/lid", "b/hinge"].map(path => field_in(text, "/s/{path}", ["world", "position"]))
+    == ["[1,0,0]", "[2,0,0]", "[2,0,0]"]
+}
+
 test "a pattern never matches its block's own object" {
   expect are_same(`use bin as b { add **.x = 1 }`, `use bin as b { add *.x = 1 }`)
   expect mistake_in(scene(templates, `use bin as b { **.mass = 5 }`))

@@ -133,6 +133,30 @@ test "a row of lamps hangs where each lamp's template and variant put it" with s
   })
 }
 
+test "a row that's too far away exits with 1, even if the copy is removed or unused"
+    with scenarios {
+  removed = `
+    template beacon { position = [1e308, 0, 0] }
+    scene room {
+      use beacon as b count 2 step [1e308, 0, 0]
+      remove b-2
+    }
+    `
+  unused = `
+    template bin {}
+    scene room { use bin as b }
+    scene other { use bin as far count 10000 step [0, 1e305, 0] }
+    `
+  (text, name) = each((removed, "b-2"), (unused, "far-1799"))
+  with_tool(() => {
+    write_file("room.scene", text)
+    expect run_command("build room.scene --scene room") == CommandResult {
+      exit_code: 1,
+      stderr: "room.scene:3: `{name}` is too far away for a 64-bit float\n",
+    }
+  })
+}
+
 test "a plain statement makes an exception to a pattern" with scenarios {
   text = `
     template shelf {
@@ -190,6 +214,32 @@ test "patterns select, remove and set in one block" with scenarios {
     `
   with_tool(() => {
     expect run_on("build", text) == CommandResult { stdout: printed }
+  })
+}
+
+test "removing `b/**` takes `b` too, and removing `b/*` empties it" with scenarios {
+  text = `
+    template bin { object lid; joint hinge from . to lid }
+    scene room {
+      use bin as gone
+      use bin as empty
+      remove gone/**
+      remove empty/*
+    }
+    `
+  printed = `
+    {"scene":"room",
+    "objects":[
+    {"path":"/room","parent":null,"world":{"position":[0,0,0],"orientation":[0,0,0,1]},"properties":{}},
+    {"path":"/room/empty","parent":"/room","template":"bin","world":{"position":[0,0,0],"orientation":[0,0,0,1]},"properties":{}}
+    ],
+    "joints":[
+    ]}
+
+    `
+  with_tool(() => {
+    write_file("room.scene", text)
+    expect run_command("build room.scene") == CommandResult { stdout: printed }
   })
 }
 

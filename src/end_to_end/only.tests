@@ -1,5 +1,5 @@
 // What `--only` prints, and what it refuses.
-import server/scenarios { CommandResult, read_file, write_file }
+import server/scenarios { CommandResult, read_file, run_command, write_file }
 import /src/main { refusal, run_on, with_tool }
 
 const racked_room = `
@@ -49,6 +49,38 @@ test "--only prints or saves an object, what's in and around it, and its joints"
     expect run_on("build --only /room/rack/b-1", racked_room) == CommandResult { stdout: printed }
     expect run_on("build --only /room/rack/b-1 -o flat.json", racked_room) == CommandResult {}
     expect read_file("flat.json") == printed
+  })
+}
+
+test "--only writes a joint's far end without its contents" with scenarios {
+  text = `
+    scene room {
+      object ground {
+        position = [0, 0, -1]
+        object slab { object drain }
+        object wall
+        joint seam from slab to wall
+      }
+      object rack { position = [2, 0, 0] }
+      joint anchor from ground/slab to rack
+    }
+    `
+  printed = `
+    {"scene":"room",
+    "objects":[
+    {"path":"/room","parent":null,"world":{"position":[0,0,0],"orientation":[0,0,0,1]},"properties":{}},
+    {"path":"/room/ground","parent":"/room","world":{"position":[0,0,-1],"orientation":[0,0,0,1]},"properties":{"position":{"value":[0,0,-1],"source":"room.scene:3","layer":"scene room"}}},
+    {"path":"/room/ground/slab","parent":"/room/ground","world":{"position":[0,0,-1],"orientation":[0,0,0,1]},"properties":{}},
+    {"path":"/room/rack","parent":"/room","world":{"position":[2,0,0],"orientation":[0,0,0,1]},"properties":{"position":{"value":[2,0,0],"source":"room.scene:8","layer":"scene room"}}}
+    ],
+    "joints":[
+    {"path":"/room/anchor","parent":"/room","from":"/room/ground/slab","to":"/room/rack","world":{"position":[0,0,0],"orientation":[0,0,0,1]},"properties":{}}
+    ]}
+
+    `
+  with_tool(() => {
+    write_file("room.scene", text)
+    expect run_command("build room.scene --only /room/rack") == CommandResult { stdout: printed }
   })
 }
 
