@@ -1,25 +1,13 @@
 #!/usr/bin/env python3
-"""Runs the built program on a large scene, and on scenes that nest as deep as is allowed."""
-import json
-import os
-import pathlib
-import subprocess
-
-PARTS = pathlib.Path(__file__).parent.parent / "examples" / "parts.scene"
-
-
-def run(text, *command):
-    pathlib.Path("in.scene").write_text(text)
-    arguments = [os.environ["PROGRAM"], *command, PARTS, "in.scene"]
-    return subprocess.run(arguments, check=True, stdout=subprocess.PIPE, text=True).stdout
-
+"""Runs the built program on a large scene, the longest row and the deepest scenes."""
+from harness import build, run
 
 # 6,000 aisles, each with 13 objects and 4 joints.
 aisles = "".join(f"use aisle as a{n} {{ position = [{n}, 0, 0] }}\n" for n in range(100))
 halls = "".join(f"use hall as h{n} {{ position = [0, {10 * n}, 0] }}\n" for n in range(60))
 warehouse = f"template hall {{ {aisles} }} scene w {{ {halls} h59/a99/south/left/lid.color = 7 }}"
 
-scene = json.loads(run(warehouse, "build"))
+scene = build(warehouse)
 objects = {entry["path"]: entry for entry in scene["objects"]}
 assert len(objects) == len(scene["objects"]) == 1 + 60 + 6000 * 13
 assert len(scene["joints"]) == 6000 * 4
@@ -31,6 +19,11 @@ assert objects[lid]["world"]["position"] == [99.3, 589, 1.02]
 assert [path for path, entry in objects.items()
         if entry["properties"].get("color", {}).get("value") == 7] == [lid]
 assert "2. 7 from in.scene" in run(warehouse, "explain", lid + ".color")
+
+row = build("scene s { use bin as b count 10000 step [0.1, 0, 0] }")
+bins = [entry for entry in row["objects"] if entry["parent"] == "/s"]
+assert [(entry["path"], entry["world"]["position"]) for entry in bins] == [
+    (f"/s/b-{n + 1}", [n / 10, 0, 0]) for n in range(10000)]
 
 deep_list = "[" * 1000 + "]" * 1000
 blocks = "scene s { " + "object x { " * 999 + f"v = {deep_list}" + "}" * 1000
@@ -44,7 +37,7 @@ for text in [blocks, templates]:
 chain = "scene s { use t1 as x; select **.v = b; add **/x/**/x.q = 1; remove **/y } template t999 {}"
 chain += "".join(f" template t{n} {{ use t{n + 1} as x; object y; variant v default a {{ a; b }} }}"
                  for n in range(1, 999))
-entries = json.loads(run(chain, "build"))["objects"]
+entries = build(chain)["objects"]
 assert [entry["path"] for entry in entries] == ["/s" + "/x" * n for n in range(1000)]
 assert all(entry["variants"]["v"]["value"] == "b" for entry in entries[1:-1])
 assert ["q" in entry["properties"] for entry in entries] == [False] * 2 + [True] * 998

@@ -1,41 +1,13 @@
 #!/usr/bin/env python3
-"""Runs the built program on the longest row, and on a dozen patterns over 14,400 bins."""
-import json
-import os
-import pathlib
+"""Checks that patterns print the same as their written-out lines, and take about as long."""
 import re
-import subprocess
-import time
 
-PARTS = pathlib.Path(__file__).parent.parent / "examples" / "parts.scene"
+from harness import compare, stockroom
 
-
-def build(text):
-    """Returns the flat scene, and the time of the quickest of three runs."""
-    pathlib.Path("in.scene").write_text(text)
-    times = []
-    for _ in range(3):
-        start = time.monotonic()
-        printed = subprocess.run([os.environ["PROGRAM"], "build", PARTS, "in.scene"],
-                                 check=True, stdout=subprocess.PIPE, text=True).stdout
-        times.append(time.monotonic() - start)
-    return printed, min(times)
-
-
-row, _ = build("scene s { use bin as b count 10000 step [0.1, 0, 0] }")
-bins = [entry for entry in json.loads(row)["objects"] if entry["parent"] == "/s"]
-assert [(entry["path"], entry["world"]["position"]) for entry in bins] == [
-    (f"/s/b-{n + 1}", [n / 10, 0, 0]) for n in range(10000)]
-
-STOCKROOM = """
-template rack { use bin as b count 40 step [0.4, 0, 0] }
-template lane { use rack as rack count 30 step [0, 1, 0] }
-scene s { use lane as aisle count 12 step [20, 0, 0]
-"""
 BINS = [f"aisle-{a}/rack-{r}/b-{b}" for a in range(1, 13) for r in range(1, 31) for b in range(1, 41)]
 
 # Each statement's form, its pattern, which bins that means, and what follows a bin's path.
-STATEMENTS = [
+BROAD = [
     ('{}.color = "red"', "aisle-3/**/lid", "aisle-3/.*", "/lid"),
     ('{}.color = "green"', "**/aisle-4/**/**/lid", "aisle-4/.*", "/lid"),
     ('{}.color = "white"', "aisle-1*/rack-2*/*/lid", "aisle-1.*/rack-2.*", "/lid"),
@@ -51,13 +23,52 @@ STATEMENTS = [
 ]
 
 # A pattern's statements are all written on its line, so that the two scenes print the same.
-patterns = "\n".join(form.format(pattern) for form, pattern, _, _ in STATEMENTS)
+patterns = "\n".join(form.format(pattern) for form, pattern, _, _ in BROAD)
 written_out = "\n".join(
     "; ".join(form.format(path + part) for path in BINS if re.fullmatch(chosen, path))
-    for form, _, chosen, part in STATEMENTS)
+    for form, _, chosen, part in BROAD)
 
-by_pattern, pattern_time = build(STOCKROOM + patterns + "}")
-by_line, line_time = build(STOCKROOM + written_out + "}")
-assert by_pattern == by_line
-assert pattern_time < 3 * line_time, (pattern_time, line_time)
-print(f"patterns: {pattern_time:.2f} s, written out: {line_time:.2f} s")
+compare("a dozen broad patterns", stockroom(patterns), stockroom(written_out),
+        factor=3, extra_seconds=0, runs=3)
+
+
+def compare_patterns(holder, shelves, form, ending, parts):
+    """Gives each shelf a line. `shelves` has the way that its pattern names it, and its path."""
+    patterns = [form.format(named + ending) for named, _ in shelves]
+    written_out = ["; ".join(form.format(path + part) for part in parts) for _, path in shelves]
+    compare(patterns[-1], holder.replace("LINES", "\n".join(patterns)),
+            holder.replace("LINES", "\n".join(written_out)))
+
+
+# Each statement's form, how its pattern ends, and what that stands for in a shelf.
+NARROW = [
+    ('{}.color = "red"', "/*/lid", ["/left/lid", "/right/lid"]),
+    ("select {}.size = large", "/*", ["/left", "/right"]),
+    ("remove {}", "/l*", ["/left"]),
+    ('{}.color = "red"', "/**/lid", ["/left/lid", "/right/lid"]),
+    ("add {}.tag = 1", "/*/lid", ["/left/lid", "/right/lid"]),
+]
+
+
+def rows_of_shelves(rows, count):
+    return "".join(f"use shelf as a{n} count {count} step [1, 0, 0]\n" for n in range(rows))
+
+
+# A narrow pattern is quick wherever its narrow part is, and whichever block it's in.
+ROW = rows_of_shelves(1, 7200)
+for holder, named, path in [
+    (f"scene s {{ object hall {{ {ROW} }} LINES }}", "hall/a0-N", "hall/a0-N"),
+    (f"scene s {{ object hall {{ {ROW} }} LINES }}", "h*/a0-N", "hall/a0-N"),
+    (f"template t {{ {ROW} LINES }} scene s {{ use t as x }}", "**/a0-N", "a0-N"),
+    (f"template t {{ {ROW} }} scene s {{ use t as x count 1 step [0, 0, 0] {{ LINES }} }}",
+     "a0-N", "a0-N"),
+    (f"scene s {{ {rows_of_shelves(7201, 1)} LINES }}", "aN-*", "aN-1"),
+]:
+    shelves = [(named.replace("N", str(n)), path.replace("N", str(n))) for n in range(1, 7201)]
+    for statement in NARROW[:3]:
+        compare_patterns(holder, shelves, *statement)
+
+paths = [f"a{row}-{n}" for row in range(4) for n in range(1, 7201)]
+for statement in NARROW:
+    compare_patterns(f"scene s {{ {rows_of_shelves(4, 7200)} LINES }}",
+                     [(path, path) for path in paths], *statement)
