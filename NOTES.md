@@ -66,8 +66,8 @@ README.md gives the rest.
   all of the files, unless it takes a template's position to overflow. Then the scene has to use it.
 
 ### Which mistakes are reported
-- Only the first mistake is reported. `explain` needs a valid scene too, though it can tell of a
-  removed object.
+- Only the first mistake is reported, and nothing is written then. `explain` needs a valid scene too,
+  though it can tell of a removed object.
 - Syntax errors, unknown templates and templates that contain themselves are reported in all of the
   files.
 - A missing object or property, a pattern with no target and two patterns that clash are found only
@@ -78,6 +78,4 @@ README.md gives the rest.
   removed joint is reported as removed. Of several wrong paths, the first is reported.
 - For a path that names nothing, `explain` and `--only` add that every path starts with `/room`, the
   scene's own, only if it doesn't begin with `/room/`.
-- `--out` tests for `.scene` in the name as it's given. So it doesn't refuse `.SCENE`, or a link with
-  another name to a scene file that isn't an input.
-- `--out` promises a whole file or none only if it names a regular file.
+- `--out` tests for `.scene` in the name as it's given, so it doesn't refuse `.SCENE`.

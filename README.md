@@ -1,27 +1,57 @@
 # flatten
 
-A compiler for robot practice scenes. It expands nested templates, variants and overrides into a
-flat JSON list of objects and joints, and can tell where each final property came from.
+flatten compiles the practice scenes of a robot simulator. You build a stockroom from templates for
+bins, shelves and aisles, and change each copy as you need. flatten writes it out as a flat JSON list
+of objects and joints, and can tell you where each final property came from.
+
+## A first scene
+
+Save this as room.scene. It places one copy of a bin, and paints that copy's lid red.
+
+    template bin {
+      object lid { position = [0, 0, 0.2]; color = "gray" }
+    }
+
+    scene room {
+      use bin as b { position = [1, 0, 0]; lid.color = "red" }
+    }
+
+Build the program, which becomes tmp/main, and then run it:
+
+    stet build
+    tmp/main build room.scene
+
+It prints each object with its place in the world, and each property with the line that set it:
+
+    {"scene":"room",
+    "objects":[
+    {"path":"/room","parent":null,"world":{"position":[0,0,0],"orientation":[0,0,0,1]},"properties":{}},
+    {"path":"/room/b","parent":"/room","template":"bin","world":{"position":[1,0,0],"orientation":[0,0,0,1]},"properties":{"position":{"value":[1,0,0],"source":"room.scene:6","layer":"scene room"}}},
+    {"path":"/room/b/lid","parent":"/room/b","world":{"position":[1,0,0.2],"orientation":[0,0,0,1]},"properties":{"position":{"value":[0,0,0.2],"source":"room.scene:2","layer":"template bin as /room/b"},"color":{"value":"red","source":"room.scene:6","layer":"scene room"}}}
+    ],
+    "joints":[
+    ]}
+
+To see why the lid is red, ask for its history:
+
+    tmp/main explain /room/b/lid.color room.scene
+
+That lists each value that it was given, and ends with the one that the simulator gets:
+
+    /room/b/lid
+      declared at room.scene:2
+      in template bin as /room/b, used at room.scene:6
+
+    color = "red"
+      1. "gray" from room.scene:2, in template bin as /room/b
+      2. "red" from room.scene:6, in scene room
 
 ## Running it
 
-    stet build    # writes tmp/main
+examples/ has a larger stockroom, with its templates in a file of their own:
+
     tmp/main build examples/parts.scene examples/stockroom.scene -o tmp/stockroom.json
     tmp/main explain /stockroom/picking/south/right/lid.color examples/*.scene
-
-The last command prints:
-
-    /stockroom/picking/south/right/lid
-      declared at examples/parts.scene:6
-      in template bin as /stockroom/picking/south/right, used at examples/parts.scene:27
-      in template shelf as /stockroom/picking/south, used at examples/parts.scene:40
-      in template aisle as /stockroom/picking, used at examples/stockroom.scene:7
-
-    color = "red"
-      1. "gray" from examples/parts.scene:8, in template bin as /stockroom/picking/south/right
-      2. "blue" from examples/parts.scene:20, in template bin (size = large) as /stockroom/picking/south/right, chosen at examples/parts.scene:27
-      3. "green" from examples/parts.scene:43, in template aisle as /stockroom/picking
-      4. "red" from examples/stockroom.scene:9, in scene stockroom
 
 `explain` also takes a variant's name after the dot, or a path alone for the whole object. For a
 position or a rotation, it lists every enclosing object's part in the final pose.
@@ -31,7 +61,11 @@ with `--scene NAME`. Without `-o`, `build` prints the scene. The exit code is 1 
 scene, and 2 for a wrong command line or a file that can't be read or written.
 
 `-o` refuses a name that ends in `.scene`, whether or not it exists, and an input under any name. Any
-other file is replaced without warning.
+other file is replaced without warning, even a scene file that a link with another name leads to. A
+regular file is replaced whole or not at all.
+
+The whole scene is held in memory, even with `--only`. A million objects and joints take about
+4 seconds and 1 GB. A row that the scene doesn't use costs about the same whatever its count.
 
 ## Building one part
 
@@ -142,6 +176,19 @@ Most patterns take about as long as their written-out lines. A dozen broad ones 
 second. In a block with many, each is only tried on the paths that have its most distinctive stretch
 between stars, here `a0-17/`. So thousands that differ only in their property would still be slow.
 
+## Limits to watch for
+
+- A misspelled statement among a variant's choices, such as `objet handle { … }`, is read as two
+  choices. So is a choice of two words, such as `extra large { … }`.
+- `add size = "large"` makes a property, and selects nothing. Write `select size = large`.
+- `remove b/**` takes `b` too, since `**` can match no names. `remove b/*` empties it.
+- A pattern that sets `position` moves joints too, and adds up with depth. So
+  `b/**.position = [1, 0, 0]` puts a bin at x = 1, and its lid and hinge at x = 2.
+- A template's pattern misses what its own variants add, since they're stronger than it is.
+- A `select` pattern skips a removed copy. So removing one copy of a row can break an override in the
+  row's block, if that needs a part of the choice that the pattern selects.
+- Templates that nest hundreds deep, with a `**` pattern at each level, are slow.
+
 ## The flat scene
 
 The output is `{"scene": NAME, "objects": […], "joints": […]}`. The first object is the scene itself,
@@ -157,11 +204,19 @@ and a parent comes before its children.
 
 ## What's proved, and what's tested
 
-The proofs start after the files have been parsed, and stop before the flat scene is turned into
-JSON. So reading your text and printing the answer are only tested. The rules below say what holds
-if a scene compiles. That a valid scene does compile is only tested.
+**In short,** it's proved that a scene that compiles has just the objects and joints that it declares
+and doesn't remove, each with a path of its own. An outer override or selection wins, each history is
+complete, a joint connects its own copy's parts, and an override of something that's missing is an
+error. Reading your text, the arithmetic of positions and printing the answer are only tested. So is
+that a valid scene does compile.
 
-Proved, at any depth unless it says otherwise:
+The rest of this section gives the details, and each exception.
+
+### Proved
+
+The proofs start after the files have been parsed, and stop before the flat scene is turned into
+JSON. Each rule says what holds if a scene compiles, at any depth unless it says otherwise.
+
 - **Objects.** The flat scene has each object and joint that the scene, its templates and their
   chosen variants declare, once and under the right parent, unless it's removed. It has nothing
   else, and no two declarations share a path.
@@ -203,14 +258,13 @@ Proved, at any depth unless it says otherwise:
   entries that "Building one part" lists, unchanged and in order. Each one's parent is kept too, and
   so are both ends of each joint. The bullets above are about the whole scene, before it's cut.
 
-src/meaning.stet spells out "What wins" for the proofs, with src/scope.stet and src/pattern.stet.
-src/rules.stet has the rules about the whole result, and src/excerpt.stet those for `--only`.
+### Only tested
 
-Only tested, by examples and by comparing random scenes with a separate, plain model:
+These are tested by examples, and by comparing random scenes with a separate, plain model:
+
 - That a valid scene is accepted, and the words of each error. A compiler that refused more scenes
   could pass the proofs.
-- That two patterns that clash are refused, and that a scene without rows or patterns builds as it
-  did before them, given any `;` that it needs after a child with no block.
+- That two patterns that clash are refused.
 - Parsing, which includes rows, patterns and each statement's line number. Every form of statement
   is also tried among a variant's choices, and on the line of a child with no block, where it has to
   be refused.
@@ -223,10 +277,27 @@ Only tested, by examples and by comparing random scenes with a separate, plain m
 - Reading the command line, and which of the three reasons is given for refusing a path in `--only`.
 - That `--out` can't name an input, and replaces its file whole or not at all.
 
-Checked on every run, and not proved: the limit on nesting, which is an ordinary error, and a few
-things that an earlier stage has ensured, where a bug would cause a panic. Those include that a name
-has no slash, that no block removes its own object, that a used template and a default choice exist,
-and that a parent is placed before its children.
+### Checked on every run
 
-The whole scene is held in memory, even with `--only`. A million objects and joints take about
-4 seconds and 1 GB. A row that the scene doesn't use costs the same whatever its count.
+The limit on nesting isn't proved. It's checked as the program runs, and passing it is an ordinary
+error. A few things that an earlier stage has ensured are checked too, where a bug would cause a
+panic. Those include that a name has no slash, that no block removes its own object, that a used
+template and a default choice exist, and that a parent is placed before its children.
+
+## Working on it
+
+`stet prove` proves the claims, and `stet test --scripts` runs the tests. NOTES.md has the rules that
+must always hold, and the finer points of the language.
+
+| To change | Start in src/ at |
+|-|-|
+| how text is read | parser.stet, and syntax.stet for what it makes |
+| how children are expanded | compose.stet, and copies.stet for what a copy gets from its template |
+| what a block's removals, selections and settings do | edits.stet, and selections.stet for which choice wins |
+| what a pattern acts on | pattern.stet and targets.stet, and clues.stet for finding that quickly |
+| what's printed | flat.stet, excerpt.stet, output.stet and explain.stet |
+| what's proved | rules.stet for the whole result, and excerpt.stet for `--only`. meaning.stet spells out "What wins" for them, with scope_meaning.stet and pattern.stet |
+
+A module's tests are beside it, and those in src/end_to_end/ run whole commands.
+src/comparison.tests compares the compiler with the model, and the scripts in test/ try the built
+program's speed and its largest inputs.
