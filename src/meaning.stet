@@ -1,7 +1,8 @@
 // What a scene means, for the claims of the code that expands it. None of this is compiled.
 //
 // A scene stands for a list of steps, `scene_steps`, which is README.md's "What wins" written out.
-// `is_result_of` says what the stage has to hold after them.
+// `is_result_of` says what the stage has to hold after them. scope_meaning.stet has what each block
+// says by itself.
 part proofs/meaning
 
 import ./layer { Instance, Layer, Origin }
@@ -62,7 +63,6 @@ pub spec fn Declaration.body(self) -> Scope {
 // The block as it's applied, which for a copy in a row has that copy's position.
 pub spec fn Declaration.placed_body(self, templates: Templates) -> Scope {
   layout = @child.row else return @body()
-
   copied_position = strongest_position(@copied(templates))
   Scope { ..@body(), row_position: proof_only(layout.setting_at(@child, @index, copied_position)) }
 }

@@ -33,13 +33,15 @@ pub proof fn after_declaring(
   claim is_result_of(after, templates, steps + [:declare(declaration)])
 
   more = steps + [Step.declare(declaration)]
+
+  // `is_result_of` has five parts, which are taken in turn.
   prove has_nodes_of(after, templates, more)
 
   prove has_histories_of(after, more) by { unfold has_histories_of(before, steps) }
 
   prove has_targets_of(after, more) by { unfold has_targets_of(before, steps) }
 
-  prove not paths_in(steps).has(path) by { unfold has_nodes_of(before, templates, steps) }
+  prove not paths_in(steps).has(path)
   starts_present(before, steps, path, declaration.parent)
   prove has_removals_of(after, more)
 
